@@ -1,0 +1,127 @@
+// Finds the mix of some points that comes nearest to a target.
+//
+// Write p[j] for a point minus the target. The mix's weights w minimize |Σ w[j] p[j]|, and are
+// nonnegative with a sum of one. For any s > 0, they're in proportion to the nonnegative u that
+// minimize |Σ u[j] (p[j], s) - (0, s)|, which has no rule about its sum. Lawson and Hanson's active
+// set method solves that in finitely many steps, with no step size or iteration limit to tune.
+import math
+import ./lengths
+import ./qr
+
+// The columns and the goal have length 1, so a residual this short is only rounding error.
+const min_residual = 1e-16
+
+// So is a slope that's below this fraction of the residual.
+const min_relative_slope = 1e-15
+
+// Returns an amount of each point, in proportion to its weight in the nearest mix. An exact tie
+// between points goes to the first.
+pub fn nearest_mix(target: [F64], points: [[F64]]) -> List<F64> {
+  require not points.is_empty(), every point in points { point.size == target.size }
+
+  var columns = points.map(point => lengths.difference(point, target))
+  distances = columns.map(offset => lengths.length(offset))
+  nearest = distances.find_min_by(distance => distance) else panic("there's a point")
+  var amounts = List.filled(points.size, 0.0)
+  if distances[nearest] == 0.0 {
+    amounts[nearest] = 1.0
+    return amounts
+  }
+
+  // With the nearest distance as s, and each column scaled to length 1, the search is the same in
+  // any unit of measure, and a point that's far away can't drown out the others.
+  for j, edit column in columns {
+    column.push(distances[nearest])
+    length = distances[j].hypot(distances[nearest])
+    for edit value in column { value /= length }
+  }
+
+  goal = List.filled(target.size, 0.0) + [1.0]
+  for member in nonnegative_least_squares(columns, goal) {
+    // The last entry is s over the column's old length, so this undoes the scaling.
+    amounts[member.column] = member.amount * columns[member.column][target.size]
+  }
+
+  amounts
+}
+
+// A column that's in use.
+type Member { column: Size, amount: F64 }
+
+// `factors` has the members' columns, in the same order.
+type Search { members: List<Member>, factors: qr.Factors, residual: List<F64> }
+
+fn nonnegative_least_squares(columns: [List<F64>], goal: [F64]) -> List<Member> {
+  var search = Search { members: [], factors: qr.Factors.new(), residual: copy goal }
+  var shortest = lengths.length(goal), was_tried = List.filled(columns.size, false)
+
+  // In exact arithmetic every step shortens the residual. Rounding could make the steps go around
+  // in a circle, so a column gets only one try until the residual is shorter than it has ever been.
+  while shortest > min_residual {
+    column = search.steepest(columns, was_tried, shortest * min_relative_slope) else break
+    was_tried[column] = true
+    if not search.factors.add_column(columns[column]) { continue }
+    search.members.push(Member { column, amount: 0.0 })
+    search.settle(goal)
+
+    length = lengths.length(search.residual)
+    if length < shortest {
+      shortest = length
+      was_tried.fill(false)
+    }
+  }
+
+  take search.members
+}
+
+// Returns the untried column that shortens the residual fastest, if its slope is over `min_slope`.
+simd fn Search.steepest(self, columns: [List<F64>], was_tried: [Bool], min_slope: F64) -> Size? {
+  var best: Size? = none, best_slope = min_slope
+  for j, column in columns {
+    if was_tried[j] { continue }
+    slope = math.dot(column, @residual)
+    if slope > best_slope { (best, best_slope) = (j, slope) }
+  }
+
+  best
+}
+
+// Moves the amounts toward the members' best fit, and drops each member whose amount reaches zero
+// on the way, until the best fit of those that remain has only positive amounts.
+fn Search.settle(edit self, goal: [F64]) {
+  loop {
+    decreases @members.size
+
+    best = @factors.solve(goal)
+    if first_to_reach_zero(@members, best.amounts) is some((position, part_of_way)) {
+      for i, edit member in @members {
+        member.amount += part_of_way * (best.amounts[i] - member.amount)
+      }
+
+      _ = @members.remove(position)
+      @factors.remove_column(position)
+    } else {
+      for i, edit member in @members { member.amount = best.amounts[i] }
+      @residual = best.residual
+      return
+    }
+  }
+}
+
+// Returns the member that reaches zero first on the way to `wanted`, and how far along that is.
+fn first_to_reach_zero(members: [Member], wanted: [F64]) -> (Size, F64)? {
+  var first: (Size, F64)? = none
+  for i, member in members {
+    if wanted[i] > 0.0 { continue }
+    part_of_way = if member.amount > 0.0 {
+      member.amount / (member.amount - wanted[i])
+    } else {
+      0.0
+    }
+
+    if first is some((_, least)) and least <= part_of_way { continue }
+    first = (i, part_of_way)
+  }
+
+  first
+}

@@ -1,0 +1,30 @@
+// Distances between lists of numbers, for numbers of any size.
+import math
+
+pub fn difference(a: [F64], b: [F64]) -> List<F64> {
+  require a.size == b.size
+
+  List.filled_by(a.size, i => a[i] - b[i])
+}
+
+// Returns the largest absolute value, or 0 if there are no values.
+pub fn peak(values: [F64]) -> F64 {
+  var largest = 0.0
+  for value in values {
+    if value.abs() > largest { largest = value.abs() }
+  }
+
+  largest
+}
+
+// Returns the Euclidean length. Plain squares would overflow above 1e154, and vanish below 1e-162.
+pub fn length(values: [F64]) -> F64 {
+  scale = peak(values)
+  if scale == 0.0 { return 0.0 }
+  scale * math.sum_of(values, value => (value / scale) * (value / scale)).sqrt()
+}
+
+expect length([]) == 0.0
+expect length([3.0, -4.0]) == 5.0
+expect (length([3e200, -4e200]) / 5e200).is_near(1.0, 1e-15)
+expect (length([3e-200, -4e-200]) / 5e-200).is_near(1.0, 1e-15)
