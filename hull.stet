@@ -14,8 +14,8 @@ const min_residual = 1e-16
 // So is a slope that's below this fraction of the residual.
 const min_relative_slope = 1e-15
 
-// Returns an amount of each point, in proportion to its weight in the nearest mix. An exact tie
-// between points goes to the first.
+// Returns an amount of each point, in proportion to its weight in the nearest mix. The amounts add
+// up to between a half and one, apart from rounding. An exact tie between points goes to the first.
 pub fn nearest_mix(target: [F64], points: [[F64]]) -> List<F64> {
   require not points.is_empty(), every point in points { point.size == target.size }
 
