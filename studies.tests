@@ -1,0 +1,49 @@
+import ./samples { day, study_of }
+
+fn sample() -> Study {
+  study_of(2, [[1.0, 2.0, 3.0], [0.0, 1.0, 2.0], [2.0, 3.0, 4.0]])
+}
+
+fn refusal(study: Study) -> InputError? {
+  study.validate() catch e { return e }
+  none
+}
+
+test "the date of the change counts as after it, and needn't be one of the dates" {
+  expect sample().validate() succeeds
+  expect sample().earlier_count() == 2
+  expect Study { ..sample(), dates: [day(0), day(7), day(14)] }.earlier_count() == 1
+}
+
+test "dates that repeat or go backward are refused" {
+  last = day(each(0, 1))
+  expect refusal(Study { ..sample(), dates: [day(0), day(1), last] }) == :date_out_of_order(last)
+}
+
+test "there have to be dates on both sides of the change" {
+  expect Study { ..sample(), change: day(0) }.validate() fails :nothing_before_change
+  expect Study { ..sample(), change: day(3) }.validate() fails :nothing_after_change
+  expect study_of(0, [[], [], []]).validate() fails :nothing_before_change
+}
+
+test "one donor isn't enough" {
+  expect study_of(1, [[1.0, 2.0], [1.0, 2.0]]).validate() fails :too_few_donors
+}
+
+test "a unit can't be listed twice" {
+  var study = sample()
+  study.donors[1].name = each("treated", "donor 0")
+  expect refusal(study) == :repeated_unit(study.donors[1].name)
+}
+
+test "a history that's too short or too long is refused" {
+  expect study_of(1, [[1.0, 2.0], [1.0, 2.0], [1.0]]).validate() fails :wrong_length("donor 1")
+  expect Study { ..sample(), dates: [day(0), day(2)] }.validate() fails :wrong_length("treated")
+}
+
+test "a bad number is refused, with its unit and date" {
+  var study = sample()
+  study.donors[0].outcomes[2] = each(F64.nan(), F64.infinity(), -2e290)
+  error = refusal(study) else panic("it's refused")
+  expect "{error}" == "the outcome of donor 0 on 2026-03-03 isn't a number within ±1e290"
+}
