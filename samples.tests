@@ -1,4 +1,5 @@
 // Studies for the other tests to use.
+import random
 import time { Date }
 import ./studies { History, Study }
 
@@ -18,4 +19,15 @@ pub fn study_of(earlier_count: Size, rows: [List<F64>]) -> Study {
       outcomes: rows[j + 1],
     }),
   }
+}
+
+// Units that share two trends, each in its own proportions and with its own noise. The treated unit
+// is drawn just as the others are, and the change does nothing.
+pub fn random_study(seed: u64, donor_count: Size, earlier_count: Size, later_count: Size) -> Study {
+  var rng = random.new(seed)
+  trends = List.filled_by(earlier_count + later_count, _ => (rng.normal(), rng.normal()))
+  study_of(earlier_count, List.filled_by(donor_count + 1, _ => {
+    (a, b) = (rng.float() * 10.0, rng.float() * 10.0)
+    trends.map(trend => 100.0 + a * trend.0 + b * trend.1 + rng.normal())
+  }))
 }

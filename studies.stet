@@ -20,6 +20,7 @@ pub type InputError =
   | repeated_unit(Text)
   | wrong_length(Text)
   | bad_outcome(unit: Text, date: Date)
+  | bad_tolerance
 
 InputError is Shown {
   fn text(self) -> Text {
@@ -31,6 +32,7 @@ InputError is Shown {
       :repeated_unit(unit) => "more than one unit is named {unit}"
       :wrong_length(unit) => "{unit} doesn't have exactly one outcome for each date"
       :bad_outcome(unit, date) => "the outcome of {unit} on {date} isn't a number within ±1e290"
+      :bad_tolerance => "the tolerance has to be a number that's zero or more"
     }
   }
 }
