@@ -4,8 +4,10 @@
 pub module
 
 import math
+import parallel
 import time { Date }
 import ./blend
+import ./ranks
 import ./studies
 import ./trials { Trial }
 
@@ -17,6 +19,9 @@ pub type History = studies.History
 pub type Study = studies.Study
 
 pub type InputError = studies.InputError
+
+// The fraction `position`/`out_of`, which prints as 1/20. Its `p_value()` is the same as a float.
+pub type Rank = ranks.Rank
 
 pub data Report {
   blend: List<Share>,     // One for each donor, in the study's order.
@@ -38,10 +43,17 @@ pub data Effect {
   later: List<Period>,  // The dates from the change onward.
   mean_gap: F64,
   total_gap: F64,
+  score: F64,  // The root mean square of the later gaps, over that of the earlier ones.
+  placebos: List<Placebo>,  // One for each donor, in the study's order.
+  rank: Rank,  // Where `score` stands among itself and the placebos' scores. First is highest.
 }
 
+// The analysis of a donor as if it had changed, with a stand-in made of the other donors. `gaps`
+// has one for each of the study's dates.
+pub data Placebo { unit: Text, gaps: List<F64>, fit_error: F64, score: F64 }
+
 // Builds a stand-in for the treated unit. If its `fit_error` is at most `tolerance`, this goes on
-// to estimate the effect.
+// to estimate the effect, and to rank it among placebos.
 pub fn analyze(study: Study, tolerance: F64) -> Report fails InputError {
   claim succeeds == (study.is_valid() and tolerance >= 0.0)
   claim if succeeds {
@@ -51,6 +63,11 @@ pub fn analyze(study: Study, tolerance: F64) -> Report fails InputError {
   claim if succeeds {
     result.blend.size == study.donors.size
       and blend.are_weights(result.blend.map(share => share.weight))
+  }
+
+  claim if succeeds and result.verdict is :estimate(effect) {
+    effect.placebos.size == study.donors.size
+      and effect.rank.is_of(effect.score, effect.placebos.map(placebo => placebo.score))
   }
 
   if tolerance.is_nan() or tolerance < 0.0 { fail :bad_tolerance }
@@ -66,14 +83,42 @@ pub fn analyze(study: Study, tolerance: F64) -> Report fails InputError {
     }),
     earlier: periods(study, trial, 0, earlier_count),
     fit_error: trial.fit_error,
-    verdict: if trial.fit_error <= tolerance { :estimate(effect(study, trial)) } else { :poor_fit },
+    verdict: if trial.fit_error <= tolerance {
+      :estimate(estimate_effect(study, trial))
+    } else {
+      :poor_fit
+    },
   }
 }
 
-fn effect(study: Study, trial: Trial) -> Effect {
+fn estimate_effect(study: Study, trial: Trial) -> Effect {
   later = periods(study, trial, study.earlier_count(), study.dates.size)
   total_gap = math.exact_sum(later.map(period => period.gap))
-  Effect { mean_gap: total_gap / F64(later.size), total_gap, later }
+  placebos = run_placebos(study)
+  rank = ranks.rank(trial.score, placebos.map(placebo => placebo.score))
+  Effect {
+    mean_gap: total_gap / F64(later.size),
+    total_gap,
+    later,
+    score: trial.score,
+    placebos,
+    rank,
+  }
+}
+
+// The treated unit is in no placebo's blend, as it would carry the real effect into them.
+fn run_placebos(study: Study) -> List<Placebo> {
+  earlier_count = study.earlier_count()
+  donors = study.donors.map(donor => donor.outcomes[..])
+  parallel.filled_by(donors.size, j => {
+    trial = trials.run_placebo(donors, j, earlier_count)
+    Placebo {
+      unit: study.donors[j].name,
+      gaps: trial.gaps,
+      fit_error: trial.fit_error,
+      score: trial.score,
+    }
+  })
 }
 
 fn periods(study: Study, trial: Trial, from: Size, to: Size) -> List<Period> {

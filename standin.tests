@@ -65,3 +65,79 @@ test "rewriting what happened after the change leaves the blend and the fit alon
   expect a.blend == b.blend and a.earlier == b.earlier and a.fit_error == b.fit_error
   expect (a.verdict is :poor_fit) == (b.verdict is :poor_fit)
 }
+
+test "each placebo is scored by how much worse its stand-in does after the change" {
+  // Each unit's best stand-in is its neighbor toward donor 1, whose own is half of each other
+  // donor.
+  study = study_of(2, [[32.0, 32.0, 50.0], [0.0, 0.0, 0.0], [11.0, 9.0, 3.0], [20.0, 20.0, 2.0]])
+  effect = effect_of(analyze(study, any_fit))
+  expect effect.score == 4.0 and "{effect.rank}" == "1/4"
+  expect effect.placebos.map(it => it.unit) == ["donor 0", "donor 1", "donor 2"]
+  expect effect.placebos.map(it => it.gaps.map(gap => gap.round_to(9)))
+    == [[-11.0, -9.0, -3.0], [1.0, -1.0, 2.0], [9.0, 11.0, -1.0]]
+  expect effect.placebos.map(it => (it.fit_error.round_to(3), it.score.round_to(3)))
+    == [(10.05, 0.299), (1.0, 2.0), (10.05, 0.1)]
+}
+
+test "the placebos don't depend on the treated unit or the tolerance" (seed: u64) {
+  study = random_study(seed, 5, 8, 3)
+  report = analyze(study, any_fit)
+  twin = Study { ..study, treated: History { name: "twin", outcomes: study.donors[0].outcomes } }
+  expect effect_of(analyze(twin, 0.0)).placebos == effect_of(report).placebos
+  expect analyze(study, report.fit_error) == report
+}
+
+test "a large effect in either direction ranks first" {
+  var study = random_study(each(u64(1), 2, 3), 19, 30, 10)
+  shift = each(-100.0, 100.0)
+  for edit outcome in study.treated.outcomes[30..] { outcome += shift }
+  effect = effect_of(analyze(study, any_fit))
+  expect "{effect.rank}" == "1/20" and (effect.mean_gap - shift).abs() < 3.0
+}
+
+test "a change that did nothing seldom ranks first" {
+  var firsts = 0
+  for seed in 0..500 {
+    report = analyze(random_study(u64(seed), 9, 12, 4), any_fit)
+    if effect_of(report).rank.position == 1 { firsts += 1 }
+  }
+
+  expect 30 <= firsts <= 70  // One in ten would be 50, with a standard deviation of 7.
+}
+
+// Straight lines, one above another, whose values all have to be rounded.
+fn parallel_lines(levels: [F64]) -> Study {
+  study_of(5, levels.map(level => List.filled_by(9, t => level + 0.7 * F64(t))))
+}
+
+test "a gap that's only rounding ranks last, and a real one after a perfect fit ranks first" {
+  var study = parallel_lines([each(0.2, 0.4, 0.6, 0.8), 0.1, 0.3, 0.7, 0.9])
+  effect = effect_of(analyze(study, 1e-9))
+  expect effect.score == 0.0 and "{effect.rank}" == "5/5"
+
+  study.treated.outcomes[8] += 0.001
+  expect "{effect_of(analyze(study, 1e-9)).rank}" == "1/5"
+}
+
+test "rounding doesn't break a tie in the treated unit's favor" {
+  // The treated unit and the outer two donors each miss by as much after the change as before it.
+  study = parallel_lines([F64(each(10..30)) / 10.0, 0.1, 0.3, 0.7, 0.9])
+  expect "{effect_of(analyze(study, any_fit)).rank}" == "3/5"
+}
+
+test "units that are all zero tie" {
+  effect = effect_of(analyze(study_of(1, [[0.0, 0.0], [0.0, 0.0], [0.0, 0.0]]), 0.0))
+  expect effect.score == 0.0 and "{effect.rank}" == "3/3"
+}
+
+test "the donors' order and the unit of measure don't change the answer" (seed: u64) {
+  study = random_study(seed, 6, 10, 3)
+  var other = Study { ..study, donors: study.donors.reversed() }
+  for edit outcome in other.treated.outcomes { outcome *= 1000.0 }
+  for edit donor in other.donors {
+    for edit outcome in donor.outcomes { outcome *= 1000.0 }
+  }
+
+  (a, b) = (effect_of(analyze(study, any_fit)), effect_of(analyze(other, any_fit)))
+  expect a.rank == b.rank and (a.mean_gap - b.mean_gap / 1000.0).abs() < 1e-9
+}
