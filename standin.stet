@@ -65,6 +65,17 @@ pub fn analyze(study: Study, tolerance: F64) -> Report fails InputError {
       and blend.are_weights(result.blend.map(share => share.weight))
   }
 
+  // The weights are what `fit` makes of the outcomes before the change, and it sees nothing else.
+  claim if succeeds {
+    identical(
+      result.blend.map(share => share.weight),
+      blend.fit(
+        study.before_change(study.treated),
+        study.donors.map(donor => study.before_change(donor)),
+      ),
+    )
+  }
+
   claim if succeeds and result.verdict is :estimate(effect) {
     effect.placebos.size == study.donors.size
       and effect.rank.is_of(effect.score, effect.placebos.map(placebo => placebo.score))

@@ -94,3 +94,7 @@ pub spec fn Study.is_valid(self) -> Bool {
 pub spec fn History.is_valid(self, dates: [Date]) -> Bool {
   @outcomes.size == dates.size and every outcome in @outcomes { -1e290 <= outcome <= 1e290 }
 }
+
+pub spec fn Study.before_change(self, unit: History) -> [F64] {
+  unit.outcomes.first_items(@dates.count(date => date < @change))
+}

@@ -19,6 +19,11 @@ pub data Trial {
 pub fn run(actual: [F64], donors: [[F64]], earlier_count: Size) -> Trial {
   require 0 < earlier_count < actual.size
 
+  claim identical(
+    result.weights,
+    blend.fit(actual[..earlier_count], donors.map(donor => donor[..earlier_count])),
+  )
+
   weights = blend.fit(actual[..earlier_count], donors.map(donor => donor[..earlier_count]))
   stand_in = blend.outcomes(weights, donors)
   gaps = lengths.difference(actual, stand_in)
