@@ -7,6 +7,7 @@ import math
 import parallel
 import time { Date }
 import ./blend
+import ./observations
 import ./ranks
 import ./studies
 import ./trials { Trial }
@@ -17,6 +18,9 @@ pub type History = studies.History
 // The `dates` in rising order, the date of the `change`, the `treated` unit that changed, and the
 // untouched `donors`. The date of the change counts as after it.
 pub type Study = studies.Study
+
+// The `outcome` of one `unit` on one `date`.
+pub type Observation = observations.Observation
 
 pub type InputError = studies.InputError
 
@@ -51,6 +55,12 @@ pub data Effect {
 // The analysis of a donor as if it had changed, with a stand-in made of the other donors. `gaps`
 // has one for each of the study's dates.
 pub data Placebo { unit: Text, gaps: List<F64>, fit_error: F64, score: F64 }
+
+// Arranges rows, in any order, as a study. Every unit but `treated` becomes a donor, in order of
+// name. Each unit has to have exactly one row for each date that any unit has.
+pub fn study_from(rows: [Observation], treated: Str, change: Date) -> Study fails InputError {
+  observations.to_study(rows, treated, change)
+}
 
 // Builds a stand-in for the treated unit. If its `fit_error` is at most `tolerance`, this goes on
 // to estimate the effect, and to rank it among placebos.

@@ -21,6 +21,9 @@ pub type InputError =
   | wrong_length(Text)
   | bad_outcome(unit: Text, date: Date)
   | bad_tolerance
+  | unknown_unit(Text)
+  | missing_outcome(unit: Text, date: Date)
+  | repeated_outcome(unit: Text, date: Date)
 
 InputError is Shown {
   fn text(self) -> Text {
@@ -33,6 +36,9 @@ InputError is Shown {
       :wrong_length(unit) => "{unit} doesn't have exactly one outcome for each date"
       :bad_outcome(unit, date) => "the outcome of {unit} on {date} isn't a number within ±1e290"
       :bad_tolerance => "the tolerance has to be a number that's zero or more"
+      :unknown_unit(unit) => "no unit is named {unit}"
+      :missing_outcome(unit, date) => "{unit} has no outcome on {date}"
+      :repeated_outcome(unit, date) => "{unit} has more than one outcome on {date}"
     }
   }
 }
