@@ -1,0 +1,43 @@
+// Analyzes large studies in a built program, and prints how long each one takes.
+import math
+import random
+import standin { History, Study }
+import time { Date }
+
+const true_effect = 50.0
+
+// Every unit follows `trend_count` shared trends in its own proportions, with noise. More trends
+// put more donors in each blend, which is what makes a fit slow.
+fn make_study(donor_count: Size, earlier_count: Size, trend_count: Size) -> Study {
+  var rng = random.new(1)
+  first = Date.of(2020, 1, 1) else panic("that's a date")
+  dates = List.filled_by(earlier_count + 90, t => first.plus_days(t) else panic("it's in range"))
+  trends = dates.map(_ => List.filled_by(trend_count, _ => rng.normal()))
+  var units = List.filled_by(donor_count + 1, j => {
+    loadings = List.filled_by(trend_count, _ => rng.normal())
+    History {
+      name: "store {j}",
+      outcomes: trends.map(trend => 100.0 + math.dot(loadings, trend) + rng.normal()),
+    }
+  })
+
+  var treated = units.remove(0)
+  for edit outcome in treated.outcomes[earlier_count..] { outcome += true_effect }
+  Study { dates, change: dates[earlier_count], treated, donors: units }
+}
+
+fn finds_the_effect(donor_count: Size, earlier_count: Size, trend_count: Size) -> Bool {
+  study = make_study(donor_count, earlier_count, trend_count)
+  start = Clock.monotonic()
+  :estimate(effect) = standin.analyze(study, 20.0).verdict else return false
+  size = "{donor_count} donors, {earlier_count} days, {trend_count} trends"
+  Console.print("{size}: gap {effect.mean_gap}, rank {effect.rank}, {Clock.monotonic() - start}")
+  (effect.mean_gap - true_effect).abs() < 5.0
+    and effect.rank.position == 1
+    and effect.rank.out_of == donor_count + 1
+}
+
+fn main() -> u8 {
+  sizes = [(100, 104, 5), (1000, 365, 5), (300, 730, 100), (20, 100_000, 5)]
+  if sizes.all(((donors, days, trends)) => finds_the_effect(donors, days, trends)) { 0 } else { 1 }
+}
