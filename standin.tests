@@ -141,3 +141,61 @@ test "the donors' order and the unit of measure don't change the answer" (seed: 
   (a, b) = (effect_of(analyze(study, any_fit)), effect_of(analyze(other, any_fit)))
   expect a.rank == b.rank and (a.mean_gap - b.mean_gap / 1000.0).abs() < 1e-9
 }
+
+fn plain_root_mean_square(values: [F64]) -> F64 {
+  (values.sum(value => value * value) / F64(values.size)).sqrt()
+}
+
+fn is_close(a: F64, b: F64) -> Bool { (a - b).abs() <= 1e-9 * max(1.0, b.abs()) }
+
+type Count = Int where 1 <= it <= 12
+
+test "every figure follows from the data and the blend" (seed: u64, extra: Count, earlier: Count) {
+  study = random_study(seed, extra + 1, earlier, 3)
+  report = analyze(study, any_fit)
+  effect = effect_of(report)
+  var gaps = List<F64>()
+  for t, period in report.earlier + effect.later {
+    var stand_in = 0.0
+    for j, donor in study.donors { stand_in += report.blend[j].weight * donor.outcomes[t] }
+    gaps.push(study.treated.outcomes[t] - stand_in)
+    expect period.date == study.dates[t] and period.actual == study.treated.outcomes[t]
+    expect is_close(period.stand_in, stand_in) and is_close(period.gap, gaps[t])
+  }
+
+  expect gaps.size == study.dates.size
+  expect is_close(report.fit_error, plain_root_mean_square(gaps[..earlier]))
+  expect is_close(effect.total_gap, gaps[earlier..].sum())
+  expect is_close(effect.mean_gap, gaps[earlier..].sum() / 3.0)
+  if report.fit_error > 1e-3 {  // A perfect fit's score has a test of its own.
+    expect is_close(effect.score, plain_root_mean_square(gaps[earlier..]) / report.fit_error)
+  }
+}
+
+test "a placebo is the same analysis, with a donor in the treated unit's place" (seed: u64) {
+  study = random_study(seed, 5, 7, 3)
+  for j, placebo in effect_of(analyze(study, any_fit)).placebos {
+    var pretended = copy study
+    pretended.treated = pretended.donors.remove(j)
+    report = analyze(pretended, any_fit)
+    effect = effect_of(report)
+    expect placebo.fit_error == report.fit_error and placebo.score == effect.score
+    expect placebo.gaps == (report.earlier + effect.later).map(period => period.gap)
+  }
+}
+
+test "an exact blend of units of very different sizes shows no effect" (seed: u64, extra: Count) {
+  var rng = random.new(seed), study = random_study(seed, extra + 1, 30, 5)
+  study.treated.outcomes.fill(0.0)
+  shares = study.donors.map(_ => rng.float() + 0.01)
+  for j, edit donor in study.donors {
+    size = F64(10.0).powi(rng.below(7))
+    for t, edit outcome in donor.outcomes {
+      outcome *= size
+      study.treated.outcomes[t] += outcome * shares[j] / shares.sum()
+    }
+  }
+
+  effect = effect_of(analyze(study, any_fit))
+  expect effect.score == 0.0 and effect.rank.position == effect.rank.out_of
+}
