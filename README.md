@@ -1,2 +1,70 @@
 # standin
-Estimates the effect of a change on one unit, by building a synthetic control from untouched units. It then repeats the analysis on placebos to judge the result.
+One store changed its opening hours. What would its sales have been otherwise? This Stet package builds a *stand-in* for it (a synthetic control): the blend of untouched stores that best tracks its history before the change. It projects that blend forward and measures the gap. Then it pretends that each untouched store changed instead, to see how unusual the gap is.
+
+## Using it
+Add the package with `stet add PATH/TO/THIS/FOLDER local/standin`.
+
+```stet
+import local/standin { History, Study }
+import time { Date }
+
+fn main() {
+  first = Date.of(2026, 3, 1) else panic("that's a date")
+  change = Date.of(2026, 3, 5) else panic("that's a date")
+  last = Date.of(2026, 3, 6) else panic("that's a date")
+  study = Study {
+    dates: first.through(last),
+    change,
+    treated: History { name: "Market", outcomes: [15.0, 17.5, 16.0, 19.0, 26.0, 28.0] },
+    donors: [
+      History { name: "Canal", outcomes: [10.0, 13.0, 11.0, 15.0, 14.0, 16.0] },
+      History { name: "Garden", outcomes: [20.0, 21.0, 21.0, 24.0, 23.0, 24.0] },
+      History { name: "Airport", outcomes: [30.0, 25.0, 34.0, 27.0, 33.0, 29.0] },
+    ],
+  }
+
+  report = standin.analyze(study, tolerance: 1.0)
+  for share in report.blend { Console.print("{share.donor}: {share.weight.to_fixed(2)}") }
+  match report.verdict {
+    :poor_fit => Console.print("No claim: the fit is off by {report.fit_error}")
+    :estimate(effect) => Console.print("Gap {effect.mean_gap.to_fixed(1)}, rank {effect.rank}")
+  }
+}
+```
+
+If your data is rows of a unit, a date and an outcome, `standin.study_from(rows, "Market", change)` makes the `Study`. demo/main.stet does that with a CSV file. Run it with `stet run demo/main.stet`.
+
+Both calls fail with an `InputError` that says what's wrong. A study needs rising dates on both sides of the change, at least two donors, a different name for each unit, and one number within ±1e290 for each unit on each date.
+
+## Reading the report
+| Field | What it is |
+|-|-|
+| `blend` | Each donor's weight. |
+| `earlier` | The actual outcome, the stand-in's and the gap between them, for each date before the change. |
+| `fit_error` | The root mean square of those gaps. This is what `tolerance` limits, in the outcome's own units. |
+| `verdict` | `:poor_fit`, or `:estimate(effect)` if the fit is within the tolerance. |
+| `effect.later` | Like `earlier`, from the date of the change onward. `mean_gap` and `total_gap` sum it up. |
+| `effect.score` | The root mean square of the later gaps, divided by `fit_error`. Gaps in either direction count. |
+| `effect.placebos` | The gaps, fit error and score of each donor, with a stand-in made of the other donors. |
+| `effect.rank` | `position` out of `out_of`: how many units, yours included, scored at least as high as yours. `p_value()` divides them. |
+
+- **An estimate isn't yet a finding, so look at its rank.** With 11 donors the best that it can be is 1/12, which a change that did nothing gets about one time in twelve.
+- **Date each week or month by its last day,** so that one which includes the change counts as after it.
+- **Give it a long earlier history.** With few dates and many donors, several blends may fit perfectly by chance and disagree about the future. You get one of them.
+- **Leave out donors that the change touched,** such as a neighbor that lost customers to it.
+
+Each donor takes one more fit, and the fits run on all cores. On four cores, with a year of daily history, 1,000 donors take about a second, and 3,000 about ten.
+
+## What's proved
+These hold for every call of `analyze` that returns or fails:
+- No weight is negative, and the weights add up to one, within 1e-15 for each donor. That the solver's raw amounts are nonnegative, and fit to be scaled, is checked on every call.
+- Two studies with the same outcomes before the change get the same weights, to the last bit, whatever comes after.
+- There's an estimate exactly when the reported `fit_error` is within the tolerance.
+- The rank is out of all the donors and your unit. Its position counts your unit, and exactly those placebos whose reported score beats yours or ties it to nine digits.
+- A study is refused exactly when it lacks one of the things that it needs, above, or the tolerance is negative or NaN.
+
+## What's only tested
+- That the blend is the best one. Tests check the condition for an optimum on generated data, including ties and donors that are nearly alike.
+- The arithmetic of the gaps, `fit_error` and the scores, and that each placebo is the same analysis.
+- That a change which did nothing ranks first about as often as chance would have it.
+- `study_from`, and that calls finish without a panic.
