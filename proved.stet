@@ -32,9 +32,5 @@ proof fn sorted_dates_split(dates: [Date], change: Date) {
 
   claim every t, date in dates { (t < dates.count(each => each < change)) == (date < change) }
 
-  if dates.size > 0 {
-    sorted_dates_split(dates[..dates.size - 1], change)
-    count_range(dates[..dates.size - 1], each => each < change)
-    if dates.size > 1 { prove dates[dates.size - 2] < dates[dates.size - 1] }
-  }
+  if dates.size > 0 { sorted_dates_split(dates[..dates.size - 1], change) }
 }

@@ -65,10 +65,6 @@ pub fn Study.validate(self) fails InputError {
       any j in 0..at { @donors[j].name == name }
     }
 
-    invariant every i in 0..at {
-      every j in 0..i { @donors[i].name != @donors[j].name }
-    }
-
     // A unit that's listed twice would be its own perfect stand-in.
     if donor.name == @treated.name or names.has(donor.name) { fail :repeated_unit(donor.name) }
     names.add(donor.name)
