@@ -3,7 +3,7 @@ import time { Date }
 
 // The largest magnitude that an outcome may have. It leaves room to add up the gaps of any history
 // without overflowing an F64.
-pub const max_outcome = 1e290
+const max_outcome = 1e290
 
 // One unit's outcomes, with one for each of the study's dates.
 pub data History { name: Text, outcomes: List<F64> }
