@@ -4,6 +4,9 @@
 // nonnegative with a sum of one. For any s > 0, they're in proportion to the nonnegative u that
 // minimize |Σ u[j] (p[j], s) - (0, s)|, which has no rule about its sum. Lawson and Hanson's active
 // set method solves that in finitely many steps, with no step size or iteration limit to tune.
+
+must only panic explicitly
+
 import math
 import ./lengths
 import ./qr
@@ -19,21 +22,23 @@ const min_relative_slope = 1e-15
 pub fn nearest_mix(target: [F64], points: [[F64]]) -> List<F64> {
   require not points.is_empty(), every point in points { point.size == target.size }
 
-  var columns = points.map(point => lengths.difference(point, target))
-  distances = columns.map(offset => lengths.length(offset))
-  nearest = distances.find_min_by(distance => distance) else panic("there's a point")
+  claim result.size == points.size
+
+  offsets = points.map(point => lengths.difference(point, target))
+  distances = offsets.map(offset => lengths.length(offset))
+  nearest = distances.find_min_by(distance => distance) else never
   var amounts = List.filled(points.size, 0.0)
   if distances[nearest] == 0.0 {
     amounts[nearest] = 1.0
     return amounts
   }
 
-  // With the nearest distance as s, and each column scaled to length 1, the search is the same in
-  // any unit of measure, and a point that's far away can't drown out the others.
-  for j, edit column in columns {
-    column.push(distances[nearest])
-    length = distances[j].hypot(distances[nearest])
-    for edit value in column { value /= length }
+  var columns = List<List<F64>>()
+  for j, offset in take offsets {
+    invariant columns.size == j
+    invariant every column in columns { column.size == target.size + 1 }
+
+    columns.push(to_column(offset, target.size, distances[j], distances[nearest]))
   }
 
   goal = List.filled(target.size, 0.0) + [1.0]
@@ -45,6 +50,19 @@ pub fn nearest_mix(target: [F64], points: [[F64]]) -> List<F64> {
   amounts
 }
 
+// With the nearest distance as s, and each column scaled to length 1, the search is the same in any
+// unit of measure, and a point that's far away can't drown out the others.
+fn to_column(take offset: List<F64>, size: Size, distance: F64, nearest: F64) -> List<F64> {
+  require offset.size == size
+
+  claim result.size == size + 1
+
+  offset.push(nearest)
+  length = distance.hypot(nearest)
+  for edit value in offset { value /= length }
+  offset
+}
+
 // A column that's in use.
 type Member { column: Size, amount: F64 }
 
@@ -52,12 +70,20 @@ type Member { column: Size, amount: F64 }
 type Search { members: List<Member>, factors: qr.Factors, residual: List<F64> }
 
 fn nonnegative_least_squares(columns: [List<F64>], goal: [F64]) -> List<Member> {
-  var search = Search { members: [], factors: qr.Factors.new(), residual: copy goal }
+  require every column in columns { column.size == goal.size }
+
+  claim every member in result { member.column < columns.size }
+
+  var search = Search { members: [], factors: qr.Factors.new(goal.size), residual: copy goal }
   var shortest = lengths.length(goal), was_tried = List.filled(columns.size, false)
 
   // In exact arithmetic every step shortens the residual. Rounding could make the steps go around
   // in a circle, so a column gets only one try until the residual is shorter than it has ever been.
   while shortest > min_residual {
+    invariant search.factors.height == goal.size and search.residual.size == goal.size
+    invariant search.factors.width() == search.members.size and was_tried.size == columns.size
+    invariant every member in search.members { member.column < columns.size }
+
     column = search.steepest(columns, was_tried, shortest * min_relative_slope) else break
     was_tried[column] = true
     if not search.factors.add_column(columns[column]) { continue }
@@ -76,6 +102,10 @@ fn nonnegative_least_squares(columns: [List<F64>], goal: [F64]) -> List<Member> 
 
 // Returns the untried column that shortens the residual fastest, if its slope is over `min_slope`.
 simd fn Search.steepest(self, columns: [List<F64>], was_tried: [Bool], min_slope: F64) -> Size? {
+  require was_tried.size == columns.size, every column in columns { column.size == @residual.size }
+
+  claim if result is some(column) { column < columns.size and not was_tried[column] }
+
   var best: Size? = none, best_slope = min_slope
   for j, column in columns {
     if was_tried[j] { continue }
@@ -89,6 +119,12 @@ simd fn Search.steepest(self, columns: [List<F64>], was_tried: [Bool], min_slope
 // Moves the amounts toward the members' best fit, and drops each member whose amount reaches zero
 // on the way, until the best fit of those that remain has only positive amounts.
 fn Search.settle(edit self, goal: [F64]) {
+  require @factors.height == goal.size, @factors.width() == @members.size
+
+  claim @factors.height == goal.size and @factors.width() == @members.size
+  claim @residual.size == goal.size
+  claim every member in @members { (old @members).any(before => before.column == member.column) }
+
   loop {
     decreases @members.size
 
@@ -110,6 +146,10 @@ fn Search.settle(edit self, goal: [F64]) {
 
 // Returns the member that reaches zero first on the way to `wanted`, and how far along that is.
 fn first_to_reach_zero(members: [Member], wanted: [F64]) -> (Size, F64)? {
+  require wanted.size == members.size
+
+  claim if result is some((position, _)) { position < members.size }
+
   var first: (Size, F64)? = none
   for i, member in members {
     if wanted[i] > 0.0 { continue }

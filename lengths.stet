@@ -4,6 +4,8 @@ import math
 pub fn difference(a: [F64], b: [F64]) -> List<F64> {
   require a.size == b.size
 
+  claim result.size == a.size
+
   List.filled_by(a.size, i => a[i] - b[i])
 }
 

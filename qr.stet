@@ -1,20 +1,37 @@
 // Least squares over a set of columns that changes one column at a time. It keeps their QR
 // factorization up to date, which is far cheaper than factoring them again, and unlike the normal
 // equations doesn't lose half of the digits when columns are nearly parallel.
+
+must only panic explicitly
+
 import math
 
 // A column of length 1 that's nearer than this to the span of the others adds only rounding error.
 const min_independence = 1e-14
 
 // `q` holds orthonormal vectors, and `r` the columns of an upper triangle, so that column j of the
-// matrix is the sum of r[j][i] * q[i].
-pub type Factors { q: List<List<F64>> = [], r: List<List<F64>> = [] }
+// matrix is the sum of r[j][i] * q[i]. Each column of the matrix has `height` entries.
+pub type Factors { pub readonly height: Size, q: List<List<F64>> = [], r: List<List<F64>> = [] }
+  where q.size == r.size
+    and (every axis in q { axis.size == height })
+    and every j, column in r { column.size == j + 1 }
 
-pub fn Factors.new() -> Factors { Factors {} }
+pub fn Factors.new(height: Size) -> Factors {
+  claim result.height == height and result.width() == 0
+
+  Factors { height }
+}
+
+// Returns the number of columns.
+pub fn Factors.width(self) -> Size { @r.size }
 
 // Adds a last column, whose length should be 1. Returns false, and changes nothing, if the columns
 // that are already there can make it.
 pub fn Factors.add_column(edit self, column: [F64]) -> Bool {
+  require column.size == @height
+
+  claim @height == old @height and @width() == (old self).width() + if result { 1 } else { 0 }
+
   var (coordinates, rest) = @project(column)
   length = math.dot(rest, rest).sqrt()
   if length < min_independence { return false }
@@ -27,10 +44,19 @@ pub fn Factors.add_column(edit self, column: [F64]) -> Bool {
 }
 
 pub fn Factors.remove_column(edit self, position: Size) {
+  require position < @width()
+
+  claim @height == old @height and @width() == (old self).width() - 1
+
   _ = @r.remove(position)
 
   // Each later column now has one entry below the diagonal, which a Givens rotation clears.
   for row in position..@r.size {
+    invariant every axis in @q { axis.size == @height }
+    invariant every j, column in @r {
+      column.size == if j < row { j + 1 } else { j + 2 }
+    }
+
     length = @r[row][row].hypot(@r[row][row + 1])
     rotation = Rotation { cos: @r[row][row] / length, sin: @r[row][row + 1] / length }
     for edit column in @r[row..] {
@@ -48,6 +74,10 @@ pub fn Factors.remove_column(edit self, position: Size) {
 pub data Solution { amounts: List<F64>, residual: List<F64> }
 
 pub fn Factors.solve(self, target: [F64]) -> Solution {
+  require target.size == @height
+
+  claim result.amounts.size == @width() and result.residual.size == @height
+
   var (amounts, residual) = @project(target)
   for j, column in reverse @r {
     amounts[j] /= column[j]
@@ -59,6 +89,10 @@ pub fn Factors.solve(self, target: [F64]) -> Solution {
 
 // Splits a vector into its coordinates along `q`, and a remainder at right angles to them.
 fn Factors.project(self, vector: [F64]) -> (List<F64>, List<F64>) {
+  require vector.size == @height
+
+  claim result.0.size == @width() and result.1.size == @height
+
   var coordinates = List.filled(@q.size, 0.0), rest = copy vector
 
   // If most of the vector cancels, one pass leaves a remainder that's no longer at right angles.
