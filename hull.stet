@@ -22,6 +22,7 @@ const min_relative_slope = 1e-15
 pub fn nearest_mix(target: [F64], points: [[F64]]) -> List<F64> {
   require not points.is_empty(), every point in points { point.size == target.size }
 
+  claim terminates
   claim result.size == points.size
 
   offsets = points.map(point => lengths.difference(point, target))
@@ -72,28 +73,39 @@ type Search { members: List<Member>, factors: qr.Factors, residual: List<F64> }
 fn nonnegative_least_squares(columns: [List<F64>], goal: [F64]) -> List<Member> {
   require every column in columns { column.size == goal.size }
 
+  claim terminates
   claim every member in result { member.column < columns.size }
 
   var search = Search { members: [], factors: qr.Factors.new(goal.size), residual: copy goal }
-  var shortest = lengths.length(goal), was_tried = List.filled(columns.size, false)
+  var was_tried = List.filled(columns.size, false), untried_count = columns.size
+
+  // A loop's measure has to be an integer, and a length's bits are in the same order as the length.
+  var shortest = lengths.length(goal), shortest_bits = shortest.bits()
 
   // In exact arithmetic every step shortens the residual. Rounding could make the steps go around
   // in a circle, so a column gets only one try until the residual is shorter than it has ever been.
-  while shortest > min_residual {
+  while shortest > min_residual and untried_count > 0 {
+    decreases (shortest_bits, untried_count)
     invariant search.factors.height == goal.size and search.residual.size == goal.size
     invariant search.factors.width() == search.members.size and was_tried.size == columns.size
     invariant every member in search.members { member.column < columns.size }
 
+    // The count never stops the search while there's a column left to try.
+    invariant untried_count == was_tried.count(is_tried => not is_tried)
+
     column = search.steepest(columns, was_tried, shortest * min_relative_slope) else break
     was_tried[column] = true
+    untried_count -= 1
     if not search.factors.add_column(columns[column]) { continue }
     search.members.push(Member { column, amount: 0.0 })
     search.settle(goal)
 
     length = lengths.length(search.residual)
-    if length < shortest {
-      shortest = length
+    length_bits = length.bits()
+    if length_bits < shortest_bits {
+      (shortest, shortest_bits) = (length, length_bits)
       was_tried.fill(false)
+      untried_count = columns.size
     }
   }
 
