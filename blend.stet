@@ -5,9 +5,21 @@ import ./hull
 pub fn fit(target: [F64], donors: [[F64]]) -> List<F64> {
   require not donors.is_empty(), every donor in donors { donor.size == target.size }
 
+  claim terminates
+  claim never panics except [solver_went_wrong]
   claim result.size == donors.size and are_weights(result)
 
-  normalize(hull.nearest_mix(target, donors))
+  amounts = hull.nearest_mix(target, donors)
+  if not 0.25 <= amounts.sum() <= 2.0 { solver_went_wrong() }
+  proof no_amount_is_nan(amounts)
+  normalize(amounts)
+}
+
+// Amounts with such a total, or with a NaN, miss by more than the nearest donor alone would. That
+// the solver never gives them is only tested. Any weights put in their place wouldn't be the best
+// blend, and nobody would know it.
+fn solver_went_wrong() -> never {
+  panic("the solver's amounts should add up to about 0.5 to 1")
 }
 
 // Returns the blend's outcome in each period.
@@ -31,7 +43,7 @@ pub spec fn are_weights(weights: [F64]) -> Bool {
 }
 
 fn normalize(amounts: [F64]) -> List<F64> {
-  require every amount in amounts { amount >= 0.0 }
+  proved require every amount in amounts { amount >= 0.0 }
   require 0.25 <= amounts.sum() <= 2.0
 
   claim result.size == amounts.size and are_weights(result)
@@ -54,7 +66,14 @@ fn normalize(amounts: [F64]) -> List<F64> {
 
   prove amounts[..amounts.size].sum() == total
   prove total / total == 1.0
+  prove (weights.sum() - 1.0).abs() <= F64(weights.size) * 9e-16
   weights
+}
+
+proof fn no_amount_is_nan(amounts: [F64]) {
+  require amounts.sum() <= 2.0, every amount in amounts { not (amount < 0.0) }
+
+  claim every amount in amounts { amount >= 0.0 }
 }
 
 proof fn partial_sum_is_bounded(amounts: [F64], count: Int) {

@@ -24,6 +24,7 @@ pub fn nearest_mix(target: [F64], points: [[F64]]) -> List<F64> {
 
   claim terminates
   claim result.size == points.size
+  claim every amount in result { not (amount < 0.0) }
 
   offsets = points.map(point => lengths.difference(point, target))
   distances = offsets.map(offset => lengths.length(offset))
@@ -38,6 +39,7 @@ pub fn nearest_mix(target: [F64], points: [[F64]]) -> List<F64> {
   for j, offset in take offsets {
     invariant columns.size == j
     invariant every column in columns { column.size == target.size + 1 }
+    invariant every column in columns { not (column[target.size] < 0.0) }
 
     columns.push(to_column(offset, target.size, distances[j], distances[nearest]))
   }
@@ -56,10 +58,12 @@ pub fn nearest_mix(target: [F64], points: [[F64]]) -> List<F64> {
 fn to_column(take offset: List<F64>, size: Size, distance: F64, nearest: F64) -> List<F64> {
   require offset.size == size
 
-  claim result.size == size + 1
+  proved require not (nearest < 0.0)
+
+  claim result.size == size + 1 and not (result[size] < 0.0)
 
   offset.push(nearest)
-  length = distance.hypot(nearest)
+  length = distance.hypot(nearest).abs()  // The prover doesn't know that it's never negative.
   for edit value in offset { value /= length }
   offset
 }
@@ -75,6 +79,7 @@ fn nonnegative_least_squares(columns: [List<F64>], goal: [F64]) -> List<Member> 
 
   claim terminates
   claim every member in result { member.column < columns.size }
+  claim every member in result { member.amount > 0.0 }
 
   var search = Search { members: [], factors: qr.Factors.new(goal.size), residual: copy goal }
   var was_tried = List.filled(columns.size, false), untried_count = columns.size
@@ -89,6 +94,7 @@ fn nonnegative_least_squares(columns: [List<F64>], goal: [F64]) -> List<Member> 
     invariant search.factors.height == goal.size and search.residual.size == goal.size
     invariant search.factors.width() == search.members.size and was_tried.size == columns.size
     invariant every member in search.members { member.column < columns.size }
+    invariant every member in search.members { member.amount > 0.0 }
 
     // The count never stops the search while there's a column left to try.
     invariant untried_count == was_tried.count(is_tried => not is_tried)
@@ -135,6 +141,7 @@ fn Search.settle(edit self, goal: [F64]) {
 
   claim @factors.height == goal.size and @factors.width() == @members.size
   claim @residual.size == goal.size
+  claim every member in @members { member.amount > 0.0 }
   claim every member in @members { (old @members).any(before => before.column == member.column) }
 
   loop {
@@ -161,6 +168,7 @@ fn first_to_reach_zero(members: [Member], wanted: [F64]) -> (Size, F64)? {
   require wanted.size == members.size
 
   claim if result is some((position, _)) { position < members.size }
+  claim (result is none) == every amount in wanted { amount > 0.0 }
 
   var first: (Size, F64)? = none
   for i, member in members {

@@ -11,6 +11,8 @@ pub fn difference(a: [F64], b: [F64]) -> List<F64> {
 
 // Returns the largest absolute value, or 0 if there are no values.
 pub fn peak(values: [F64]) -> F64 {
+  claim result >= 0.0
+
   var largest = 0.0
   for value in values {
     if value.abs() > largest { largest = value.abs() }
@@ -19,7 +21,11 @@ pub fn peak(values: [F64]) -> F64 {
   largest
 }
 
-pub fn length(values: [F64]) -> F64 { root_of_squares(values, 1.0) }
+pub fn length(values: [F64]) -> F64 {
+  claim not (result < 0.0)
+
+  root_of_squares(values, 1.0)
+}
 
 pub fn root_mean_square(values: [F64]) -> F64 {
   require not values.is_empty()
