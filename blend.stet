@@ -9,16 +9,13 @@ pub fn fit(target: [F64], donors: [[F64]]) -> List<F64> {
   claim never panics except [solver_went_wrong]
   claim result.size == donors.size and are_weights(result)
 
-  amounts = hull.nearest_mix(target, donors)
-  if not 0.25 <= amounts.sum() <= 2.0 { solver_went_wrong() }
-  proof no_amount_is_nan(amounts)
-  normalize(amounts)
+  normalize(hull.nearest_mix(target, donors))
 }
 
 // Amounts with such a total, or with a NaN, miss by more than the nearest donor alone would. That
 // the solver never gives them is only tested. Any weights put in their place wouldn't be the best
 // blend, and nobody would know it.
-fn solver_went_wrong() -> never {
+pub fn solver_went_wrong() -> never {
   panic("the solver's amounts should add up to about 0.5 to 1")
 }
 
@@ -26,6 +23,8 @@ fn solver_went_wrong() -> never {
 pub fn outcomes(weights: [F64], donors: [[F64]]) -> List<F64> {
   require weights.size == donors.size, not donors.is_empty()
   require every donor in donors { donor.size == donors[0].size }
+
+  claim result.size == donors[0].size
 
   var blended = List.filled(donors[0].size, 0.0)
   for j, donor in donors {
@@ -43,12 +42,14 @@ pub spec fn are_weights(weights: [F64]) -> Bool {
 }
 
 fn normalize(amounts: [F64]) -> List<F64> {
-  proved require every amount in amounts { amount >= 0.0 }
-  require 0.25 <= amounts.sum() <= 2.0
+  proved require every amount in amounts { not (amount < 0.0) }
 
   claim result.size == amounts.size and are_weights(result)
 
   total = amounts.sum()
+  if not 0.25 <= total <= 2.0 { solver_went_wrong() }
+  proof no_amount_is_nan(amounts)
+
   var weights = List<F64>()
   for i, amount in amounts {
     invariant weights.size == i

@@ -4,9 +4,6 @@
 // nonnegative with a sum of one. For any s > 0, they're in proportion to the nonnegative u that
 // minimize |Σ u[j] (p[j], s) - (0, s)|, which has no rule about its sum. Lawson and Hanson's active
 // set method solves that in finitely many steps, with no step size or iteration limit to tune.
-
-must only panic explicitly
-
 import math
 import ./lengths
 import ./qr

@@ -1,9 +1,6 @@
 // Least squares over a set of columns that changes one column at a time. It keeps their QR
 // factorization up to date, which is far cheaper than factoring them again, and unlike the normal
 // equations doesn't lose half of the digits when columns are nearly parallel.
-
-must only panic explicitly
-
 import math
 
 // A column of length 1 that's nearer than this to the span of the others adds only rounding error.

@@ -3,6 +3,8 @@
 
 pub module
 
+must only panic explicitly
+
 import math
 import parallel
 import time { Date }
@@ -113,6 +115,8 @@ pub fn analyze(study: Study, tolerance: F64) -> Report fails InputError {
 }
 
 fn estimate_effect(study: Study, trial: Trial) -> Effect {
+  proved require study.is_valid() and trial.covers(study.dates.size)
+
   later = periods(study, trial, study.earlier_count(), study.dates.size)
   total_gap = math.exact_sum(later.map(period => period.gap))
   placebos = run_placebos(study)
@@ -129,6 +133,8 @@ fn estimate_effect(study: Study, trial: Trial) -> Effect {
 
 // The treated unit is in no placebo's blend, as it would carry the real effect into them.
 fn run_placebos(study: Study) -> List<Placebo> {
+  proved require study.is_valid()
+
   earlier_count = study.earlier_count()
   donors = study.donors.map(donor => donor.outcomes[..])
   parallel.filled_by(donors.size, j => {
@@ -143,6 +149,9 @@ fn run_placebos(study: Study) -> List<Placebo> {
 }
 
 fn periods(study: Study, trial: Trial, from: Size, to: Size) -> List<Period> {
+  require from <= to <= study.dates.size, study.treated.outcomes.size == study.dates.size
+  require trial.covers(study.dates.size)
+
   List.filled_by(to - from, i => Period {
     date: study.dates[from + i],
     actual: study.treated.outcomes[from + i],

@@ -15,10 +15,19 @@ pub data Trial {
   score: F64,
 }
 
+pub fn Trial.covers(self, period_count: Size) -> Bool {
+  @stand_in.size == period_count and @gaps.size == period_count
+}
+
 // Fits a blend to the first `earlier_count` periods, and projects it through the rest.
+// allow(slow-guard): checking the donors' sizes costs far less than fitting them
 pub fn run(actual: [F64], donors: [[F64]], earlier_count: Size) -> Trial {
   require 0 < earlier_count < actual.size
+  require not donors.is_empty(), every donor in donors { donor.size == actual.size }
 
+  claim terminates
+  claim never panics except [blend.solver_went_wrong]
+  claim result.weights.size == donors.size and result.covers(actual.size)
   claim identical(
     result.weights,
     blend.fit(actual[..earlier_count], donors.map(donor => donor[..earlier_count])),
@@ -34,7 +43,14 @@ pub fn run(actual: [F64], donors: [[F64]], earlier_count: Size) -> Trial {
 }
 
 // Pretends that the change was made to one donor, and builds its stand-in from the others.
+// allow(slow-guard): as for `run`
 pub fn run_placebo(donors: [[F64]], pretended: Size, earlier_count: Size) -> Trial {
+  require pretended < donors.size, donors.size >= 2, 0 < earlier_count < donors[pretended].size
+  require every donor in donors { donor.size == donors[pretended].size }
+
+  claim terminates
+  claim never panics except [blend.solver_went_wrong]
+
   var others = copy donors
   actual = others.remove(pretended)
   run(actual, others, earlier_count)
@@ -46,6 +62,8 @@ fn error_ratio(fit_error: F64, later_error: F64, rounding: F64) -> F64 {
 }
 
 fn rounding_error(actual: [F64], donors: [[F64]], weights: [F64]) -> F64 {
+  require weights.size == donors.size
+
   var magnitude = lengths.peak(actual)
   for j, weight in weights {
     if weight > 0.0 { magnitude += weight * lengths.peak(donors[j]) }
