@@ -1,4 +1,6 @@
 // A blend of donors: fitting its weights, and working out the history that it stands for.
+part proofs/blend
+
 import ./hull
 
 // Returns a weight for each donor, such that their blend has the least squared error from `target`.
@@ -24,15 +26,57 @@ pub fn outcomes(weights: [F64], donors: [[F64]]) -> List<F64> {
   require weights.size == donors.size, not donors.is_empty()
   require every donor in donors { donor.size == donors[0].size }
 
+  proved require are_weights(weights), every donor in donors { are_outcomes(donor) }
+
   claim result.size == donors[0].size
+  claim every t, value in result {
+    identical(value, outcome_at(weights, donors, t)) and -2e307 <= value <= 2e307
+  }
 
   var blended = List.filled(donors[0].size, 0.0)
   for j, donor in donors {
+    invariant blended.size == donors[0].size
+    invariant every t, value in blended {
+      identical(value, outcome_at(weights[..j], donors[..j], t)) and is_total(value)
+    }
+
+    prove every t, value in blended {
+      is_total(value + weights[j] * donor[t])
+        and identical(
+          value + weights[j] * donor[t],
+          outcome_at(weights[..j + 1], donors[..j + 1], t),
+        )
+        and (weights[j] != 0.0 or identical(value + weights[j] * donor[t], value))
+    } by {
+      total_stays_finite(value, weights[j], donor[t])
+    }
+
     if weights[j] == 0.0 { continue }  // Most are, so this saves most of the work.
-    for t, outcome in donor { blended[t] += weights[j] * outcome }
+    add_multiple(edit blended, weights[j], donor)
   }
 
   blended
+}
+
+fn add_multiple(edit totals: [F64], weight: F64, donor: [F64]) {
+  require totals.size == donor.size
+
+  claim every t, total in totals { identical(total, (old totals)[t] + weight * donor[t]) }
+
+  for t, outcome in donor { totals[t] += weight * outcome }
+}
+
+// The sum of each donor's outcome in period `t` times its weight.
+pub spec fn outcome_at(weights: [F64], donors: [[F64]], t: Int) -> F64 {
+  require weights.size == donors.size, every donor in donors { 0 <= t < donor.size }
+
+  if weights.is_empty() { return 0.0 }
+  last = weights.size - 1
+  outcome_at(weights[..last], donors[..last], t) + weights[last] * donors[last][t]
+}
+
+pub spec fn are_outcomes(values: [F64]) -> Bool {
+  every value in values { -1e290 <= value <= 1e290 }
 }
 
 // Each weight's rounding may add a few units in the last place to the sum.
@@ -69,35 +113,4 @@ fn normalize(amounts: [F64]) -> List<F64> {
   prove total / total == 1.0
   prove (weights.sum() - 1.0).abs() <= F64(weights.size) * 9e-16
   weights
-}
-
-proof fn no_amount_is_nan(amounts: [F64]) {
-  require amounts.sum() <= 2.0, every amount in amounts { not (amount < 0.0) }
-
-  claim every amount in amounts { amount >= 0.0 }
-}
-
-proof fn partial_sum_is_bounded(amounts: [F64], count: Int) {
-  require every amount in amounts { amount >= 0.0 }
-  require 0 <= count <= amounts.size
-
-  claim 0.0 <= amounts[..count].sum() <= amounts.sum()
-
-  if amounts.size > 0 {
-    partial_sum_is_bounded(amounts[..amounts.size - 1], min(count, amounts.size - 1))
-  }
-}
-
-proof fn error_grows_slowly(weight_sum: F64, amount_sum: F64, amount: F64, total: F64, count: Int) {
-  require 0.25 <= total <= 2.0, 0 <= count <= 1 << 48
-  require 0.0 <= amount <= total, 0.0 <= amount_sum <= total, amount_sum + amount <= total
-  require (weight_sum - amount_sum / total).abs() <= F64(count) * 9e-16
-
-  claim (weight_sum + amount / total - (amount_sum + amount) / total).abs()
-    <= F64(count + 1) * 9e-16
-
-  prove 0.0 <= amount_sum / total <= 1.001
-  prove 0.0 <= amount / total <= 1.001
-  prove -0.3 <= weight_sum <= 1.3
-  prove (amount_sum / total + amount / total - (amount_sum + amount) / total).abs() <= 6e-16
 }

@@ -7,6 +7,7 @@ pub fn difference(a: [F64], b: [F64]) -> List<F64> {
   require a.size == b.size
 
   claim result.size == a.size
+  claim every i in 0..a.size { identical(result[i], a[i] - b[i]) }
 
   List.filled_by(a.size, i => a[i] - b[i])
 }

@@ -117,6 +117,9 @@ pub fn analyze(study: Study, tolerance: F64) -> Report fails InputError {
 fn estimate_effect(study: Study, trial: Trial) -> Effect {
   proved require study.is_valid() and trial.covers(study.dates.size)
 
+  claim result.placebos.size == study.donors.size
+  claim result.rank.is_of(result.score, result.placebos.map(placebo => placebo.score))
+
   later = periods(study, trial, study.earlier_count(), study.dates.size)
   total_gap = math.exact_sum(later.map(period => period.gap))
   placebos = run_placebos(study)
@@ -134,6 +137,8 @@ fn estimate_effect(study: Study, trial: Trial) -> Effect {
 // The treated unit is in no placebo's blend, as it would carry the real effect into them.
 fn run_placebos(study: Study) -> List<Placebo> {
   proved require study.is_valid()
+
+  claim result.size == study.donors.size
 
   earlier_count = study.earlier_count()
   donors = study.donors.map(donor => donor.outcomes[..])
