@@ -9,6 +9,7 @@ import math
 import parallel
 import time { Date }
 import ./blend
+import ./figures
 import ./observations
 import ./ranks
 import ./studies
@@ -88,6 +89,16 @@ pub fn analyze(study: Study, tolerance: F64) -> Report fails InputError {
     )
   }
 
+  claim if succeeds {
+    every j, share in result.blend { share.donor == study.donors[j].name }
+  }
+
+  claim if succeeds { figures.earlier_is_right(study, result) }
+  claim if succeeds and result.verdict is :estimate(effect) {
+    figures.effect_is_right(study, result, effect)
+      and identical(effect.total_gap, math.exact_sum(effect.later.map(period => period.gap)))
+  }
+
   claim if succeeds and result.verdict is :estimate(effect) {
     effect.placebos.size == study.donors.size
       and effect.rank.is_of(effect.score, effect.placebos.map(placebo => placebo.score))
@@ -100,10 +111,7 @@ pub fn analyze(study: Study, tolerance: F64) -> Report fails InputError {
   donors = study.donors.map(donor => donor.outcomes[..])
   trial = trials.run(study.treated.outcomes, donors, earlier_count)
   Report {
-    blend: List.filled_by(donors.size, j => Share {
-      donor: study.donors[j].name,
-      weight: trial.weights[j],
-    }),
+    blend: shares(study.donors, trial.weights),
     earlier: periods(study, trial, 0, earlier_count),
     fit_error: trial.fit_error,
     verdict: if trial.fit_error <= tolerance {
@@ -114,9 +122,28 @@ pub fn analyze(study: Study, tolerance: F64) -> Report fails InputError {
   }
 }
 
-fn estimate_effect(study: Study, trial: Trial) -> Effect {
-  proved require study.is_valid() and trial.covers(study.dates.size)
+fn shares(donors: [History], weights: [F64]) -> List<Share> {
+  require weights.size == donors.size
 
+  claim identical(result.map(share => share.weight), weights)
+  claim result.size == donors.size and every j, share in result { share.donor == donors[j].name }
+
+  List.filled_by(donors.size, j => Share { donor: donors[j].name, weight: weights[j] })
+}
+
+fn estimate_effect(study: Study, trial: Trial) -> Effect {
+  proved require study.is_valid() and figures.trial_is_right(study, trial)
+
+  spec start = study.dates.count(date => date < study.change)
+  claim result.later.size == study.dates.size - start
+  claim every t, period in result.later {
+    figures.period_is_right(study, trial.weights, start + t, period)
+  }
+
+  claim identical(figures.gaps_of(result.later), trial.gaps[start..])
+  claim identical(result.total_gap, math.exact_sum(result.later.map(period => period.gap)))
+  claim identical(result.mean_gap, result.total_gap / F64(result.later.size))
+  claim identical(result.score, trial.score)
   claim result.placebos.size == study.donors.size
   claim result.rank.is_of(result.score, result.placebos.map(placebo => placebo.score))
 
@@ -156,6 +183,12 @@ fn run_placebos(study: Study) -> List<Placebo> {
 fn periods(study: Study, trial: Trial, from: Size, to: Size) -> List<Period> {
   require from <= to <= study.dates.size, study.treated.outcomes.size == study.dates.size
   require trial.covers(study.dates.size)
+  proved require study.is_valid() and figures.trial_is_right(study, trial)
+
+  claim result.size == to - from and identical(figures.gaps_of(result), trial.gaps[from..to])
+  claim every t, period in result {
+    figures.period_is_right(study, trial.weights, from + t, period)
+  }
 
   List.filled_by(to - from, i => Period {
     date: study.dates[from + i],

@@ -1,0 +1,60 @@
+// What each figure in a report means, in terms of the study and the report's own blend. Only claims
+// use these, and they share no code with the analysis.
+import ./blend
+import ./lengths
+import ./standin { Effect, Period, Report }
+import ./studies { History, Study }
+import ./trials { Trial }
+
+// The earlier periods are the dates before the change, and the fit error is that of their gaps.
+pub spec fn earlier_is_right(study: Study, report: Report) -> Bool {
+  report.earlier.size == study.dates.count(date => date < study.change)
+    and (every t, period in report.earlier {
+      period_is_right(study, weights_of(report), t, period)
+    })
+    and identical(report.fit_error, lengths.rms(gaps_of(report.earlier)))
+}
+
+// The later periods are the rest of the dates, and the effect sums up their gaps.
+pub spec fn effect_is_right(study: Study, report: Report, effect: Effect) -> Bool {
+  weights = weights_of(report)
+  start = report.earlier.size
+  start + effect.later.size == study.dates.size
+    and weights.size == study.donors.size
+    and (every t, period in effect.later { period_is_right(study, weights, start + t, period) })
+    and identical(effect.mean_gap, effect.total_gap / F64(effect.later.size))
+    and identical(
+      effect.score,
+      trials.score_of(
+        report.fit_error,
+        gaps_of(effect.later),
+        trials.magnitude_of(study.treated.outcomes, outcomes_of(study.donors), weights),
+      ),
+    )
+}
+
+pub spec fn period_is_right(study: Study, weights: [F64], t: Int, period: Period) -> Bool {
+  0 <= t < study.dates.size
+    and t < study.treated.outcomes.size
+    and weights.size == study.donors.size
+    and (every donor in study.donors { t < donor.outcomes.size })
+    and period.date == study.dates[t]
+    and identical(period.actual, study.treated.outcomes[t])
+    and identical(period.stand_in, blend.outcome_at(weights, outcomes_of(study.donors), t))
+    and identical(period.gap, period.actual - period.stand_in)
+    and period.gap.is_finite()
+}
+
+pub spec fn trial_is_right(study: Study, trial: Trial) -> Bool {
+  trial.follows_from(
+    study.treated.outcomes,
+    outcomes_of(study.donors),
+    study.dates.count(date => date < study.change),
+  )
+}
+
+pub spec fn weights_of(report: Report) -> [F64] { report.blend.map(share => share.weight) }
+
+pub spec fn gaps_of(periods: [Period]) -> [F64] { periods.map(period => period.gap) }
+
+pub spec fn outcomes_of(units: [History]) -> [[F64]] { units.map(unit => unit.outcomes[..]) }
