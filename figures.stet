@@ -2,7 +2,7 @@
 // use these, and they share no code with the analysis.
 import ./blend
 import ./lengths
-import ./standin { Effect, Period, Report }
+import ./standin { Effect, Period, Placebo, Report }
 import ./studies { History, Study }
 import ./trials { Trial }
 
@@ -22,6 +22,7 @@ pub spec fn effect_is_right(study: Study, report: Report, effect: Effect) -> Boo
   start + effect.later.size == study.dates.size
     and weights.size == study.donors.size
     and (every t, period in effect.later { period_is_right(study, weights, start + t, period) })
+    and not effect.score.is_nan()
     and identical(effect.mean_gap, effect.total_gap / F64(effect.later.size))
     and identical(
       effect.score,
@@ -31,6 +32,47 @@ pub spec fn effect_is_right(study: Study, report: Report, effect: Effect) -> Boo
         trials.magnitude_of(study.treated.outcomes, outcomes_of(study.donors), weights),
       ),
     )
+}
+
+// The placebo is donor `j`, set against a blend that's fitted to the other donors' outcomes before
+// the change. Neither that donor nor the treated unit is in the blend.
+pub spec fn placebo_is_right(study: Study, j: Int, placebo: Placebo) -> Bool {
+  require 0 <= j < study.donors.size
+
+  unit = study.donors[j]
+  others = study.donors.without(j)
+  target = study.before_change(unit)
+  histories = others.map(other => study.before_change(other))
+  blend.fit(target, histories) returns _
+    and has_figures_of(study, placebo, unit, others, blend.fit(target, histories))
+}
+
+spec fn has_figures_of(
+  study: Study,
+  placebo: Placebo,
+  unit: History,
+  others: [History],
+  weights: [F64],
+) -> Bool {
+  start = study.dates.count(date => date < study.change)
+  placebo.unit == unit.name
+    and placebo.gaps.size == study.dates.size
+    and unit.outcomes.size == study.dates.size
+    and weights.size == others.size
+    and (every other in others { other.outcomes.size == study.dates.size })
+    and (every t, gap in placebo.gaps {
+      identical(gap, unit.outcomes[t] - blend.outcome_at(weights, outcomes_of(others), t))
+    })
+    and identical(placebo.fit_error, lengths.rms(placebo.gaps[..start]))
+    and identical(
+      placebo.score,
+      trials.score_of(
+        placebo.fit_error,
+        placebo.gaps[start..],
+        trials.magnitude_of(unit.outcomes, outcomes_of(others), weights),
+      ),
+    )
+    and not placebo.score.is_nan()
 }
 
 pub spec fn period_is_right(study: Study, weights: [F64], t: Int, period: Period) -> Bool {
@@ -46,11 +88,12 @@ pub spec fn period_is_right(study: Study, weights: [F64], t: Int, period: Period
 }
 
 pub spec fn trial_is_right(study: Study, trial: Trial) -> Bool {
-  trial.follows_from(
-    study.treated.outcomes,
-    outcomes_of(study.donors),
-    study.dates.count(date => date < study.change),
-  )
+  not trial.score.is_nan()
+    and trial.follows_from(
+      study.treated.outcomes,
+      outcomes_of(study.donors),
+      study.dates.count(date => date < study.change),
+    )
 }
 
 pub spec fn weights_of(report: Report) -> [F64] { report.blend.map(share => share.weight) }

@@ -104,6 +104,10 @@ pub fn analyze(study: Study, tolerance: F64) -> Report fails InputError {
       and effect.rank.is_of(effect.score, effect.placebos.map(placebo => placebo.score))
   }
 
+  claim if succeeds and result.verdict is :estimate(effect) {
+    every j, placebo in effect.placebos { figures.placebo_is_right(study, j, placebo) }
+  }
+
   if tolerance.is_nan() or tolerance < 0.0 { fail :bad_tolerance }
   study.validate()
 
@@ -145,6 +149,8 @@ fn estimate_effect(study: Study, trial: Trial) -> Effect {
   claim identical(result.mean_gap, result.total_gap / F64(result.later.size))
   claim identical(result.score, trial.score)
   claim result.placebos.size == study.donors.size
+  claim every j, placebo in result.placebos { figures.placebo_is_right(study, j, placebo) }
+
   claim result.rank.is_of(result.score, result.placebos.map(placebo => placebo.score))
 
   later = periods(study, trial, study.earlier_count(), study.dates.size)
@@ -166,18 +172,34 @@ fn run_placebos(study: Study) -> List<Placebo> {
   proved require study.is_valid()
 
   claim result.size == study.donors.size
+  claim every j, placebo in result { figures.placebo_is_right(study, j, placebo) }
 
   earlier_count = study.earlier_count()
+  parallel.filled_by(study.donors.size, j => run_placebo(study, j, earlier_count))
+}
+
+fn run_placebo(study: Study, j: Size, earlier_count: Size) -> Placebo {
+  require j < study.donors.size
+  proved require study.is_valid() and earlier_count == study.earlier_count()
+
+  claim figures.placebo_is_right(study, j, result)
+
   donors = study.donors.map(donor => donor.outcomes[..])
-  parallel.filled_by(donors.size, j => {
-    trial = trials.run_placebo(donors, j, earlier_count)
-    Placebo {
-      unit: study.donors[j].name,
-      gaps: trial.gaps,
-      fit_error: trial.fit_error,
-      score: trial.score,
-    }
-  })
+  spec others = study.donors.without(j)
+  prove identical(donors.without(j), figures.outcomes_of(others))
+  prove identical(donors[j][..earlier_count], study.before_change(study.donors[j]))
+  prove identical(
+    donors.without(j).map(donor => donor[..earlier_count]),
+    others.map(other => study.before_change(other)),
+  )
+
+  trial = trials.run_placebo(donors, j, earlier_count)
+  Placebo {
+    unit: study.donors[j].name,
+    gaps: trial.gaps,
+    fit_error: trial.fit_error,
+    score: trial.score,
+  }
 }
 
 fn periods(study: Study, trial: Trial, from: Size, to: Size) -> List<Period> {

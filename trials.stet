@@ -63,7 +63,13 @@ pub fn run_placebo(donors: [[F64]], pretended: Size, earlier_count: Size) -> Tri
 
   claim terminates
   claim never panics except [blend.solver_went_wrong]
-  claim identical(result, run(donors[pretended], donors.without(pretended), earlier_count))
+
+  spec rest = donors.without(pretended)
+  spec target = donors[pretended][..earlier_count]
+  spec histories = rest.map(donor => donor[..earlier_count])
+  claim blend.fit(target, histories) returns _
+    and identical(result.weights, blend.fit(target, histories))
+  claim result.follows_from(donors[pretended], rest, earlier_count) and not result.score.is_nan()
 
   var others = copy donors
   actual = others.remove(pretended)
