@@ -1,6 +1,9 @@
 // Laws about the package as a whole. Its users can't import this file.
 import time { Date }
-import ./standin { Study, analyze }
+import ./blend
+import ./figures
+import ./lengths
+import ./standin { Placebo, Report, Study, analyze }
 
 // Two studies that agree before the change get the same blend, to the last bit, whatever either
 // holds from that date onward, and however long it goes on.
@@ -13,6 +16,126 @@ pub proof fn later_data_never_moves_the_blend(a: Study, b: Study, tolerance: F64
 
   claim if analyze(a, tolerance) returns first and analyze(b, tolerance) returns second {
     identical(first.blend.map(share => share.weight), second.blend.map(share => share.weight))
+  }
+}
+
+// Nor can it move the earlier gaps or the fit error, or turn a poor fit into an estimate.
+pub proof fn later_data_never_moves_the_verdict(a: Study, b: Study, tolerance: F64) {
+  require identical(a.before_change(a.treated), b.before_change(b.treated))
+  require identical(
+    a.donors.map(donor => a.before_change(donor)),
+    b.donors.map(donor => b.before_change(donor)),
+  )
+
+  claim if analyze(a, tolerance) returns first and analyze(b, tolerance) returns second {
+    identical(figures.gaps_of(first.earlier), figures.gaps_of(second.earlier))
+      and identical(first.fit_error, second.fit_error)
+      and (first.verdict is :poor_fit) == (second.verdict is :poor_fit)
+  }
+
+  later_data_never_moves_the_blend(a, b, tolerance)
+  if analyze(a, tolerance) returns first and analyze(b, tolerance) returns second {
+    gaps_use_only_earlier_data(a, first)
+    gaps_use_only_earlier_data(b, second)
+    prove first.earlier.size == second.earlier.size
+    prove every t in 0..first.earlier.size {
+      identical(first.earlier[t].gap, second.earlier[t].gap)
+    }
+
+    prove identical(figures.gaps_of(first.earlier), figures.gaps_of(second.earlier))
+  }
+}
+
+proof fn gaps_use_only_earlier_data(study: Study, report: Report) {
+  require study.is_valid(),
+    report.blend.size == study.donors.size,
+    figures.earlier_is_right(study, report)
+
+  spec actual = study.before_change(study.treated)
+  spec donors = study.donors.map(donor => study.before_change(donor))
+  spec weights = figures.weights_of(report)
+  claim report.earlier.size == actual.size
+  claim every t, period in report.earlier {
+    identical(period.gap, actual[t] - blend.outcome_at(weights, donors, t))
+  }
+
+  prove every t in 0..actual.size {
+    identical(
+      blend.outcome_at(weights, donors, t),
+      blend.outcome_at(weights, figures.outcomes_of(study.donors), t),
+    )
+  } by {
+    blend.outcome_uses_one_period(weights, donors, figures.outcomes_of(study.donors), t)
+  }
+}
+
+// The real effect can't leak into the placebos, and the tolerance can't be tuned to change them.
+pub proof fn placebos_ignore_the_treated_unit(
+  a: Study,
+  b: Study,
+  a_tolerance: F64,
+  b_tolerance: F64,
+) {
+  require identical(a.dates, b.dates), a.change == b.change, identical(a.donors, b.donors)
+
+  claim if analyze(a, a_tolerance) returns first
+      and analyze(b, b_tolerance) returns second
+      and first.verdict is :estimate(one)
+      and second.verdict is :estimate(other) {
+    identical(one.placebos, other.placebos)
+  }
+
+  if analyze(a, a_tolerance) returns first
+      and analyze(b, b_tolerance) returns second
+      and first.verdict is :estimate(one)
+      and second.verdict is :estimate(other) {
+    prove every j in 0..a.donors.size { identical(one.placebos[j], other.placebos[j]) } by {
+      one_placebo_is_right(a, b, j, one.placebos[j], other.placebos[j])
+    }
+  }
+}
+
+proof fn one_placebo_is_right(a: Study, b: Study, j: Int, one: Placebo, other: Placebo) {
+  require identical(a.dates, b.dates),
+    a.change == b.change,
+    identical(a.donors, b.donors),
+    0 <= j < a.donors.size
+  require figures.placebo_is_right(a, j, one), figures.placebo_is_right(b, j, other)
+
+  claim identical(one, other)
+
+  prove identical(
+    a.donors.without(j).map(unit => a.before_change(unit)),
+    b.donors.without(j).map(unit => b.before_change(unit)),
+  )
+  prove identical(one.gaps, other.gaps)
+}
+
+// Whatever the fit error's formula, it can't hide a miss from the tolerance, or make one up. One
+// gap among n dates gives an error of its size over √n, so no gap behind an estimate may be larger.
+pub proof fn the_verdict_answers_to_the_gaps(study: Study, tolerance: F64) {
+  claim if analyze(study, tolerance) returns report {
+    if report.verdict is :poor_fit {
+      any period in report.earlier { period.gap.abs() > tolerance }
+    } else {
+      every period in report.earlier {
+        period.gap.abs() * (1.0 / F64(report.earlier.size)).sqrt() <= tolerance
+      }
+    }
+  }
+
+  claim if analyze(study, tolerance) returns report
+      and report.earlier.size <= 1_000_000
+      and 1e-20 <= lengths.largest_size(figures.gaps_of(report.earlier)) <= 1e20 {
+    lengths.is_near_mean_square(report.fit_error, figures.gaps_of(report.earlier))
+  }
+
+  if analyze(study, tolerance) returns report {
+    spec gaps = figures.gaps_of(report.earlier)
+    lengths.rms_is_bounded(gaps)
+    if gaps.size <= 1_000_000 and 1e-20 <= lengths.largest_size(gaps) <= 1e20 {
+      lengths.rms_is_accurate(gaps)
+    }
   }
 }
 

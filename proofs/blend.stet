@@ -57,3 +57,17 @@ proof fn sums_keep_order(a: F64, above_a: F64, b: F64, above_b: F64) {
 }
 
 spec fn is_total(value: F64) -> Bool { -2e307 <= value <= 2e307 and not identical(value, -0.0) }
+
+pub proof fn outcome_uses_one_period(weights: [F64], a: [[F64]], b: [[F64]], t: Int) {
+  require a.size == weights.size, b.size == weights.size, t >= 0
+  require every j in 0..weights.size {
+    t < a[j].size and t < b[j].size and identical(a[j][t], b[j][t])
+  }
+
+  claim identical(outcome_at(weights, a, t), outcome_at(weights, b, t))
+
+  if weights.size > 0 {
+    spec last = weights.size - 1
+    outcome_uses_one_period(weights[..last], a[..last], b[..last], t)
+  }
+}
