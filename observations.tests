@@ -36,3 +36,26 @@ test "the treated unit has to be among the rows" {
   expect refusal(sample_rows(), "Treated") == "no unit is named Treated"
   expect refusal([], "treated") == "no unit is named treated"
 }
+
+// With so few units and dates, generated rows often repeat, and sometimes leave no hole.
+type Cell = Int where 0 <= it < 6
+
+test "a refusal names a repeat or a hole that's really there" (cells: [Cell]) {
+  rows =
+    cells.map(cell => Observation { unit: "unit {cell % 3}", date: day(cell / 3), outcome: 1.0 })
+  study = to_study(rows, "unit 1", day(1)) catch e {
+    match e {
+      :repeated_outcome(unit, date) =>
+        expect rows.count(it => it.unit == unit and it.date == date) > 1
+      :missing_outcome(unit, date) => {
+        expect rows.any(it => it.unit == unit) and rows.any(it => it.date == date)
+        expect not rows.any(it => it.unit == unit and it.date == date)
+      }
+      else => expect e == :unknown_unit("unit 1") and rows.all(it => it.unit != "unit 1")
+    }
+
+    return
+  }
+
+  expect (study.donors.size + 1) * study.dates.size == rows.size
+}

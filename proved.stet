@@ -3,7 +3,8 @@ import time { Date }
 import ./blend
 import ./figures
 import ./lengths
-import ./standin { Placebo, Report, Study, analyze }
+import ./observations
+import ./standin { Observation, Placebo, Report, Study, analyze, study_from }
 
 // Two studies that agree before the change get the same blend, to the last bit, whatever either
 // holds from that date onward, and however long it goes on.
@@ -135,6 +136,24 @@ pub proof fn the_verdict_answers_to_the_gaps(study: Study, tolerance: F64) {
     lengths.rms_is_bounded(gaps)
     if gaps.size <= 1_000_000 and 1e-20 <= lengths.largest_size(gaps) <= 1e20 {
       lengths.rms_is_accurate(gaps)
+    }
+  }
+}
+
+// `study_from` lets a bad number through, but never drops it or mends it, so `analyze` refuses it.
+pub proof fn no_bad_row_is_analyzed(
+  rows: [Observation],
+  treated: Str,
+  change: Date,
+  tolerance: F64,
+) {
+  claim if study_from(rows, treated, change) returns study and analyze(study, tolerance) returns _ {
+    every row in rows { -1e290 <= row.outcome <= 1e290 }
+  }
+
+  if study_from(rows, treated, change) returns study {
+    prove every i, row in rows { observations.has_outcome(study, row) } by {
+      observations.row_is_kept(study, rows, treated, change, i)
     }
   }
 }

@@ -62,6 +62,11 @@ pub data Placebo { unit: Text, gaps: List<F64>, fit_error: F64, score: F64 }
 // Arranges rows, in any order, as a study. Every unit but `treated` becomes a donor, in order of
 // name. Each unit has to have exactly one row for each date that any unit has.
 pub fn study_from(rows: [Observation], treated: Str, change: Date) -> Study fails InputError {
+  claim never panics
+  claim terminates
+  claim succeeds == observations.are_complete(rows, treated)
+  claim if succeeds { observations.arranges(result, rows, treated, change) }
+
   observations.to_study(rows, treated, change)
 }
 
