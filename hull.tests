@@ -88,3 +88,106 @@ test "no mix is nearer, among points almost in a plane" (seed: u64, count: Count
 
   expect_nearest(rows[0], rows[1..])
 }
+
+// The condition above is on squares, so it misses an error in the last half of the digits, and one
+// far point loosens it for all the rest. These tests plant a mix, and compare the distances.
+fn expect_no_worse_than(planted: [F64], target: [F64], points: [List<F64>]) {
+  (found_miss, found_scale) = miss_and_scale(weights_for(target, points), target, points)
+  (planted_miss, planted_scale) = miss_and_scale(planted, target, points)
+  expect found_miss <= planted_miss + 1e-13 * (found_scale + planted_scale)
+}
+
+// Returns how far a mix is from the target, and the size of the numbers that went into that.
+fn miss_and_scale(weights: [F64], target: [F64], points: [List<F64>]) -> (F64, F64) {
+  var miss = 0.0, scale = 0.0
+  for t, value in mix(weights, points) {
+    miss = miss.hypot(value - target[t])
+    scale = scale.hypot(target[t])
+    for j, point in points { scale = scale.hypot(weights[j] * point[t]) }
+  }
+
+  (miss, scale)
+}
+
+fn mix(weights: [F64], points: [List<F64>]) -> List<F64> {
+  var mixed = List.filled(points[0].size, 0.0)
+  for j, point in points {
+    for t, value in point { mixed[t] += weights[j] * value }
+  }
+
+  mixed
+}
+
+// Returns weights whose sizes differ by up to this many digits.
+fn random_weights(edit rng: random.Rng, count: Size, digits: Digits) -> List<F64> {
+  amounts = List.filled_by(count, _ => (rng.float() + 0.1) * F64(0.1).powi(rng.below(digits + 1)))
+  amounts.map(amount => amount / amounts.sum())
+}
+
+test "a planted mix is matched, however small its parts" (seed: u64, count: Count, digits: Digits) {
+  var rng = random.new(seed)
+  points = List.filled_by(count, _ => List.filled_by(12, _ => rng.normal()))
+  planted = random_weights(edit rng, count, digits)
+  expect_no_worse_than(planted, mix(planted, points), points)
+}
+
+test "a planted mix is matched, among points almost in a plane" (seed: u64, count: Count) {
+  var rng = random.new(seed)
+  noise = F64(0.1).powi(rng.below(18))
+  points = List.filled_by(count, _ => {
+    (level, trend) = (rng.normal(), rng.normal())
+    List.filled_by(12, t => level + trend * F64(t) + rng.normal() * noise)
+  })
+
+  planted = random_weights(edit rng, count, 0)
+  expect_no_worse_than(planted, mix(planted, points), points)
+}
+
+test "a planted mix is matched, beside points that are far away" (seed: u64, count: Count) {
+  var rng = random.new(seed)
+  far = List.filled_by(3, _ => {
+    size = F64(10.0).powi(rng.below(200))
+    List.filled_by(12, _ => rng.normal() * size)
+  })
+
+  points = far + List.filled_by(count, _ => List.filled_by(12, _ => rng.normal()))
+  planted = List.filled(far.size, 0.0) + random_weights(edit rng, count, 0)
+  expect_no_worse_than(planted, mix(planted, points), points)
+}
+
+// No point is below the floor in the last dimension, so no mix beats one that's on it and right
+// above the target. The points that are off the floor are often nearer, and have to be dropped.
+test "a planted mix is matched, when the target is out of reach" (seed: u64, count: Count) {
+  var rng = random.new(seed)
+  floor = F64(0.1).powi(rng.below(12))
+  on_floor = List.filled_by(count, _ => List.filled_by(8, _ => rng.normal()) + [floor])
+  weights = random_weights(edit rng, count, 0)
+  target = mix(weights, on_floor)[..8] + [0.0]
+  above = List.filled_by(20, _ => {
+    target[..8].map(value => value + rng.normal() * 0.2) + [floor + rng.float() * 0.1]
+  })
+
+  expect_no_worse_than(List.filled(above.size, 0.0) + weights, target, above + on_floor)
+}
+
+test "a mix of a hundred points is found, among as many that aren't in it" {
+  var rng = random.new(1)
+  points = List.filled_by(200, _ => List.filled_by(240, _ => rng.normal()))
+  planted = List.filled(100, 0.0) + random_weights(edit rng, 100, 0)
+  expect are_near(weights_for(mix(planted, points), points), planted)
+}
+
+// A fit panics if the total is outside 0.25 to 2, so this asks for room to spare.
+test "the amounts have a usable total, at any size" (seed: u64, count: Count) {
+  var rng = random.new(seed)
+  size = 1 + rng.below(6)
+  noise = F64(0.1).powi(rng.below(19))
+  unit = [5e-324, 1e-310, 1.0, 1e270][rng.below(4)]
+  digits = rng.below(19)
+  rows = List.filled_by(count + 1, _ => {
+    scale = unit * F64(10.0).powi(rng.below(digits + 1))
+    List.filled_by(size, _ => scale * (F64(rng.below(3) - 1) + noise * F64(rng.below(3) - 1)))
+  })
+
+  expect 0.3 <= nearest_mix(rows[0], rows[1..].map(row => row[..])).sum() <= 1.5
+}
