@@ -23,7 +23,7 @@ table Extreme   | value: F64 {
 
 type Row = [Extreme; 3]
 
-// The proof of `fit` covers the calls that return, so this looks for a call that doesn't.
+// `fit` is proved to return unless the solver goes wrong, so this looks for a call where it does.
 test "numbers of wildly different sizes still get weights" (target: Row, first: Row, rest: [Row]) {
   rows = ([target, first] + rest).map(row => row.map(cell => cell.value))
   weights = fit(rows[0], rows[1..].map(row => row[..]))

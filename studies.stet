@@ -47,6 +47,8 @@ InputError is Shown {
 pub fn Study.earlier_count(self) -> Size { @dates.count(date => date < @change) }
 
 pub fn Study.validate(self) fails InputError {
+  claim never panics
+  claim terminates
   claim succeeds == @is_valid()
 
   for i in 1..@dates.size {
