@@ -35,7 +35,6 @@ pub fn outcomes(weights: [F64], donors: [[F64]]) -> List<F64> {
 
   var blended = List.filled(donors[0].size, 0.0)
   for j, donor in donors {
-    invariant blended.size == donors[0].size
     invariant every t, value in blended {
       identical(value, outcome_at(weights[..j], donors[..j], t)) and is_total(value)
     }

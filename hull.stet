@@ -34,8 +34,6 @@ pub fn nearest_mix(target: [F64], points: [[F64]]) -> List<F64> {
 
   var columns = List<List<F64>>()
   for j, offset in take offsets {
-    invariant columns.size == j
-    invariant every column in columns { column.size == target.size + 1 }
     invariant every column in columns { not (column[target.size] < 0.0) }
 
     columns.push(to_column(offset, target.size, distances[j], distances[nearest]))
@@ -88,10 +86,6 @@ fn nonnegative_least_squares(columns: [List<F64>], goal: [F64]) -> List<Member> 
   // in a circle, so a column gets only one try until the residual is shorter than it has ever been.
   while shortest > min_residual and untried_count > 0 {
     decreases (shortest_bits, untried_count)
-    invariant search.factors.height == goal.size and search.residual.size == goal.size
-    invariant search.factors.width() == search.members.size and was_tried.size == columns.size
-    invariant every member in search.members { member.column < columns.size }
-    invariant every member in search.members { member.amount > 0.0 }
 
     // The count never stops the search while there's a column left to try.
     invariant untried_count == was_tried.count(is_tried => not is_tried)

@@ -18,9 +18,7 @@ pub fn peak(values: [F64]) -> F64 {
   claim if are_finite(values) { identical(result, largest_size(values)) }
 
   var largest = 0.0
-  for at, value in values {
-    invariant if are_finite(values) { identical(largest, largest_size(values[..at])) }
-
+  for value in values {
     if value.abs() > largest { largest = value.abs() }
   }
 

@@ -10,12 +10,7 @@ pub fn to_study(rows: [Observation], treated: Str, change: Date) -> Study fails 
 
   dates = dates_of(rows)
   var donors = histories_of(rows, dates)
-  spec units = donors
   position = donors.find_where(unit => unit.name == treated) else fail :unknown_unit(treated)
-  prove every j in 0..units.size { j == position or units[j].name != treated }
-  prove every row in rows {
-    row.unit == treated or units.without(position).any(donor => donor.name == row.unit)
-  }
 
   Study { dates, change, treated: donors.remove(position), donors }
 }
@@ -173,9 +168,4 @@ pub proof fn row_is_kept(study: Study, rows: [Observation], treated: Str, change
   require are_complete(rows, treated), arranges(study, rows, treated, change), 0 <= at < rows.size
 
   claim has_outcome(study, rows[at])
-
-  spec row = rows[at]
-  prove every other in rows {
-    if other.unit == row.unit and other.date == row.date { identical(other.outcome, row.outcome) }
-  }
 }

@@ -34,7 +34,6 @@ pub proof fn later_data_never_moves_the_verdict(a: Study, b: Study, tolerance: F
       and (first.verdict is :poor_fit) == (second.verdict is :poor_fit)
   }
 
-  later_data_never_moves_the_blend(a, b, tolerance)
   if analyze(a, tolerance) returns first and analyze(b, tolerance) returns second {
     gaps_use_only_earlier_data(a, first)
     gaps_use_only_earlier_data(b, second)
@@ -104,12 +103,6 @@ proof fn one_placebo_is_right(a: Study, b: Study, j: Int, one: Placebo, other: P
   require figures.placebo_is_right(a, j, one), figures.placebo_is_right(b, j, other)
 
   claim identical(one, other)
-
-  prove identical(
-    a.donors.without(j).map(unit => a.before_change(unit)),
-    b.donors.without(j).map(unit => b.before_change(unit)),
-  )
-  prove identical(one.gaps, other.gaps)
 }
 
 // Whatever the fit error's formula, it can't hide a miss from the tolerance, or make one up. One
@@ -152,9 +145,7 @@ pub proof fn no_bad_row_is_analyzed(
   }
 
   if study_from(rows, treated, change) returns study {
-    prove every i, row in rows { observations.has_outcome(study, row) } by {
-      observations.row_is_kept(study, rows, treated, change, i)
-    }
+    prove every i, row in rows { observations.has_outcome(study, row) }
   }
 }
 

@@ -49,7 +49,6 @@ pub fn Factors.remove_column(edit self, position: Size) {
 
   // Each later column now has one entry below the diagonal, which a Givens rotation clears.
   for row in position..@r.size {
-    invariant every axis in @q { axis.size == @height }
     invariant every j, column in @r {
       column.size == if j < row { j + 1 } else { j + 2 }
     }

@@ -145,8 +145,6 @@ proof fn gap_is_finite(actual: F64, stand_in: F64) {
 
   claim (actual - stand_in).is_finite()
 
-  prove actual - stand_in <= 1e290 - stand_in
   prove 1e290 - stand_in <= F64(1e290) - F64(-2e307)
-  prove actual - stand_in >= -1e290 - stand_in
   prove -1e290 - stand_in >= F64(-1e290) - F64(2e307)
 }

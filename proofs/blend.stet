@@ -43,7 +43,6 @@ proof fn total_stays_finite(total: F64, weight: F64, outcome: F64) {
   spec part = weight * outcome
   prove -1e290 <= part <= 1e290
   sums_keep_order(total, 2e307, part, 1e290)
-  sums_keep_order(-2e307, total, -1e290, part)
 }
 
 proof fn sums_keep_order(a: F64, above_a: F64, b: F64, above_b: F64) {
@@ -53,7 +52,6 @@ proof fn sums_keep_order(a: F64, above_a: F64, b: F64, above_b: F64) {
   claim a + b <= above_a + above_b
 
   prove a + b <= above_a + b
-  prove above_a + b <= above_a + above_b
 }
 
 spec fn is_total(value: F64) -> Bool { -2e307 <= value <= 2e307 and not identical(value, -0.0) }

@@ -12,13 +12,9 @@ pub proof fn rms_is_bounded(values: [F64]) {
   if unit > 0.0 {
     squares_are_bounded(values, unit)
     spec mean = sum_of_squares(values, unit) / F64(values.size)
-    prove 1.0 <= sum_of_squares(values, unit) <= F64(values.size)
     prove 1.0 / F64(values.size) <= mean <= 1.0
     spec least = 1.0 / F64(values.size)
-    prove least >= 0.0
     roots_keep_order(least, mean)
-    prove 0.0 <= least.sqrt()
-    prove mean.sqrt() <= 1.0
     products_keep_order(unit, unit, mean.sqrt(), 1.0)
     prove every value in values { value.abs() * least.sqrt() <= unit * mean.sqrt() } by {
       products_keep_order(value.abs(), unit, least.sqrt(), mean.sqrt())
