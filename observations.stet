@@ -163,9 +163,3 @@ spec fn is_in(row: Observation, unit: History, dates: [Date]) -> Bool {
     date == row.date and identical(unit.outcomes[t], row.outcome)
   }
 }
-
-pub proof fn row_is_kept(study: Study, rows: [Observation], treated: Str, change: Date, at: Int) {
-  require are_complete(rows, treated), arranges(study, rows, treated, change), 0 <= at < rows.size
-
-  claim has_outcome(study, rows[at])
-}

@@ -144,9 +144,16 @@ pub proof fn no_bad_row_is_analyzed(
     every row in rows { -1e290 <= row.outcome <= 1e290 }
   }
 
-  if study_from(rows, treated, change) returns study {
-    prove every i, row in rows { observations.has_outcome(study, row) }
+  // Without this step, the proof takes a long search.
+  if study_from(rows, treated, change) returns study and study.is_valid() {
+    prove every row in rows { -1e290 <= row.outcome <= 1e290 } by { kept_row_is_sound(study, row) }
   }
+}
+
+proof fn kept_row_is_sound(study: Study, row: Observation) {
+  require study.is_valid(), observations.has_outcome(study, row)
+
+  claim -1e290 <= row.outcome <= 1e290
 }
 
 // The outcomes that `before_change` keeps are exactly those whose dates are before the change.

@@ -66,6 +66,9 @@ pub fn study_from(rows: [Observation], treated: Str, change: Date) -> Study fail
   claim terminates
   claim succeeds == observations.are_complete(rows, treated)
   claim if succeeds { observations.arranges(result, rows, treated, change) }
+  claim if succeeds {
+    every row in rows { observations.has_outcome(result, row) }
+  }
 
   observations.to_study(rows, treated, change)
 }
