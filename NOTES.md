@@ -16,6 +16,7 @@
 ## Other rules
 - The blend is fitted to the outcomes alone, with every earlier date counting equally. There's no offset, so a unit that's far above or below all of its donors gets a poor fit.
 - If donors have the same earlier history, the first that's listed gets their weight. `study_from` lists them by name.
+- Should the solver ever go wrong, so that its amounts can't be scaled into weights, `analyze` panics. It never falls back to a worse blend.
 - A poor fit still reports its blend and its earlier gaps, but no projection and no placebos.
 - The tolerance is compared with the error as it was computed, so a tolerance of 0 can refuse a fit that's perfect but for rounding. An infinite one accepts any fit.
 - In a score, an error below 1e-12 of the outcomes' size is taken to be rounding. If the later error is that small, the score is 0 and the unit ranks last. If only the earlier one is, the score divides by that threshold instead.

@@ -56,15 +56,28 @@ Both calls fail with an `InputError` that says what's wrong. A study needs risin
 Each donor takes one more fit, and the fits run on all cores. On four cores, with a year of daily history, 1,000 donors take about a second, and 3,000 about ten.
 
 ## What's proved
-These hold for every call of `analyze` that returns or fails:
-- No weight is negative, and the weights add up to one, within 1e-15 for each donor. That the solver's raw amounts are nonnegative, and fit to be scaled, is checked on every call.
-- Two studies with the same outcomes before the change get the same weights, to the last bit, whatever comes after.
-- There's an estimate exactly when the reported `fit_error` is within the tolerance.
-- The rank is out of all the donors and your unit. Its position counts your unit, and exactly those placebos whose reported score beats yours or ties it to nine digits.
-- A study is refused exactly when it lacks one of the things that it needs, above, or the tolerance is negative or NaN.
+`study_from` always ends, without a panic.
+- It refuses exactly those rows that have a repeat, a hole, or nothing for your unit.
+- Otherwise each row's outcome is in the study, under its own unit and date, and every outcome in the study came from such a row. A bad number gets as far as `analyze`, which refuses it.
+
+`analyze` has no index, size or integer that can go out of range, and its solver always ends. These hold for every call that passes the one check in the next section:
+- **Refusals.** A study is refused exactly when it lacks one of the things that it needs, above, or the tolerance is negative or NaN.
+- **Weights.** Each donor has one, under its own name. None is negative, and they add up to one, within 1e-15 for each donor.
+- **Later data.** Two studies with the same outcomes before the change get the same weights, earlier gaps and `fit_error`, to the last bit, whatever comes after. At the same tolerance, both get an estimate or neither does.
+- **Figures.** Each stand-in is the weighted sum of the donors' outcomes on its date, and each gap is the actual outcome less that, and is finite. `fit_error`, `total_gap`, `mean_gap` and `score` are worked out from those gaps as the table says, in floating point, with the score's allowance for rounding that's in NOTES.md.
+- **Tolerance.** There's an estimate exactly when `fit_error` is within the tolerance. With n earlier dates, no gap behind an estimate is more than √n times the tolerance, beyond rounding, and a poor fit always has a gap that's over it.
+- **The fit error's accuracy.** Its square is the mean squared gap, to within 1e-8 of the largest gap's square. That proof stops at a million earlier dates, and needs the largest gap to be between 1e-20 and 1e20.
+- **Placebos.** Each donor has one, under its own name. Its blend is fitted in the same way, to the other donors' outcomes before the change, and its figures follow from that blend. Neither your unit's outcomes nor the tolerance can change a placebo.
+- **Rank.** It's out of all the donors and your unit. Its position counts your unit, and exactly those placebos whose score beats yours or ties it to nine digits. No score is NaN.
+
+The proofs rely on Stet's own libraries, such as `math.exact_sum` for `total_gap`, and don't cover running out of memory. The claims are on the two functions in standin.stet and in proved.stet, and figures.stet defines the figures.
+
+## What's checked on every call
+The solver gives an amount of each donor, which is then scaled into a weight. A fit checks that the amounts add up to between 0.25 and 2, and panics if they don't, since it would otherwise have to guess a blend. That's the one call of `panic` that `stet add` mentions. No input is known to reach it.
 
 ## What's only tested
-- That the blend is the best one. Tests check the condition for an optimum on generated data, including ties and donors that are nearly alike.
-- The arithmetic of the gaps, `fit_error` and the scores, and that each placebo is the same analysis.
-- That a change which did nothing ranks first about as often as chance would have it.
-- `study_from`, and that calls finish without a panic.
+- That the blend is the best one. Tests check the condition for an optimum, and that a planted blend is matched to 13 digits. They include ties, donors that are nearly alike or far away, and a blend of a hundred.
+- That the solver's amounts pass the check above.
+- The accuracy of `fit_error` beyond the limits of its proof, and that `total_gap` doesn't overflow.
+- That a gap which is only rounding ranks last, and that a change which did nothing ranks first about as often as chance would have it.
+- That a refusal names the right problem, unit and date, and how a rank prints and becomes a `p_value()`.
