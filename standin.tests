@@ -199,3 +199,27 @@ test "an exact blend of units of very different sizes shows no effect" (seed: u6
   effect = effect_of(analyze(study, any_fit))
   expect effect.score == 0.0 and effect.rank.position == effect.rank.out_of
 }
+
+test "huge donors that nearly cancel don't cause a panic" {
+  study = study_of(3, [
+    [0.0, 0.0, 0.0, 5.0],
+    [-1.0, -1.0, -1.0, 0.0],
+    [0.0, -3e17, 0.0, 0.0],
+    [3e6, 3e17, 0.0, 0.0],
+    [-2999999000.0, 1000.0, 1000.0, 0.0],
+  ])
+
+  expect analyze(study, 1.0).verdict is :estimate(_)
+}
+
+test "huge donors that nearly cancel don't spoil a fit that one donor passes alone" {
+  study = study_of(3, [
+    [0.0, 0.0, 0.0, 5.0],
+    [0.0, 2.0, 0.0, 0.0],
+    [1e22, 0.0, 0.0, 0.0],
+    [-1e22, -1e16, -3e16, 0.0],
+    [0.0, 9.99999999998e17, 3e18, 0.0],
+  ])
+
+  expect analyze(study, 1.2).verdict is :estimate(_)
+}
