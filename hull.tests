@@ -2,8 +2,8 @@ import random
 
 fn weights_for(target: [F64], points: [List<F64>]) -> List<F64> {
   amounts = nearest_mix(target, points.map(point => point[..]))
-  expect amounts.all(amount => amount >= 0.0)
   total = amounts.sum()
+  expect amounts.all(amount => amount >= 0.0) and 0.3 <= total <= 1.5
   amounts.map(amount => amount / total)
 }
 
@@ -90,11 +90,12 @@ test "no mix is nearer, among points almost in a plane" (seed: u64, count: Count
 }
 
 // The condition above is on squares, so it misses an error in the last half of the digits, and one
-// far point loosens it for all the rest. These tests plant a mix, and compare the distances.
+// far point loosens it for all the rest. These tests plant a mix, and compare the distances. Only
+// the planted mix sets the room for rounding, or a bad answer could widen its own.
 fn expect_no_worse_than(planted: [F64], target: [F64], points: [List<F64>]) {
-  (found_miss, found_scale) = miss_and_scale(weights_for(target, points), target, points)
+  (found_miss, _) = miss_and_scale(weights_for(target, points), target, points)
   (planted_miss, planted_scale) = miss_and_scale(planted, target, points)
-  expect found_miss <= planted_miss + 1e-13 * (found_scale + planted_scale)
+  expect found_miss <= planted_miss + 2e-13 * planted_scale
 }
 
 // Returns how far a mix is from the target, and the size of the numbers that went into that.
@@ -153,6 +154,32 @@ test "a planted mix is matched, beside points that are far away" (seed: u64, cou
   points = far + List.filled_by(count, _ => List.filled_by(12, _ => rng.normal()))
   planted = List.filled(far.size, 0.0) + random_weights(edit rng, count, 0)
   expect_no_worse_than(planted, mix(planted, points), points)
+}
+
+// Returns points of up to 10^`digits` in size. Each all but cancels the one before it, and the last
+// leaves a little of `wanted`, so that they can make it only in enormous amounts.
+fn cancelling_points(edit rng: random.Rng, wanted: [F64], digits: Size) -> List<List<F64>> {
+  var points = List<List<F64>>(), direction = copy wanted
+  for _ in 0..rng.below(wanted.size) {
+    next = wanted.map(_ => rng.normal())
+    (size, part) = (F64(10.0).powi(rng.below(digits + 1)), F64(0.1).powi(rng.below(15)))
+    points.push(List.filled_by(wanted.size, t => size * (part * direction[t] - next[t])))
+    direction = next
+  }
+
+  size = F64(10.0).powi(rng.below(digits + 1))
+  points + [direction.map(value => value * size)]
+}
+
+test "more points never make the mix worse, even if they cancel each other" (seed: u64) {
+  var rng = random.new(seed)
+  for _ in 0..50 {
+    target = List.filled(1 + rng.below(6), 0.0)
+    near = List.filled_by(1 + rng.below(4), _ => target.map(_ => rng.normal()))
+    without_more = weights_for(target, near)
+    more = cancelling_points(edit rng, mix(without_more, near).map(value => -value), 40)
+    expect_no_worse_than(without_more + more.map(_ => 0.0), target, near + more)
+  }
 }
 
 // No point is below the floor in the last dimension, so no mix beats one that's on it and right
