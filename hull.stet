@@ -14,6 +14,9 @@ const min_residual = 1e-16
 // So is a slope that's below this fraction of the residual.
 const min_relative_slope = 1e-15
 
+// How far rounding may move a mix, for each unit of its columns' amounts.
+const rounding_per_amount = 1e-15
+
 // Returns an amount of each point, in proportion to its weight in the nearest mix. The amounts add
 // up to between a half and one, apart from rounding. An exact tie between points goes to the first.
 pub fn nearest_mix(target: [F64], points: [[F64]]) -> List<F64> {
@@ -93,9 +96,14 @@ fn nonnegative_least_squares(columns: [List<F64>], goal: [F64]) -> List<Member> 
     column = search.steepest(columns, was_tried, shortest * min_relative_slope) else break
     was_tried[column] = true
     untried_count -= 1
-    if not search.factors.add_column(columns[column]) { continue }
-    search.members.push(Member { column, amount: 0.0 })
-    search.settle(goal)
+    var next = copy search
+    if not next.factors.add_column(columns[column]) { continue }
+    next.members.push(Member { column, amount: 0.0 })
+    next.settle(goal)
+
+    // Columns that nearly cancel can take amounts so large that rounding loses more than they gain.
+    if next.worst_miss() > search.worst_miss() + rounding_per_amount { continue }
+    search = next
 
     length = lengths.length(search.residual)
     length_bits = length.bits()
@@ -107,6 +115,11 @@ fn nonnegative_least_squares(columns: [List<F64>], goal: [F64]) -> List<Member> 
   }
 
   take search.members
+}
+
+// Returns how far the mix may really be from the goal, since the residual leaves out its rounding.
+fn Search.worst_miss(self) -> F64 {
+  lengths.length(@residual) + @members.sum(member => member.amount) * rounding_per_amount
 }
 
 // Returns the untried column that shortens the residual fastest, if its slope is over `min_slope`.
