@@ -223,3 +223,9 @@ test "huge donors that nearly cancel don't spoil a fit that one donor passes alo
 
   expect analyze(study, 1.2).verdict is :estimate(_)
 }
+
+test "a donor that's too far away for any weight doesn't spoil the others' fit" {
+  study =
+    study_of(2, [[0.0, 0.0, 0.0], [0.0, 1e-40, 0.0], [-1e290, 0.0, 0.0], [1e-30, -1e-32, 0.0]])
+  expect analyze(study, 1e-40).verdict is :estimate(_)
+}
