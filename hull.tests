@@ -40,8 +40,9 @@ test "the unit of measure doesn't matter" {
 }
 
 test "a huge point doesn't spoil the fit, and can still be part of it" {
-  weights = weights_for([1.0, 5.0], [[0.0, 0.0], [4.0, 0.0], [0.0, 1e200]])
-  expect are_near([weights[0], weights[1], weights[2] * 1e200], [0.75, 0.25, 5.0])
+  huge = each(1e200, 1e307)
+  weights = weights_for([1.0, 5.0], [[0.0, 0.0], [4.0, 0.0], [0.0, huge]])
+  expect are_near([weights[0], weights[1], weights[2] * huge], [0.75, 0.25, 5.0])
 }
 
 // The distance is convex, so a mix is the nearest exactly when moving toward no point improves it.
@@ -156,6 +157,10 @@ test "a planted mix is matched, beside points that are far away" (seed: u64, cou
   expect_no_worse_than(planted, mix(planted, points), points)
 }
 
+fn expect_more_is_no_worse(target: [F64], points: [List<F64>], more: [List<F64>]) {
+  expect_no_worse_than(weights_for(target, points) + more.map(_ => 0.0), target, points + more)
+}
+
 // Returns points of up to 10^`digits` in size. Each all but cancels the one before it, and the last
 // leaves a little of `wanted`, so that they can make it only in enormous amounts.
 fn cancelling_points(edit rng: random.Rng, wanted: [F64], digits: Size) -> List<List<F64>> {
@@ -176,10 +181,22 @@ test "more points never make the mix worse, even if they cancel each other" (see
   for _ in 0..50 {
     target = List.filled(1 + rng.below(6), 0.0)
     near = List.filled_by(1 + rng.below(4), _ => target.map(_ => rng.normal()))
-    without_more = weights_for(target, near)
-    more = cancelling_points(edit rng, mix(without_more, near).map(value => -value), 40)
-    expect_no_worse_than(without_more + more.map(_ => 0.0), target, near + more)
+    miss = mix(weights_for(target, near), near)
+    expect_more_is_no_worse(target, near, cancelling_points(edit rng, miss.map(it => -it), 40))
   }
+}
+
+test "farther points never make the mix worse, whatever their sizes" (seed: u64, count: Count) {
+  var rng = random.new(seed)
+  size = 1 + rng.below(6)
+  rows = List.filled_by(count + 2, _ => {
+    scale = F64(10.0).powi(rng.below(580) - 290)
+    List.filled_by(size, _ => rng.normal() * scale)
+  })
+
+  target = rows[0]
+  points = rows[1..].sorted_by(point => lengths.length(lengths.difference(point, target)))
+  for at in 1..points.size { expect_more_is_no_worse(target, points[..at], points[at..]) }
 }
 
 // No point is below the floor in the last dimension, so no mix beats one that's on it and right
