@@ -16,6 +16,7 @@
 ## Other rules
 - The blend is fitted to the outcomes alone, with every earlier date counting equally. There's no offset, so a unit that's far above or below all of its donors gets a poor fit.
 - If donors have the same earlier history, the first that's listed gets their weight. `study_from` lists them by name.
+- A donor that's over 4e307 times as far from the unit as the nearest one gets no weight, since a float couldn't hold one that small accurately. Rule 3 is then about the other donors.
 - Should the solver ever go wrong, so that its amounts can't be scaled into weights, `analyze` panics. It never falls back to a worse blend.
 - A poor fit still reports its blend and its earlier gaps, but no projection and no placebos.
 - The tolerance is compared with the error as it was computed, so a tolerance of 0 can refuse a fit that's perfect but for rounding. An infinite one accepts any fit.

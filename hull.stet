@@ -63,6 +63,10 @@ fn to_column(take offset: List<F64>, size: Size, distance: F64, nearest: F64) ->
   offset.push(nearest)
   length = distance.hypot(nearest).abs()  // The prover doesn't know that it's never negative.
   for edit value in offset { value /= length }
+
+  // The point's weight would underflow, and the others' would still count on it. A column of zeros
+  // is never chosen.
+  if offset[size] < F64.smallest_normal() { offset.fill(0.0) }
   offset
 }
 
