@@ -125,6 +125,18 @@ test "rounding doesn't break a tie in the treated unit's favor" {
   expect "{effect_of(analyze(study, any_fit)).rank}" == "3/5"
 }
 
+test "nor does it when the gaps are cents and the outcomes are millions" {
+  // The treated unit and the outer two donors each miss by 20 or 40 cents on every date.
+  study = study_of(2, [
+    [2000000.9, 2000001.0, 2000001.1],
+    [2000000.1, 2000000.2, 2000000.3],
+    [2000000.3, 2000000.4, 2000000.5],
+    [2000000.7, 2000000.8, 2000000.9],
+  ])
+
+  expect "{effect_of(analyze(study, any_fit)).rank}" == "3/4"
+}
+
 test "units that are all zero tie" {
   effect = effect_of(analyze(study_of(1, [[0.0, 0.0], [0.0, 0.0], [0.0, 0.0]]), 0.0))
   expect effect.score == 0.0 and "{effect.rank}" == "3/3"
