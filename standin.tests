@@ -161,6 +161,7 @@ fn plain_root_mean_square(values: [F64]) -> F64 {
 fn is_close(a: F64, b: F64) -> Bool { (a - b).abs() <= 1e-9 * max(1.0, b.abs()) }
 
 type Count = Int where 1 <= it <= 12
+type Digits = Int where 0 <= it <= 9
 
 test "every figure follows from the data and the blend" (seed: u64, extra: Count, earlier: Count) {
   study = random_study(seed, extra + 1, earlier, 3)
@@ -182,6 +183,29 @@ test "every figure follows from the data and the blend" (seed: u64, extra: Count
   if report.fit_error > 1e-3 {  // A perfect fit's score has a test of its own.
     expect is_close(effect.score, plain_root_mean_square(gaps[earlier..]) / report.fit_error)
   }
+}
+
+// Outcomes in cents around 10^`digits`. After the change the units repeat their histories, `growth`
+// times as far apart, so that every gap grows by that factor, and every score is the same.
+fn tied_study(seed: u64, donor_count: Size, digits: Digits, growth: Count) -> Study {
+  var rng = random.new(seed)
+  earlier_count = donor_count + 10
+  levels = List.filled_by(2 * earlier_count, _ => Int(10).pow(digits + 2) + rng.below(1000))
+  study_of(earlier_count, List.filled_by(donor_count + 1, _ => {
+    earlier = List.filled_by(earlier_count, _ => rng.below(500))
+    cents = earlier + earlier.map(amount => amount * growth)
+    List.filled_by(cents.size, t => F64(levels[t] + cents[t]) / 100.0)
+  }))
+}
+
+test "ties count at any level, and so does a small lead" (seed: u64, n: Count, digits: Digits) {
+  var study = tied_study(seed, 3 * n, digits, each(1, 3))
+  tied = effect_of(analyze(study, any_fit))
+  expect tied.rank.position == tied.rank.out_of
+
+  start = study.earlier_count()
+  for t, period in tied.later { study.treated.outcomes[start + t] += period.gap * 0.001 }
+  expect effect_of(analyze(study, any_fit)).rank.position == 1
 }
 
 test "a placebo is the same analysis, with a donor in the treated unit's place" (seed: u64) {
