@@ -21,3 +21,4 @@
 - A poor fit still reports its blend and its earlier gaps, but no projection and no placebos.
 - The tolerance is compared with the error as it was computed, so a tolerance of 0 can refuse a fit that's perfect but for rounding. An infinite one accepts any fit.
 - In a score, an error below 1e-12 of the outcomes' size is taken to be rounding. If the later error is that small, the score is 0 and the unit ranks last. If only the earlier one is, the score divides by that threshold instead.
+- A larger error is taken to be uncertain by 1e-14 of the outcomes' size. `lowest_score` and `highest_score` are the score with both errors moved that far, against the unit and for it.

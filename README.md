@@ -46,7 +46,7 @@ Both calls fail with an `InputError` that says what's wrong. A study needs risin
 | `effect.later` | Like `earlier`, from the date of the change onward. `mean_gap` and `total_gap` sum it up. |
 | `effect.score` | The root mean square of the later gaps, divided by `fit_error`. Gaps in either direction count. |
 | `effect.placebos` | The gaps, fit error and score of each donor, with a stand-in made of the other donors. |
-| `effect.rank` | `position` out of `out_of`: how many units, yours included, scored at least as high as yours. `p_value()` divides them. |
+| `effect.rank` | `position` out of `out_of`: how many units, yours included, scored at least as high as yours. `p_value()` divides them. So that rounding can't break a tie, it compares `effect.lowest_score` with each placebo's `highest_score`. |
 
 - **An estimate isn't yet a finding, so look at its rank.** With 11 donors the best that it can be is 1/12, which a change that did nothing gets about one time in twelve.
 - **Date each week or month by its last day,** so that one which includes the change counts as after it.
@@ -64,11 +64,11 @@ Each donor takes one more fit, and the fits run on all cores. On four cores, wit
 - **Refusals.** A study is refused exactly when it lacks one of the things that it needs, above, or the tolerance is negative or NaN.
 - **Weights.** Each donor has one, under its own name. None is negative, and they add up to one, within 1e-15 for each donor.
 - **Later data.** Two studies with the same outcomes before the change get the same weights, earlier gaps and `fit_error`, to the last bit, whatever comes after. At the same tolerance, both get an estimate or neither does.
-- **Figures.** Each stand-in is the weighted sum of the donors' outcomes on its date, and each gap is the actual outcome less that, and is finite. `fit_error`, `total_gap`, `mean_gap` and `score` are worked out from those gaps as the table says, in floating point, with the score's allowance for rounding that's in NOTES.md.
+- **Figures.** Each stand-in is the weighted sum of the donors' outcomes on its date, and each gap is the actual outcome less that, and is finite. `fit_error`, `total_gap`, `mean_gap` and the scores are worked out from those gaps as the table says, in floating point, with the allowances for rounding that are in NOTES.md.
 - **Tolerance.** There's an estimate exactly when `fit_error` is within the tolerance. With n earlier dates, no gap behind an estimate is more than √n times the tolerance, beyond rounding, and a poor fit always has a gap that's over it.
 - **The fit error's accuracy.** Its square is the mean squared gap, to within 1e-8 of the largest gap's square. That proof stops at a million earlier dates, and needs the largest gap to be between 1e-20 and 1e20.
 - **Placebos.** Each donor has one, under its own name. Its blend is fitted in the same way, to the other donors' outcomes before the change, and its figures follow from that blend. Neither your unit's outcomes nor the tolerance can change a placebo.
-- **Rank.** It's out of all the donors and your unit. Its position counts your unit, and exactly those placebos whose score beats yours or ties it to nine digits. No score is NaN.
+- **Rank.** It's out of all the donors and your unit. Its position counts your unit, and exactly those placebos whose `highest_score` beats your `lowest_score` or ties it to nine digits. That includes every placebo whose `score` beats or ties yours. No score is NaN.
 
 The proofs rely on Stet's own libraries, such as `math.exact_sum` for `total_gap`, and don't cover running out of memory. The claims are on the two functions in standin.stet and in proved.stet, and figures.stet defines the figures.
 
@@ -79,5 +79,6 @@ The solver gives an amount of each donor, which is then scaled into a weight. A 
 - That the blend is the best one. Tests check the condition for an optimum, and that a planted blend is matched to 13 digits. They include ties, donors that are nearly alike or far away, and a blend of a hundred.
 - That the solver's amounts pass the check above.
 - The accuracy of `fit_error` beyond the limits of its proof, and that `total_gap` doesn't overflow.
+- That the allowance for rounding is wide enough to keep every tie, and narrow enough that a lead of a thousandth counts. Both are tested with outcomes of up to a billion times the gaps.
 - That a gap which is only rounding ranks last, and that a change which did nothing ranks first about as often as chance would have it.
 - That a refusal names the right problem, unit and date, and how a rank prints and becomes a `p_value()`.

@@ -18,20 +18,17 @@ pub spec fn earlier_is_right(study: Study, report: Report) -> Bool {
 // The later periods are the rest of the dates, and the effect sums up their gaps.
 pub spec fn effect_is_right(study: Study, report: Report, effect: Effect) -> Bool {
   weights = weights_of(report)
+  if weights.size != study.donors.size { return false }
+
   start = report.earlier.size
+  later_error = lengths.rms(gaps_of(effect.later))
+  size = trials.magnitude_of(study.treated.outcomes, outcomes_of(study.donors), weights)
   start + effect.later.size == study.dates.size
-    and weights.size == study.donors.size
     and (every t, period in effect.later { period_is_right(study, weights, start + t, period) })
-    and not effect.score.is_nan()
+    and effect.lowest_score <= effect.score
     and identical(effect.mean_gap, effect.total_gap / F64(effect.later.size))
-    and identical(
-      effect.score,
-      trials.score_of(
-        report.fit_error,
-        gaps_of(effect.later),
-        trials.magnitude_of(study.treated.outcomes, outcomes_of(study.donors), weights),
-      ),
-    )
+    and identical(effect.score, trials.score_of(report.fit_error, later_error, size))
+    and identical(effect.lowest_score, trials.lowest_score_of(report.fit_error, later_error, size))
 }
 
 // The placebo is donor `j`, set against a blend that's fitted to the other donors' outcomes before
@@ -64,15 +61,20 @@ spec fn has_figures_of(
       identical(gap, unit.outcomes[t] - blend.outcome_at(weights, outcomes_of(others), t))
     })
     and identical(placebo.fit_error, lengths.rms(placebo.gaps[..start]))
-    and identical(
-      placebo.score,
-      trials.score_of(
-        placebo.fit_error,
-        placebo.gaps[start..],
-        trials.magnitude_of(unit.outcomes, outcomes_of(others), weights),
-      ),
+    and has_scores_of(
+      placebo,
+      lengths.rms(placebo.gaps[start..]),
+      trials.magnitude_of(unit.outcomes, outcomes_of(others), weights),
     )
-    and not placebo.score.is_nan()
+}
+
+spec fn has_scores_of(placebo: Placebo, later_error: F64, size: F64) -> Bool {
+  identical(placebo.score, trials.score_of(placebo.fit_error, later_error, size))
+    and identical(
+      placebo.highest_score,
+      trials.highest_score_of(placebo.fit_error, later_error, size),
+    )
+    and placebo.score <= placebo.highest_score
 }
 
 pub spec fn period_is_right(study: Study, weights: [F64], t: Int, period: Period) -> Bool {
@@ -88,7 +90,7 @@ pub spec fn period_is_right(study: Study, weights: [F64], t: Int, period: Period
 }
 
 pub spec fn trial_is_right(study: Study, trial: Trial) -> Bool {
-  not trial.score.is_nan()
+  trial.lowest_score <= trial.score
     and trial.follows_from(
       study.treated.outcomes,
       outcomes_of(study.donors),

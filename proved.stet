@@ -174,3 +174,41 @@ proof fn sorted_dates_split(dates: [Date], change: Date) {
 
   if dates.size > 0 { sorted_dates_split(dates[..dates.size - 1], change) }
 }
+
+// Allowing for rounding can only cost the treated unit places. It's never put ahead of a placebo
+// whose reported score beats its own, or ties it to nine digits.
+pub proof fn no_rival_is_passed_over(study: Study, tolerance: F64) {
+  claim if analyze(study, tolerance) returns report and report.verdict is :estimate(effect) {
+    effect.rank.position > effect.placebos.count(placebo => rivals(placebo.score, effect.score))
+  }
+
+  if analyze(study, tolerance) returns report and report.verdict is :estimate(effect) {
+    doubt_only_adds_rivals(effect.placebos, effect.score, effect.lowest_score)
+  }
+}
+
+spec fn rivals(other: F64, score: F64) -> Bool { other >= score or score - other <= other * 1e-9 }
+
+proof fn doubt_only_adds_rivals(placebos: [Placebo], score: F64, lowest: F64) {
+  require lowest <= score, every placebo in placebos { placebo.score <= placebo.highest_score }
+
+  claim placebos.count(placebo => rivals(placebo.score, score))
+    <= placebos.map(placebo => placebo.highest_score).count(highest => rivals(highest, lowest))
+
+  if placebos.last() is some(last) {
+    doubt_only_adds_rivals(placebos[..placebos.size - 1], score, lowest)
+    a_rival_stays_one(last.score, last.highest_score, score, lowest)
+  }
+}
+
+proof fn a_rival_stays_one(other: F64, highest: F64, score: F64, lowest: F64) {
+  require other <= highest, lowest <= score
+
+  claim if rivals(other, score) { rivals(highest, lowest) }
+
+  if highest < lowest and rivals(other, score) {
+    prove lowest - highest <= score - highest
+    prove score - highest <= score - other
+    prove other * 1e-9 <= highest * 1e-9
+  }
+}

@@ -51,13 +51,15 @@ pub data Effect {
   mean_gap: F64,
   total_gap: F64,
   score: F64,  // The root mean square of the later gaps, over that of the earlier ones.
+  lowest_score: F64,  // The least that `score` might have been, but for rounding.
   placebos: List<Placebo>,  // One for each donor, in the study's order.
   rank: Rank,  // Where `score` stands among itself and the placebos' scores. First is highest.
 }
 
 // The analysis of a donor as if it had changed, with a stand-in made of the other donors. `gaps`
-// has one for each of the study's dates.
-pub data Placebo { unit: Text, gaps: List<F64>, fit_error: F64, score: F64 }
+// has one for each of the study's dates. `highest_score` is the most that `score` might have been,
+// but for rounding.
+pub data Placebo { unit: Text, gaps: List<F64>, fit_error: F64, score: F64, highest_score: F64 }
 
 // Arranges rows, in any order, as a study. Every unit but `treated` becomes a donor, in order of
 // name. Each unit has to have exactly one row for each date that any unit has.
@@ -109,7 +111,7 @@ pub fn analyze(study: Study, tolerance: F64) -> Report fails InputError {
 
   claim if succeeds and result.verdict is :estimate(effect) {
     effect.placebos.size == study.donors.size
-      and effect.rank.is_of(effect.score, effect.placebos.map(placebo => placebo.score))
+      and effect.rank.is_of(effect.lowest_score, effect.placebos.map(it => it.highest_score))
   }
 
   claim if succeeds and result.verdict is :estimate(effect) {
@@ -155,21 +157,24 @@ fn estimate_effect(study: Study, trial: Trial) -> Effect {
   claim identical(figures.gaps_of(result.later), trial.gaps[start..])
   claim identical(result.total_gap, math.exact_sum(result.later.map(period => period.gap)))
   claim identical(result.mean_gap, result.total_gap / F64(result.later.size))
-  claim identical(result.score, trial.score)
+  claim identical(result.score, trial.score) and identical(result.lowest_score, trial.lowest_score)
   claim result.placebos.size == study.donors.size
   claim every j, placebo in result.placebos { figures.placebo_is_right(study, j, placebo) }
 
-  claim result.rank.is_of(result.score, result.placebos.map(placebo => placebo.score))
+  claim result.rank.is_of(result.lowest_score, result.placebos.map(it => it.highest_score))
 
   later = periods(study, trial, study.earlier_count(), study.dates.size)
   total_gap = math.exact_sum(later.map(period => period.gap))
   placebos = run_placebos(study)
-  rank = ranks.rank(trial.score, placebos.map(placebo => placebo.score))
+
+  // Any doubt that rounding leaves goes to the placebos.
+  rank = ranks.rank(trial.lowest_score, placebos.map(placebo => placebo.highest_score))
   Effect {
     mean_gap: total_gap / F64(later.size),
     total_gap,
     later,
     score: trial.score,
+    lowest_score: trial.lowest_score,
     placebos,
     rank,
   }
@@ -207,6 +212,7 @@ fn run_placebo(study: Study, j: Size, earlier_count: Size) -> Placebo {
     gaps: trial.gaps,
     fit_error: trial.fit_error,
     score: trial.score,
+    highest_score: trial.highest_score,
   }
 }
 

@@ -1,18 +1,26 @@
 // One unit set against its stand-in. The real change and each placebo go through the same steps.
+part proofs/trials
+
 import ./blend
 import ./lengths
 
 // An error below this fraction of the outcomes that went into it is taken to be rounding.
 const rounding_level = 1e-12
 
+// How far rounding may have moved a larger error, as a fraction of the same outcomes.
+const error_margin = 1e-14
+
 // `stand_in` and `gaps` cover every period, and `fit_error` only those before the change. `score`
-// is how many times larger the error is after the change than before it.
+// is how many times larger the error is after the change than before it. But for rounding, it
+// might have been anything from `lowest_score` to `highest_score`.
 pub data Trial {
   weights: List<F64>,
   stand_in: List<F64>,
   gaps: List<F64>,
   fit_error: F64,
   score: F64,
+  lowest_score: F64,
+  highest_score: F64,
 }
 
 pub fn Trial.covers(self, period_count: Size) -> Bool {
@@ -37,8 +45,8 @@ pub fn run(actual: [F64], donors: [[F64]], earlier_count: Size) -> Trial {
 
   claim result.follows_from(actual, donors, earlier_count)
 
-  // A NaN would lose every comparison, and so would rank first.
-  claim not result.score.is_nan()
+  // This also rules out a NaN, which would lose every comparison, and so would rank first.
+  claim result.lowest_score <= result.score <= result.highest_score
 
   weights = blend.fit(actual[..earlier_count], donors.map(donor => donor[..earlier_count]))
   stand_in = blend.outcomes(weights, donors)
@@ -49,8 +57,18 @@ pub fn run(actual: [F64], donors: [[F64]], earlier_count: Size) -> Trial {
   later_error = lengths.root_mean_square(gaps[earlier_count..])
   proof lengths.rms_is_bounded(gaps[..earlier_count])
   proof lengths.rms_is_bounded(gaps[earlier_count..])
-  score = error_ratio(fit_error, later_error, rounding_error(actual, donors, weights))
-  Trial { weights, stand_in, gaps, fit_error, score }
+  size = outcome_size(actual, donors, weights)
+  proof scores_are_in_order(fit_error, later_error, size)
+  (rounding, margin) = (size * rounding_level, size * error_margin)
+  Trial {
+    weights,
+    stand_in,
+    gaps,
+    fit_error,
+    score: error_ratio(fit_error, later_error, rounding),
+    lowest_score: error_ratio(fit_error + margin, later_error - margin, rounding),
+    highest_score: error_ratio(fit_error - margin, later_error + margin, rounding),
+  }
 }
 
 // Pretends that the change was made to one donor, and builds its stand-in from the others.
@@ -69,7 +87,8 @@ pub fn run_placebo(donors: [[F64]], pretended: Size, earlier_count: Size) -> Tri
   spec histories = rest.map(donor => donor[..earlier_count])
   claim blend.fit(target, histories) returns _
     and identical(result.weights, blend.fit(target, histories))
-  claim result.follows_from(donors[pretended], rest, earlier_count) and not result.score.is_nan()
+  claim result.follows_from(donors[pretended], rest, earlier_count)
+  claim result.score <= result.highest_score
 
   var others = copy donors
   actual = others.remove(pretended)
@@ -83,24 +102,24 @@ fn error_ratio(fit_error: F64, later_error: F64, rounding: F64) -> F64 {
   if later_error <= rounding { 0.0 } else { later_error / max(fit_error, rounding) }
 }
 
-fn rounding_error(actual: [F64], donors: [[F64]], weights: [F64]) -> F64 {
+fn outcome_size(actual: [F64], donors: [[F64]], weights: [F64]) -> F64 {
   require weights.size == donors.size
 
   proved require blend.are_outcomes(actual), every donor in donors { blend.are_outcomes(donor) }
   proved require blend.are_weights(weights)
 
-  claim identical(result, magnitude_of(actual, donors, weights) * 1e-12)
-  claim result >= 0.0
+  claim identical(result, magnitude_of(actual, donors, weights))
+  claim result >= 0.0 and not identical(result, -0.0)
 
   var magnitude = lengths.peak(actual)
   for j, weight in weights {
-    invariant magnitude >= 0.0
+    invariant magnitude >= 0.0 and not identical(magnitude, -0.0)
     invariant identical(magnitude, magnitude_of(actual, donors[..j], weights[..j]))
 
     if weight > 0.0 { magnitude += weight * lengths.peak(donors[j]) }
   }
 
-  magnitude * rounding_level
+  magnitude
 }
 
 // Every figure is what the outcomes and the weights make it.
@@ -115,15 +134,26 @@ pub spec fn Trial.follows_from(self, actual: [F64], donors: [[F64]], earlier_cou
     })
     and lengths.are_finite(@gaps)
     and identical(@fit_error, lengths.rms(@gaps[..earlier_count]))
-    and identical(
-      @score,
-      score_of(@fit_error, @gaps[earlier_count..], magnitude_of(actual, donors, @weights)),
-    )
+    and @has_scores_of(lengths.rms(@gaps[earlier_count..]), magnitude_of(actual, donors, @weights))
 }
 
-pub spec fn score_of(fit_error: F64, later_gaps: [F64], magnitude: F64) -> F64 {
-  if lengths.rms(later_gaps) <= magnitude * 1e-12 { return 0.0 }
-  lengths.rms(later_gaps) / max(fit_error, magnitude * 1e-12)
+spec fn Trial.has_scores_of(self, later_error: F64, magnitude: F64) -> Bool {
+  identical(@score, score_of(@fit_error, later_error, magnitude))
+    and identical(@lowest_score, lowest_score_of(@fit_error, later_error, magnitude))
+    and identical(@highest_score, highest_score_of(@fit_error, later_error, magnitude))
+}
+
+pub spec fn score_of(fit_error: F64, later_error: F64, magnitude: F64) -> F64 {
+  if later_error <= magnitude * 1e-12 { return 0.0 }
+  later_error / max(fit_error, magnitude * 1e-12)
+}
+
+pub spec fn lowest_score_of(fit_error: F64, later_error: F64, magnitude: F64) -> F64 {
+  score_of(fit_error + magnitude * 1e-14, later_error - magnitude * 1e-14, magnitude)
+}
+
+pub spec fn highest_score_of(fit_error: F64, later_error: F64, magnitude: F64) -> F64 {
+  score_of(fit_error - magnitude * 1e-14, later_error + magnitude * 1e-14, magnitude)
 }
 
 // The size of the outcomes that go into a unit's gaps.

@@ -1,0 +1,46 @@
+// Why a score lies between its lowest and its highest.
+part of trials
+
+proof fn scores_are_in_order(fit_error: F64, later_error: F64, size: F64) {
+  require fit_error >= 0.0, fit_error.is_finite(), later_error >= 0.0, later_error.is_finite()
+  require size >= 0.0, not identical(size, -0.0)
+
+  claim lowest_score_of(fit_error, later_error, size) <= score_of(fit_error, later_error, size)
+  claim score_of(fit_error, later_error, size) <= highest_score_of(fit_error, later_error, size)
+
+  if size.is_finite() {
+    spec margin = size * 1e-14
+    spec rounding = size * 1e-12
+    prove 0.0 <= margin and margin.is_finite() and 0.0 <= rounding and rounding.is_finite()
+    prove later_error - margin <= later_error <= later_error + margin
+    prove fit_error - margin <= fit_error <= fit_error + margin
+    if later_error - margin > rounding {
+      quotients_keep_order(
+        later_error - margin,
+        later_error,
+        max(fit_error + margin, rounding),
+        max(fit_error, rounding),
+      )
+    }
+
+    if later_error > rounding {
+      quotients_keep_order(
+        later_error,
+        later_error + margin,
+        max(fit_error, rounding),
+        max(fit_error - margin, rounding),
+      )
+    }
+  }
+}
+
+proof fn quotients_keep_order(top: F64, larger_top: F64, bottom: F64, smaller_bottom: F64) {
+  require 0.0 < top <= larger_top, top.is_finite()
+  require 0.0 <= smaller_bottom <= bottom, smaller_bottom.is_finite()
+  require not identical(bottom, -0.0), not identical(smaller_bottom, -0.0)
+
+  claim 0.0 <= top / bottom <= larger_top / smaller_bottom
+
+  prove top / bottom <= top / smaller_bottom
+  prove top / smaller_bottom <= larger_top / smaller_bottom
+}
