@@ -8,7 +8,12 @@ const true_effect = 50.0
 
 // Every unit follows `trend_count` shared trends in its own proportions, with noise. More trends
 // put more donors in each blend, which is what makes a fit slow.
-fn make_study(donor_count: Size, earlier_count: Size, trend_count: Size) -> Study {
+fn make_study(
+  donor_count: Size,
+  earlier_count: Size,
+  trend_count: Size,
+  noise: F64 = 1.0,
+) -> Study {
   var rng = random.new(1)
   first = Date.of(2020, 1, 1) else panic("that's a date")
   dates = List.filled_by(earlier_count + 90, t => first.plus_days(t) else panic("it's in range"))
@@ -17,7 +22,7 @@ fn make_study(donor_count: Size, earlier_count: Size, trend_count: Size) -> Stud
     loadings = List.filled_by(trend_count, _ => rng.normal())
     History {
       name: "store {j}",
-      outcomes: trends.map(trend => 100.0 + math.dot(loadings, trend) + rng.normal()),
+      outcomes: trends.map(trend => 100.0 + math.dot(loadings, trend) + rng.normal() * noise),
     }
   })
 
@@ -37,7 +42,24 @@ fn finds_the_effect(donor_count: Size, earlier_count: Size, trend_count: Size) -
     and effect.rank.out_of == donor_count + 1
 }
 
+fn time_to_analyze(study: Study) -> Duration {
+  start = Clock.monotonic()
+  _ = standin.analyze(study, F64.infinity())
+  Clock.monotonic() - start
+}
+
+// Data with little or no noise has nothing more to fit, so it shouldn't take longer. The factor of
+// three is room for a busy machine.
+fn clean_data_is_as_quick(trend_count: Size, noise: F64) -> Bool {
+  usual = time_to_analyze(make_study(1500, 60, trend_count))
+  clean = time_to_analyze(make_study(1500, 60, trend_count, noise))
+  Console.print("{trend_count} trends, noise of {noise}: {clean}, and {usual} with noise of 1")
+  clean < usual * 3
+}
+
 fn main() -> u8 {
   sizes = [(100, 104, 5), (1000, 365, 5), (300, 730, 100), (20, 100_000, 5)]
-  if sizes.all(((donors, days, trends)) => finds_the_effect(donors, days, trends)) { 0 } else { 1 }
+  passed = sizes.all(((donors, days, trends)) => finds_the_effect(donors, days, trends))
+    and clean_data_is_as_quick(5, 0.0)
+  if passed { 0 } else { 1 }
 }
