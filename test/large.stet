@@ -50,16 +50,17 @@ fn time_to_analyze(study: Study) -> Duration {
 
 // Data with little or no noise has nothing more to fit, so it shouldn't take longer. The factor of
 // three is room for a busy machine.
-fn clean_data_is_as_quick(trend_count: Size, noise: F64) -> Bool {
+fn clean_data_is_as_quick(trend_count: Size) -> Bool {
   usual = time_to_analyze(make_study(1500, 60, trend_count))
-  clean = time_to_analyze(make_study(1500, 60, trend_count, noise))
-  Console.print("{trend_count} trends, noise of {noise}: {clean}, and {usual} with noise of 1")
-  clean < usual * 3
+  times =
+    [1e-13, 1e-15, 0.0].map(noise => time_to_analyze(make_study(1500, 60, trend_count, noise)))
+  Console.print("{trend_count} trends: {usual} with noise, and {times} with little or none")
+  times.all(clean => clean < usual * 3)
 }
 
 fn main() -> u8 {
   sizes = [(100, 104, 5), (1000, 365, 5), (300, 730, 100), (20, 100_000, 5)]
   passed = sizes.all(((donors, days, trends)) => finds_the_effect(donors, days, trends))
-    and clean_data_is_as_quick(5, 0.0)
+    and [2, 5, 6].all(trends => clean_data_is_as_quick(trends))
   if passed { 0 } else { 1 }
 }
