@@ -11,8 +11,9 @@ import ./qr
 // The columns and the goal have length 1, so a residual this short is only rounding error.
 const min_residual = 1e-16
 
-// So is a slope that's below this fraction of the residual.
-const min_relative_slope = 1e-15
+// So is a slope that's below this fraction of the residual. A steeper column is far enough from the
+// members to be added. With a lower limit, every column might be chosen in turn only to be refused.
+const min_relative_slope = qr.min_independence
 
 // How far rounding may move a mix, for each unit of its columns' amounts.
 const rounding_per_amount = 1e-15

@@ -4,7 +4,7 @@
 import math
 
 // A column of length 1 that's nearer than this to the span of the others adds only rounding error.
-const min_independence = 1e-14
+pub const min_independence = 1e-14
 
 // `q` holds orthonormal vectors, and `r` the columns of an upper triangle, so that column j of the
 // matrix is the sum of r[j][i] * q[i]. Each column of the matrix has `height` entries.
