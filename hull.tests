@@ -32,6 +32,19 @@ test "of two equal points, the first is used" {
   expect are_near(weights_for([1.0], [[0.0], [0.0], [4.0], [4.0]]), [0.75, 0.0, 0.25, 0.0])
 }
 
+test "a copy of an earlier point never gets a weight" (seed: u64, count: Count) {
+  var rng = random.new(seed)
+  size = 1 + rng.below(8)
+  rows = List.filled_by(count + 1, _ => List.filled_by(size, _ => F64(rng.below(40)) / 10.0))
+  expect weights_for(rows[0], rows[1..] + rows[1..])[count..].all(weight => weight == 0.0)
+}
+
+test "the member that's dropped is the first to reach zero" {
+  members = [1.0, 3.0, 1.0, 1.0].map(amount => Member { column: 0, amount })
+  expect first_to_reach_zero(members, [-1.0, -1.0, -3.0, 0.0]) == (2, 0.25)
+  expect first_to_reach_zero(members, [2.0, -1.0, 0.5, 0.0]) == (1, 0.75)
+}
+
 test "the unit of measure doesn't matter" {
   unit = each(1e-300, 1e-20, 1e20, 1e280)
   weights =
