@@ -2,8 +2,9 @@
 
 ## Open questions about the spec
 - **What does the tolerance measure?** Here it limits the root mean square of the gaps before the change, in the outcome's own units. A fit that equals it passes.
-- **Which units are compared?** Here it's the changed unit and every donor, however well each one fits. The tolerance doesn't filter the placebos, so it can't be tuned to get a better rank.
-- **May a placebo's blend use the changed unit?** Here it may not, since that would leak the real effect into the placebos. Some published studies allow it.
+- **Which units are compared?** Here it's the changed unit and every donor, however well each one fits. The tolerance doesn't filter the placebos, so it can't be tuned to get a better rank. But only a unit that fits well gets a rank at all, and a good fit raises its score. In simulations with 11 donors, 12 earlier dates and no real effect, 10% of units ranked first, and 19% of those that passed a tolerance which refused three in five. 1/12 is 8%. The alternative is to compare only the placebos that pass the tolerance too.
+- **May a placebo's blend use the changed unit?** Here it may not, since that would leak the real effect into the placebos. The price is that a placebo has one donor fewer, and so fits worse. With two donors, a change that did nothing ranked first 53% of the time, where 1/3 is reported. Some published studies allow it, which treats every unit alike.
+- **Is a gap below 1e-12 of the outcomes ever real?** Here it's taken to be rounding, as for a cent in ten billion. A placebo with such gaps scores 0, so it doesn't count against a unit whose gaps are just above that. The alternative is a lower threshold, which would sometimes rank units by their rounding.
 
 ## Rules that must always hold
 1. No donor has a negative weight, and the weights add up to one, within rounding.

@@ -49,6 +49,7 @@ Both calls fail with an `InputError` that says what's wrong. A study needs risin
 | `effect.rank` | `position` out of `out_of`: how many units, yours included, scored at least as high as yours. `p_value()` divides them. So that rounding can't break a tie, it compares `effect.lowest_score` with each placebo's `highest_score`. |
 
 - **An estimate isn't yet a finding, so look at its rank.** With 11 donors the best that it can be is 1/12, which a change that did nothing gets about one time in twelve.
+- **`p_value()` can flatter your unit,** if there are few donors, or if a fit like yours would often have missed the tolerance. NOTES.md has the figures.
 - **Date each week or month by its last day,** so that one which includes the change counts as after it.
 - **Give it a long earlier history.** With few dates and many donors, several blends may fit perfectly by chance and disagree about the future. You get one of them.
 - **Leave out donors that the change touched,** such as a neighbor that lost customers to it.
@@ -76,9 +77,10 @@ The proofs rely on Stet's own libraries, such as `math.exact_sum` for `total_gap
 The solver gives an amount of each donor, which is then scaled into a weight. A fit checks that the amounts add up to between 0.25 and 2, and panics if they don't, since it would otherwise have to guess a blend. That's the one call of `panic` that `stet add` mentions. No input is known to reach it.
 
 ## What's only tested
-- That the blend is the best one. Tests check the condition for an optimum, and that a planted blend is matched to 13 digits. They include ties, donors that are nearly alike or far away, and a blend of a hundred.
+- That the blend is the best one. Tests check the condition for an optimum, and that a planted blend is matched to 13 digits. They include ties, donors that are nearly alike, far away or cancel each other, and a blend of a hundred. The claims alone would allow any weights that are worked out from the earlier history.
 - That the solver's amounts pass the check above.
 - The accuracy of `fit_error` beyond the limits of its proof, and that `total_gap` doesn't overflow.
 - That the allowance for rounding is wide enough to keep every tie, and narrow enough that a lead of a thousandth counts. Both are tested with outcomes of up to a billion times the gaps.
-- That a gap which is only rounding ranks last, and that a change which did nothing ranks first about as often as chance would have it.
+- That a gap which is only rounding ranks last, and that a change which did nothing ranks first about as often as chance would have it, with nine donors and any fit accepted.
+- That data with little or no noise takes no longer.
 - That a refusal names the right problem, unit and date, and how a rank prints and becomes a `p_value()`.

@@ -1,5 +1,6 @@
 // What each figure in a report means, in terms of the study and the report's own blend. Only claims
-// use these, and they share no code with the analysis.
+// use these. The only code that they share with the analysis is `blend.fit`, so they don't say that
+// a blend is a good one.
 import ./blend
 import ./lengths
 import ./standin { Effect, Period, Placebo, Report }
