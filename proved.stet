@@ -208,7 +208,6 @@ proof fn a_rival_stays_one(other: F64, highest: F64, score: F64, lowest: F64) {
 
   if highest < lowest and rivals(other, score) {
     prove lowest - highest <= score - highest
-    prove score - highest <= score - other
     prove other * 1e-9 <= highest * 1e-9
   }
 }

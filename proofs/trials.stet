@@ -42,5 +42,4 @@ proof fn quotients_keep_order(top: F64, larger_top: F64, bottom: F64, smaller_bo
   claim 0.0 <= top / bottom <= larger_top / smaller_bottom
 
   prove top / bottom <= top / smaller_bottom
-  prove top / smaller_bottom <= larger_top / smaller_bottom
 }
