@@ -109,7 +109,7 @@ test "no mix is nearer, among points almost in a plane" (seed: u64, count: Count
 fn expect_no_worse_than(planted: [F64], target: [F64], points: [List<F64>]) {
   (found_miss, _) = miss_and_scale(weights_for(target, points), target, points)
   (planted_miss, planted_scale) = miss_and_scale(planted, target, points)
-  expect found_miss <= planted_miss + 2e-13 * planted_scale
+  expect found_miss <= planted_miss + 1e-13 * planted_scale
 }
 
 // Returns how far a mix is from the target, and the size of the numbers that went into that.
