@@ -1,25 +1,30 @@
 # Notes
 
 ## Open questions about the spec
-- **What does the tolerance measure?** Here it limits the root mean square of the gaps before the change, in the outcome's own units. A fit that equals it passes.
-- **Which units are compared?** Here it's the changed unit and every donor, however well each one fits. The tolerance doesn't filter the placebos, so it can't be tuned to get a better rank. But only a unit that fits well gets a rank at all, and a good fit raises its score. In simulations with 11 donors, 12 earlier dates and no real effect, 10% of units ranked first, and 19% of those that passed a tolerance which refused three in five. 1/12 is 8%. The alternative is to compare only the placebos that pass the tolerance too.
-- **May a placebo's blend use the changed unit?** Here it may not, since that would leak the real effect into the placebos. The price is that a placebo has one donor fewer, and so fits worse. With two donors, a change that did nothing ranked first 53% of the time, where 1/3 is reported. Some published studies allow it, which treats every unit alike.
-- **Is a gap below 1e-12 of the outcomes ever real?** Here it's taken to be rounding, as for a cent in ten billion. A placebo with such gaps scores 0, so it doesn't count against a unit whose gaps are just above that. The alternative is a lower threshold, which would sometimes rank units by their rounding.
+- **When shifting, may a donor's level turn its gaps into rounding?** Gaps below 1e-12 of the outcomes are rounding, and a donor's size mustn't matter. The two clash once a donor's level is some 1e12 times its gaps, and here the first wins. So a placebo at 1e9 whose later gaps are below 0.002 scores 0, and doesn't count against a small unit with the same gaps and a blend of small donors. The alternative is to count it, which would sometimes rank units by their rounding.
 
 ## Rules that must always hold
 1. No donor has a negative weight, and the weights add up to one, within rounding.
-2. Nothing that happened on or after the date of the change affects the blend.
-3. No other blend tracks the earlier history better, beyond rounding.
-4. I'm given no effect if the earlier fit misses my tolerance, and I'm always given one if it doesn't.
-5. The rank is an exact count of the units that look at least as unusual as mine, out of all that were compared. A tie never flatters my unit.
+2. Nothing that happened on or after the date of the change affects a weight, a factor or an offset.
+3. No other blend of the resized donors tracks the earlier history better, beyond rounding.
+4. I'm given no effect if the earlier fit misses my tolerance, and I'm always given one if it doesn't. The tolerance limits the root mean square of the earlier gaps, in my unit's own units, and a fit that equals it passes.
+5. The rank is an exact count of the units that look at least as unusual as mine, out of mine and every donor, however it fits. A tie never flatters my unit.
 6. Data with a hole, a repeat or a bad number in it is refused, and never patched up.
+7. No placebo's blend or sizing uses my unit, since that would leak the real effect into the placebos.
+8. Gaps below 1e-12 of the outcomes are rounding, as for a cent in ten billion. What resizing loses to rounding never passes for an effect, or breaks a tie in my favor, even when donors are a billion times my unit's size.
+9. A donor's size doesn't matter. Multiplying its whole history by a positive number when scaling, or adding a constant when shifting, leaves my fit error as it was, beyond rounding. Where each best blend is unique, the same goes for my weights, gaps and rank.
 
 ## Other rules
-- The blend is fitted to the outcomes alone, with every earlier date counting equally. There's no offset, so a unit that's far above or below all of its donors gets a poor fit.
+- **The rank can flatter my unit.** The tolerance doesn't filter the placebos, so it can't be tuned to get a better rank. But only a unit that fits well gets a rank at all, and a good fit raises its score. In simulations with 11 donors as they are, 12 earlier dates and no real effect, 10% of units ranked first, and 19% of those that passed a tolerance which refused three in five. 1/12 is 8%. A placebo also has one donor fewer, and so fits worse. With two donors, a change that did nothing ranked first 53% of the time, where 1/3 is reported.
+- The blend is fitted to the outcomes alone, with every earlier date counting equally.
+- The refusals for resizing come after all others, in this order: too few earlier dates, a unit that can't be scaled, and a unit that's out of range. Each names the first unit at fault, starting with mine.
 - If donors have the same earlier history, the first that's listed gets their weight. `study_from` lists them by name.
 - A donor that's over 4e307 times as far from the unit as the nearest one gets no weight, since a float couldn't hold one that small accurately. Rule 3 is then about the other donors.
 - Should the solver ever go wrong, so that its amounts can't be scaled into weights, `analyze` panics. It never falls back to a worse blend.
 - A poor fit still reports its blend and its earlier gaps, but no projection and no placebos.
 - The tolerance is compared with the error as it was computed, so a tolerance of 0 can refuse a fit that's perfect but for rounding. An infinite one accepts any fit.
 - In a score, an error below 1e-12 of the outcomes' size is taken to be rounding. If the later error is that small, the score is 0 and the unit ranks last. If only the earlier one is, the score divides by that threshold instead.
+- The outcomes' size is the unit's largest outcome, plus the weighted sum of the donors'. A donor's is multiplied by its factor, and the size of its offset is added, since shifting a donor down doesn't undo its rounding.
 - A larger error is taken to be uncertain by 1e-14 of the outcomes' size. `lowest_score` and `highest_score` are the score with both errors moved that far, against the unit and for it.
+- When shifting, `highest_score` never divides by the threshold, which grows with a donor's level. So a placebo that fits perfectly and then has real gaps always counts against my unit, and its `highest_score` is infinite.
+- When donors are resized, a stand-in's later total counts as zero, and gives no lift, unless its mean is over 1e-14 of the size of the donors' later outcomes.
