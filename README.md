@@ -44,8 +44,9 @@ Both calls fail with an `InputError` that says what's wrong. A study needs risin
 | `fit_error` | The root mean square of those gaps. This is what `tolerance` limits, in the outcome's own units. |
 | `verdict` | `:poor_fit`, or `:estimate(effect)` if the fit is within the tolerance. |
 | `effect.later` | Like `earlier`, from the date of the change onward. `mean_gap` and `total_gap` sum it up. |
+| `effect.lift` | `total_gap` over the stand-in's later total, so 0.1 means 10% more. It lets you read large and small units side by side. It's none if that total isn't above zero, or the quotient isn't finite. |
 | `effect.score` | The root mean square of the later gaps, divided by `fit_error`. Gaps in either direction count. |
-| `effect.placebos` | The gaps, fit error and score of each donor, with a stand-in made of the other donors. |
+| `effect.placebos` | The gaps, fit error, lift and score of each donor, with a stand-in made of the other donors. |
 | `effect.rank` | `position` out of `out_of`: how many units, yours included, scored at least as high as yours. `p_value()` divides them. So that rounding can't break a tie, it compares `effect.lowest_score` with each placebo's `highest_score`. |
 
 - **An estimate isn't yet a finding, so look at its rank.** With 11 donors the best that it can be is 1/12, which a change that did nothing gets about one time in twelve.

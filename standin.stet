@@ -50,6 +50,10 @@ pub data Effect {
   later: List<Period>,  // The dates from the change onward.
   mean_gap: F64,
   total_gap: F64,
+
+  // `total_gap` over the stand-in's later total, so 0.1 means 10% more. There's none if that total
+  // isn't above zero, or the quotient isn't finite.
+  lift: F64?,
   score: F64,  // The root mean square of the later gaps, over that of the earlier ones.
   lowest_score: F64,  // The least that `score` might have been, but for rounding.
   placebos: List<Placebo>,  // One for each donor, in the study's order.
@@ -58,8 +62,15 @@ pub data Effect {
 
 // The analysis of a donor as if it had changed, with a stand-in made of the other donors. `gaps`
 // has one for each of the study's dates. `highest_score` is the most that `score` might have been,
-// but for rounding.
-pub data Placebo { unit: Text, gaps: List<F64>, fit_error: F64, score: F64, highest_score: F64 }
+// but for rounding. `lift` is as for an Effect.
+pub data Placebo {
+  unit: Text,
+  gaps: List<F64>,
+  fit_error: F64,
+  lift: F64?,
+  score: F64,
+  highest_score: F64,
+}
 
 // Arranges rows, in any order, as a study. Every unit but `treated` becomes a donor, in order of
 // name. Each unit has to have exactly one row for each date that any unit has.
@@ -172,6 +183,7 @@ fn estimate_effect(study: Study, trial: Trial) -> Effect {
   Effect {
     mean_gap: total_gap / F64(later.size),
     total_gap,
+    lift: trial.lift,
     later,
     score: trial.score,
     lowest_score: trial.lowest_score,
@@ -211,6 +223,7 @@ fn run_placebo(study: Study, j: Size, earlier_count: Size) -> Placebo {
     unit: study.donors[j].name,
     gaps: trial.gaps,
     fit_error: trial.fit_error,
+    lift: trial.lift,
     score: trial.score,
     highest_score: trial.highest_score,
   }

@@ -265,3 +265,21 @@ test "a donor that's too far away for any weight doesn't spoil the others' fit" 
     study_of(2, [[0.0, 0.0, 0.0], [0.0, 1e-40, 0.0], [-1e290, 0.0, 0.0], [1e-30, -1e-32, 0.0]])
   expect analyze(study, 1e-40).verdict is :estimate(_)
 }
+
+test "the lift is the later gaps' total over the stand-in's, for the effect and each placebo" {
+  study = study_of(1, [[9.0, 30.0, 25.0], [5.0, 10.0, 40.0], [1.0, -5.0, 45.0]])
+  effect = effect_of(analyze(study, any_fit))
+  expect effect.lift == 0.1
+  expect effect.placebos.map(it => it.lift) == [0.25, -0.2]
+}
+
+test "there's no lift unless the stand-in's total is above zero and the quotient is finite" {
+  study = study_of(1, [[9.0, 1e290, 0.0], [5.0, each(0.0, -1.0, 1e-300), 0.0], [1.0, 2.0, -2.0]])
+  effect = effect_of(analyze(study, any_fit))
+  expect effect.lift is none and effect.placebos[0].lift is none
+}
+
+test "a stand-in's total that's tiny beside its outcomes still gives a lift" {
+  study = study_of(1, [[9.0, 1e16, 3.0, -1e16], [5.0, 1e16, 1.0, -1e16], [1.0, 0.0, 0.0, 0.0]])
+  expect effect_of(analyze(study, any_fit)).lift == 2.0
+}

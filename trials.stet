@@ -1,6 +1,7 @@
 // One unit set against its stand-in. The real change and each placebo go through the same steps.
 part proofs/trials
 
+import math
 import ./blend
 import ./lengths
 
@@ -21,6 +22,7 @@ pub data Trial {
   score: F64,
   lowest_score: F64,
   highest_score: F64,
+  lift: F64?,
 }
 
 pub fn Trial.covers(self, period_count: Size) -> Bool {
@@ -68,6 +70,7 @@ pub fn run(actual: [F64], donors: [[F64]], earlier_count: Size) -> Trial {
     score: error_ratio(fit_error, later_error, rounding),
     lowest_score: error_ratio(fit_error + margin, later_error - margin, rounding),
     highest_score: error_ratio(fit_error - margin, later_error + margin, rounding),
+    lift: lift(gaps[earlier_count..], stand_in[earlier_count..]),
   }
 }
 
@@ -100,6 +103,14 @@ fn error_ratio(fit_error: F64, later_error: F64, rounding: F64) -> F64 {
   claim if fit_error >= 0.0 and rounding >= 0.0 and later_error.is_finite() { not result.is_nan() }
 
   if later_error <= rounding { 0.0 } else { later_error / max(fit_error, rounding) }
+}
+
+fn lift(gaps: [F64], stand_in: [F64]) -> F64? {
+  claim is_lift_of(result, gaps, stand_in)
+
+  total = math.exact_sum(stand_in)
+  quotient = math.exact_sum(gaps) / total
+  if total > 0.0 and quotient.is_finite() { quotient } else { none }
 }
 
 fn outcome_size(actual: [F64], donors: [[F64]], weights: [F64]) -> F64 {
@@ -135,6 +146,17 @@ pub spec fn Trial.follows_from(self, actual: [F64], donors: [[F64]], earlier_cou
     and lengths.are_finite(@gaps)
     and identical(@fit_error, lengths.rms(@gaps[..earlier_count]))
     and @has_scores_of(lengths.rms(@gaps[earlier_count..]), magnitude_of(actual, donors, @weights))
+    and is_lift_of(@lift, @gaps[earlier_count..], @stand_in[earlier_count..])
+}
+
+// The gaps' total over the stand-in's, if that's above zero and the quotient is finite.
+pub spec fn is_lift_of(given: F64?, gaps: [F64], stand_in: [F64]) -> Bool {
+  (gap, total) = (math.exact_sum(gaps), math.exact_sum(stand_in))
+  if given is some(value) {
+    total > 0.0 and value.is_finite() and identical(value, gap / total)
+  } else {
+    not (total > 0.0 and (gap / total).is_finite())
+  }
 }
 
 spec fn Trial.has_scores_of(self, later_error: F64, magnitude: F64) -> Bool {
