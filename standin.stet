@@ -12,6 +12,7 @@ import ./blend
 import ./figures
 import ./observations
 import ./ranks
+import ./sizes
 import ./studies
 import ./trials { Trial }
 
@@ -24,6 +25,10 @@ pub type Study = studies.Study
 
 // The `outcome` of one `unit` on one `date`.
 pub type Observation = observations.Observation
+
+// How donors are brought to the size of the unit that they stand in for, by the means before the
+// change. They're left `:as_they_are`, or `:scaled` by a factor.
+pub type Sizing = sizes.Sizing
 
 pub type InputError = studies.InputError
 

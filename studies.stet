@@ -1,9 +1,15 @@
 // What the user supplies, and the checks that it has to pass.
 import time { Date }
+import ./sizes { Sizing }
 
 // The largest magnitude that an outcome may have. It leaves room to add up the gaps of any history
 // without overflowing an F64.
 const max_outcome = 1e290
+
+// The limits for resizing. They keep a factor between 1e-180 and 1e180, so that a resized outcome
+// is within `max_outcome`, whichever two units are compared.
+const max_to_resize = 1e90
+const min_mean_to_scale = 1e-90
 
 // One unit's outcomes, with one for each of the study's dates.
 pub data History { name: Text, outcomes: List<F64> }
@@ -24,6 +30,10 @@ pub type InputError =
   | unknown_unit(Text)
   | missing_outcome(unit: Text, date: Date)
   | repeated_outcome(unit: Text, date: Date)
+  | too_few_dates_to_resize
+  | negative_outcome(unit: Text, date: Date)
+  | all_zero(Text)
+  | too_extreme_to_resize(Text)
 
 InputError is Shown {
   fn text(self) -> Text {
@@ -39,6 +49,10 @@ InputError is Shown {
       :unknown_unit(unit) => "no unit is named {unit}"
       :missing_outcome(unit, date) => "{unit} has no outcome on {date}"
       :repeated_outcome(unit, date) => "{unit} has more than one outcome on {date}"
+      :too_few_dates_to_resize => "resizing needs at least two dates before the change"
+      :negative_outcome(unit, date) => "{unit} can't be scaled, as it's negative on {date}"
+      :all_zero(unit) => "{unit} can't be scaled, as it's always zero before the change"
+      :too_extreme_to_resize(unit) => "the outcomes of {unit} are too large or too small to resize"
     }
   }
 }
@@ -81,6 +95,64 @@ fn History.validate(self, dates: [Date]) fails InputError {
   for t, outcome in @outcomes {
     if outcome.is_nan() or outcome.abs() > max_outcome { fail :bad_outcome(@name, dates[t]) }
   }
+}
+
+// Checks what the placebos need as well, so that a refusal doesn't depend on the tolerance.
+pub fn Study.validate_sizing(self, sizing: Sizing) fails InputError {
+  proved require @is_valid()
+
+  claim never panics
+  claim terminates
+  claim succeeds == @allows(sizing)
+
+  if sizing is :as_they_are { return }
+  earlier_count = @earlier_count()
+
+  // With one date, every resized donor would fit perfectly.
+  if earlier_count < 2 { fail :too_few_dates_to_resize }
+  if sizing is :scaled {
+    @treated.validate_signs(@dates[..earlier_count])
+    for donor in @donors { donor.validate_signs(@dates[..earlier_count]) }
+  }
+
+  @treated.validate_range(sizing, earlier_count)
+  for donor in @donors { donor.validate_range(sizing, earlier_count) }
+}
+
+fn History.validate_signs(self, earlier_dates: [Date]) fails InputError {
+  require earlier_dates.size <= @outcomes.size
+
+  earlier = @outcomes[..earlier_dates.size]
+  if earlier.find_where(outcome => outcome < 0.0) is some(t) {
+    fail :negative_outcome(@name, earlier_dates[t])
+  }
+
+  if earlier.all(outcome => outcome == 0.0) { fail :all_zero(@name) }
+}
+
+fn History.validate_range(self, sizing: Sizing, earlier_count: Size) fails InputError {
+  require earlier_count <= @outcomes.size
+
+  mean = sizes.mean(@outcomes[..earlier_count])
+  lowest_mean = if sizing is :scaled { min_mean_to_scale } else { -max_to_resize }
+  is_in_range =
+    lowest_mean <= mean <= max_to_resize and @outcomes.all(it => it.abs() <= max_to_resize)
+  if not is_in_range { fail :too_extreme_to_resize(@name) }
+}
+
+pub spec fn Study.allows(self, sizing: Sizing) -> Bool {
+  sizing is :as_they_are
+    or (@dates.count(date => date < @change) >= 2
+      and @can_resize(@treated, sizing)
+      and every donor in @donors { @can_resize(donor, sizing) })
+}
+
+spec fn Study.can_resize(self, unit: History, sizing: Sizing) -> Bool {
+  earlier = @before_change(unit)
+  sizes.is_in_range(sizing, unit.outcomes, earlier.size)
+    and (sizing is not :scaled
+      or ((every outcome in earlier { outcome >= 0.0 })
+        and any outcome in earlier { outcome > 0.0 }))
 }
 
 pub spec fn Study.is_valid(self) -> Bool {

@@ -47,3 +47,40 @@ test "a bad number is refused, with its unit and date" {
   error = refusal(study) else panic("it's refused")
   expect "{error}" == "the outcome of donor 0 on 2026-03-03 isn't a number within ±1e290"
 }
+
+fn sizing_refusal(sizing: Sizing, earlier_count: Size, rows: [List<F64>]) -> Text {
+  study_of(earlier_count, rows).validate_sizing(sizing) catch e { return "{e}" }
+  "accepted"
+}
+
+test "resizing needs two earlier dates, and says so before anything about a unit" {
+  rows: List<List<F64>> = [[-1.0, 2.0], [0.0, 1.0], [1e290, 3.0]]
+  expect sizing_refusal(:scaled, 1, rows) == "resizing needs at least two dates before the change"
+  expect sizing_refusal(:as_they_are, 1, rows) == "accepted"
+}
+
+test "scaling refuses any unit that's negative or all zero, but only before the change" {
+  var rows: List<List<F64>> = [[1.0, -0.0, -3.0], [0.0, 1.0, 0.0], [2.0, 3.0, -4.0]]
+  expect sizing_refusal(:scaled, 2, rows) == "accepted"
+
+  rows[0][2] = 1e91  // The range is checked last.
+  (row, name) = each((0, "treated"), (1, "donor 0"), (2, "donor 1"))
+  rows[row] = [5.0, -1e-300, 1.0]
+  expect sizing_refusal(:scaled, 2, rows)
+    == "{name} can't be scaled, as it's negative on 2026-03-02"
+
+  rows[row] = [0.0, -0.0, 1.0]
+  expect sizing_refusal(:scaled, 2, rows)
+    == "{name} can't be scaled, as it's always zero before the change"
+}
+
+test "scaling refuses any unit that's out of range" {
+  var rows: List<List<F64>> = [[1e90, 1e90, -1e90], [0.0, 2e-90, 1e-300], [2.0, 3.0, 4.0]]
+  expect sizing_refusal(:scaled, 2, rows) == "accepted"
+
+  (row, name) = each((0, "treated"), (1, "donor 0"), (2, "donor 1"))
+  rows[row] = each([1.0, 1.1e90, 1.0], [1.0, 1.0, -1.1e90], [0.0, 1.9e-90, 1.0], [0.0, 5e-324, 1.0])
+  expect sizing_refusal(:scaled, 2, rows)
+    == "the outcomes of {name} are too large or too small to resize"
+  expect sizing_refusal(:as_they_are, 2, rows) == "accepted"
+}

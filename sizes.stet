@@ -1,0 +1,65 @@
+// Brings donors to the size of the unit that they stand in for.
+import math
+
+pub type Sizing = as_they_are | scaled
+
+// A donor's outcomes are multiplied by `factor`, and then `offset` is added.
+pub data Resizing { factor: F64, offset: F64 }
+
+// Returns what brings each donor's earlier mean to that of `target`, which is the unit's outcomes
+// before the change.
+pub fn resizings(sizing: Sizing, target: [F64], donors: [[F64]]) -> List<Resizing> {
+  require every donor in donors { target.size <= donor.size }
+
+  claim identical(result, resizings_of(sizing, target, donors))
+
+  if sizing is :as_they_are {
+    return List.filled(donors.size, Resizing { factor: 1.0, offset: 0.0 })
+  }
+
+  wanted = mean(target)
+  donors.map(donor => Resizing { factor: wanted / mean(donor[..target.size]), offset: 0.0 })
+}
+
+pub fn Resizing.apply(self, outcomes: [F64]) -> List<F64> {
+  outcomes.map(outcome => @factor * outcome + @offset)
+}
+
+// A running sum's rounding would grow with the history's length, and could pass for a gap.
+pub fn mean(values: [F64]) -> F64 {
+  claim identical(result, mean_of(values))
+
+  math.exact_sum(values) / F64(values.size)
+}
+
+pub spec fn mean_of(values: [F64]) -> F64 { math.exact_sum(values) / F64(values.size) }
+
+pub spec fn resizings_of(sizing: Sizing, target: [F64], donors: [[F64]]) -> [Resizing] {
+  donors.map(donor => resizing_of(sizing, target, donor.first_items(target.size)))
+}
+
+// `target` and `history` hold only the outcomes before the change.
+pub spec fn resizing_of(sizing: Sizing, target: [F64], history: [F64]) -> Resizing {
+  Resizing {
+    factor: if sizing is :scaled { mean_of(target) / mean_of(history) } else { 1.0 },
+    offset: 0.0,
+  }
+}
+
+// Each donor's outcomes, times its factor, plus its offset.
+pub spec fn resized(sizing: Sizing, target: [F64], donors: [[F64]]) -> [[F64]] {
+  if sizing is :as_they_are { return donors }
+  donors.map(donor => applied(resizing_of(sizing, target, donor.first_items(target.size)), donor))
+}
+
+pub spec fn applied(resizing: Resizing, outcomes: [F64]) -> [F64] {
+  outcomes.map(outcome => resizing.factor * outcome + resizing.offset)
+}
+
+pub spec fn is_in_range(sizing: Sizing, outcomes: [F64], earlier_count: Int) -> Bool {
+  sizing is :as_they_are
+    or (0 <= earlier_count <= outcomes.size
+      and (every outcome in outcomes { -1e90 <= outcome <= 1e90 })
+      and -1e90 <= mean_of(outcomes[..earlier_count]) <= 1e90
+      and (sizing is not :scaled or mean_of(outcomes[..earlier_count]) >= 1e-90))
+}
