@@ -1,71 +1,95 @@
 // What each figure in a report means, in terms of the study and the report's own blend. Only claims
-// use these. The only code that they share with the analysis is `blend.fit`, so they don't say that
-// a blend is a good one.
+// use these. The only code of ours that they share with the analysis is `blend.fit`, so they don't
+// say that a blend is a good one.
 import ./blend
 import ./lengths
-import ./standin { Effect, Period, Placebo, Report }
+import ./sizes { Sizing }
+import ./standin { Effect, Period, Placebo, Report, Share }
 import ./studies { History, Study }
 import ./trials { Trial }
 
+// Share `j` is that donor's, with the factor and offset that its earlier outcomes give it.
+pub spec fn share_is_right(study: Study, sizing: Sizing, j: Int, share: Share) -> Bool {
+  require 0 <= j < study.donors.size
+
+  donor = study.donors[j]
+  resizing =
+    sizes.resizing_of(sizing, study.before_change(study.treated), study.before_change(donor))
+  share.donor == donor.name
+    and identical(share.factor, resizing.factor)
+    and identical(share.offset, resizing.offset)
+}
+
 // The earlier periods are the dates before the change, and the fit error is that of their gaps.
-pub spec fn earlier_is_right(study: Study, report: Report) -> Bool {
+pub spec fn earlier_is_right(study: Study, sizing: Sizing, report: Report) -> Bool {
   report.earlier.size == study.dates.count(date => date < study.change)
     and (every t, period in report.earlier {
-      period_is_right(study, weights_of(report), t, period)
+      period_is_right(study, sizing, weights_of(report), t, period)
     })
     and identical(report.fit_error, lengths.rms(gaps_of(report.earlier)))
 }
 
 // The later periods are the rest of the dates, and the effect sums up their gaps.
-pub spec fn effect_is_right(study: Study, report: Report, effect: Effect) -> Bool {
+pub spec fn effect_is_right(study: Study, sizing: Sizing, report: Report, effect: Effect) -> Bool {
   weights = weights_of(report)
   if weights.size != study.donors.size { return false }
 
   start = report.earlier.size
   later_error = lengths.rms(gaps_of(effect.later))
-  size = trials.magnitude_of(study.treated.outcomes, outcomes_of(study.donors), weights)
+  donors = outcomes_of(study.donors)
+  resizings = sizes.resizings_of(sizing, study.before_change(study.treated), donors)
+  size = trials.magnitude_of(study.treated.outcomes, donors, resizings, weights)
   start + effect.later.size == study.dates.size
-    and (every t, period in effect.later { period_is_right(study, weights, start + t, period) })
+    and (every t, period in effect.later {
+      period_is_right(study, sizing, weights, start + t, period)
+    })
     and effect.lowest_score <= effect.score
     and identical(effect.mean_gap, effect.total_gap / F64(effect.later.size))
+    and trials.is_lift_of(effect.lift, gaps_of(effect.later), stand_ins_of(effect.later))
     and identical(effect.score, trials.score_of(report.fit_error, later_error, size))
     and identical(effect.lowest_score, trials.lowest_score_of(report.fit_error, later_error, size))
 }
 
 // The placebo is donor `j`, set against a blend that's fitted to the other donors' outcomes before
-// the change. Neither that donor nor the treated unit is in the blend.
-pub spec fn placebo_is_right(study: Study, j: Int, placebo: Placebo) -> Bool {
+// the change, resized to its own. Neither that donor nor the treated unit is in the blend.
+pub spec fn placebo_is_right(study: Study, sizing: Sizing, j: Int, placebo: Placebo) -> Bool {
   require 0 <= j < study.donors.size
 
   unit = study.donors[j]
   others = study.donors.without(j)
   target = study.before_change(unit)
-  histories = others.map(other => study.before_change(other))
+  histories = sizes.resized(sizing, target, others.map(other => study.before_change(other)))
   blend.fit(target, histories) returns _
-    and has_figures_of(study, placebo, unit, others, blend.fit(target, histories))
+    and has_figures_of(study, sizing, placebo, unit, others, blend.fit(target, histories))
 }
 
 spec fn has_figures_of(
   study: Study,
+  sizing: Sizing,
   placebo: Placebo,
   unit: History,
   others: [History],
   weights: [F64],
 ) -> Bool {
   start = study.dates.count(date => date < study.change)
-  placebo.unit == unit.name
-    and placebo.gaps.size == study.dates.size
+  is_complete = placebo.gaps.size == study.dates.size
     and unit.outcomes.size == study.dates.size
     and weights.size == others.size
-    and (every other in others { other.outcomes.size == study.dates.size })
-    and (every t, gap in placebo.gaps {
-      identical(gap, unit.outcomes[t] - blend.outcome_at(weights, outcomes_of(others), t))
-    })
+    and every other in others { other.outcomes.size == study.dates.size }
+  if not is_complete { return false }
+
+  donors = outcomes_of(others)
+  resizings = sizes.resizings_of(sizing, study.before_change(unit), donors)
+  resized = sizes.resized(sizing, study.before_change(unit), donors)
+  stand_in = range_list(0, study.dates.size).map(t => blend.outcome_at(weights, resized, t))
+  placebo.unit == unit.name
+    and (every t, gap in placebo.gaps { identical(gap, unit.outcomes[t] - stand_in[t]) })
+    and trials.is_lift_of(placebo.lift, placebo.gaps[start..], stand_in[start..])
     and identical(placebo.fit_error, lengths.rms(placebo.gaps[..start]))
     and has_scores_of(
       placebo,
       lengths.rms(placebo.gaps[start..]),
-      trials.magnitude_of(unit.outcomes, outcomes_of(others), weights),
+      trials.magnitude_of(unit.outcomes, donors, resizings, weights),
     )
 }
 
@@ -78,29 +102,39 @@ spec fn has_scores_of(placebo: Placebo, later_error: F64, size: F64) -> Bool {
     and placebo.score <= placebo.highest_score
 }
 
-pub spec fn period_is_right(study: Study, weights: [F64], t: Int, period: Period) -> Bool {
+pub spec fn period_is_right(
+  study: Study,
+  sizing: Sizing,
+  weights: [F64],
+  t: Int,
+  period: Period,
+) -> Bool {
+  resized = sizes.resized(sizing, study.before_change(study.treated), outcomes_of(study.donors))
   0 <= t < study.dates.size
     and t < study.treated.outcomes.size
     and weights.size == study.donors.size
     and (every donor in study.donors { t < donor.outcomes.size })
     and period.date == study.dates[t]
     and identical(period.actual, study.treated.outcomes[t])
-    and identical(period.stand_in, blend.outcome_at(weights, outcomes_of(study.donors), t))
+    and identical(period.stand_in, blend.outcome_at(weights, resized, t))
     and identical(period.gap, period.actual - period.stand_in)
     and period.gap.is_finite()
 }
 
-pub spec fn trial_is_right(study: Study, trial: Trial) -> Bool {
+pub spec fn trial_is_right(study: Study, sizing: Sizing, trial: Trial) -> Bool {
   trial.lowest_score <= trial.score
     and trial.follows_from(
       study.treated.outcomes,
       outcomes_of(study.donors),
       study.dates.count(date => date < study.change),
+      sizing,
     )
 }
 
 pub spec fn weights_of(report: Report) -> [F64] { report.blend.map(share => share.weight) }
 
 pub spec fn gaps_of(periods: [Period]) -> [F64] { periods.map(period => period.gap) }
+
+pub spec fn stand_ins_of(periods: [Period]) -> [F64] { periods.map(period => period.stand_in) }
 
 pub spec fn outcomes_of(units: [History]) -> [[F64]] { units.map(unit => unit.outcomes[..]) }

@@ -4,39 +4,49 @@ import ./blend
 import ./figures
 import ./lengths
 import ./observations
-import ./standin { Observation, Placebo, Report, Study, analyze, study_from }
+import ./sizes
+import ./standin { Observation, Placebo, Report, Sizing, Study, analyze, study_from }
 
-// Two studies that agree before the change get the same blend, to the last bit, whatever either
-// holds from that date onward, and however long it goes on.
-pub proof fn later_data_never_moves_the_blend(a: Study, b: Study, tolerance: F64) {
+// Two studies that agree before the change get the same weights, factors and offsets, to the last
+// bit, whatever either holds from that date onward, and however long it goes on.
+pub proof fn later_data_never_moves_the_blend(a: Study, b: Study, tolerance: F64, sizing: Sizing) {
   require identical(a.before_change(a.treated), b.before_change(b.treated))
   require identical(
     a.donors.map(donor => a.before_change(donor)),
     b.donors.map(donor => b.before_change(donor)),
   )
 
-  claim if analyze(a, tolerance) returns first and analyze(b, tolerance) returns second {
+  claim if analyze(a, tolerance, sizing) returns first
+      and analyze(b, tolerance, sizing) returns second {
     identical(first.blend.map(share => share.weight), second.blend.map(share => share.weight))
+      and identical(first.blend.map(share => share.factor), second.blend.map(share => share.factor))
+      and identical(first.blend.map(share => share.offset), second.blend.map(share => share.offset))
   }
 }
 
 // Nor can it move the earlier gaps or the fit error, or turn a poor fit into an estimate.
-pub proof fn later_data_never_moves_the_verdict(a: Study, b: Study, tolerance: F64) {
+pub proof fn later_data_never_moves_the_verdict(
+  a: Study,
+  b: Study,
+  tolerance: F64,
+  sizing: Sizing,
+) {
   require identical(a.before_change(a.treated), b.before_change(b.treated))
   require identical(
     a.donors.map(donor => a.before_change(donor)),
     b.donors.map(donor => b.before_change(donor)),
   )
 
-  claim if analyze(a, tolerance) returns first and analyze(b, tolerance) returns second {
+  claim if analyze(a, tolerance, sizing) returns first
+      and analyze(b, tolerance, sizing) returns second {
     identical(figures.gaps_of(first.earlier), figures.gaps_of(second.earlier))
       and identical(first.fit_error, second.fit_error)
       and (first.verdict is :poor_fit) == (second.verdict is :poor_fit)
   }
 
-  if analyze(a, tolerance) returns first and analyze(b, tolerance) returns second {
-    gaps_use_only_earlier_data(a, first)
-    gaps_use_only_earlier_data(b, second)
+  if analyze(a, tolerance, sizing) returns first and analyze(b, tolerance, sizing) returns second {
+    gaps_use_only_earlier_data(a, sizing, first)
+    gaps_use_only_earlier_data(b, sizing, second)
     prove first.earlier.size == second.earlier.size
     prove every t in 0..first.earlier.size {
       identical(first.earlier[t].gap, second.earlier[t].gap)
@@ -46,13 +56,14 @@ pub proof fn later_data_never_moves_the_verdict(a: Study, b: Study, tolerance: F
   }
 }
 
-proof fn gaps_use_only_earlier_data(study: Study, report: Report) {
+proof fn gaps_use_only_earlier_data(study: Study, sizing: Sizing, report: Report) {
   require study.is_valid(),
     report.blend.size == study.donors.size,
-    figures.earlier_is_right(study, report)
+    figures.earlier_is_right(study, sizing, report)
 
   spec actual = study.before_change(study.treated)
-  spec donors = study.donors.map(donor => study.before_change(donor))
+  spec donors = sizes.resized(sizing, actual, study.donors.map(donor => study.before_change(donor)))
+  spec whole = sizes.resized(sizing, actual, figures.outcomes_of(study.donors))
   spec weights = figures.weights_of(report)
   claim report.earlier.size == actual.size
   claim every t, period in report.earlier {
@@ -60,12 +71,9 @@ proof fn gaps_use_only_earlier_data(study: Study, report: Report) {
   }
 
   prove every t in 0..actual.size {
-    identical(
-      blend.outcome_at(weights, donors, t),
-      blend.outcome_at(weights, figures.outcomes_of(study.donors), t),
-    )
+    identical(blend.outcome_at(weights, donors, t), blend.outcome_at(weights, whole, t))
   } by {
-    blend.outcome_uses_one_period(weights, donors, figures.outcomes_of(study.donors), t)
+    blend.outcome_uses_one_period(weights, donors, whole, t)
   }
 }
 
@@ -75,40 +83,48 @@ pub proof fn placebos_ignore_the_treated_unit(
   b: Study,
   a_tolerance: F64,
   b_tolerance: F64,
+  sizing: Sizing,
 ) {
   require identical(a.dates, b.dates), a.change == b.change, identical(a.donors, b.donors)
 
-  claim if analyze(a, a_tolerance) returns first
-      and analyze(b, b_tolerance) returns second
+  claim if analyze(a, a_tolerance, sizing) returns first
+      and analyze(b, b_tolerance, sizing) returns second
       and first.verdict is :estimate(one)
       and second.verdict is :estimate(other) {
     identical(one.placebos, other.placebos)
   }
 
-  if analyze(a, a_tolerance) returns first
-      and analyze(b, b_tolerance) returns second
+  if analyze(a, a_tolerance, sizing) returns first
+      and analyze(b, b_tolerance, sizing) returns second
       and first.verdict is :estimate(one)
       and second.verdict is :estimate(other) {
     prove every j in 0..a.donors.size { identical(one.placebos[j], other.placebos[j]) } by {
-      one_placebo_is_right(a, b, j, one.placebos[j], other.placebos[j])
+      one_placebo_is_right(a, b, sizing, j, one.placebos[j], other.placebos[j])
     }
   }
 }
 
-proof fn one_placebo_is_right(a: Study, b: Study, j: Int, one: Placebo, other: Placebo) {
+proof fn one_placebo_is_right(
+  a: Study,
+  b: Study,
+  sizing: Sizing,
+  j: Int,
+  one: Placebo,
+  other: Placebo,
+) {
   require identical(a.dates, b.dates),
     a.change == b.change,
     identical(a.donors, b.donors),
     0 <= j < a.donors.size
-  require figures.placebo_is_right(a, j, one), figures.placebo_is_right(b, j, other)
+  require figures.placebo_is_right(a, sizing, j, one), figures.placebo_is_right(b, sizing, j, other)
 
   claim identical(one, other)
 }
 
 // Whatever the fit error's formula, it can't hide a miss from the tolerance, or make one up. One
 // gap among n dates gives an error of its size over √n, so no gap behind an estimate may be larger.
-pub proof fn the_verdict_answers_to_the_gaps(study: Study, tolerance: F64) {
-  claim if analyze(study, tolerance) returns report {
+pub proof fn the_verdict_answers_to_the_gaps(study: Study, tolerance: F64, sizing: Sizing) {
+  claim if analyze(study, tolerance, sizing) returns report {
     if report.verdict is :poor_fit {
       any period in report.earlier { period.gap.abs() > tolerance }
     } else {
@@ -118,13 +134,13 @@ pub proof fn the_verdict_answers_to_the_gaps(study: Study, tolerance: F64) {
     }
   }
 
-  claim if analyze(study, tolerance) returns report
+  claim if analyze(study, tolerance, sizing) returns report
       and report.earlier.size <= 1_000_000
       and 1e-20 <= lengths.largest_size(figures.gaps_of(report.earlier)) <= 1e20 {
     lengths.is_near_mean_square(report.fit_error, figures.gaps_of(report.earlier))
   }
 
-  if analyze(study, tolerance) returns report {
+  if analyze(study, tolerance, sizing) returns report {
     spec gaps = figures.gaps_of(report.earlier)
     lengths.rms_is_bounded(gaps)
     if gaps.size <= 1_000_000 and 1e-20 <= lengths.largest_size(gaps) <= 1e20 {
@@ -139,8 +155,10 @@ pub proof fn no_bad_row_is_analyzed(
   treated: Str,
   change: Date,
   tolerance: F64,
+  sizing: Sizing,
 ) {
-  claim if study_from(rows, treated, change) returns study and analyze(study, tolerance) returns _ {
+  claim if study_from(rows, treated, change) returns study
+      and analyze(study, tolerance, sizing) returns _ {
     every row in rows { -1e290 <= row.outcome <= 1e290 }
   }
 
@@ -177,12 +195,13 @@ proof fn sorted_dates_split(dates: [Date], change: Date) {
 
 // Allowing for rounding can only cost the treated unit places. It's never put ahead of a placebo
 // whose reported score beats its own, or ties it to nine digits.
-pub proof fn no_rival_is_passed_over(study: Study, tolerance: F64) {
-  claim if analyze(study, tolerance) returns report and report.verdict is :estimate(effect) {
+pub proof fn no_rival_is_passed_over(study: Study, tolerance: F64, sizing: Sizing) {
+  claim if analyze(study, tolerance, sizing) returns report
+      and report.verdict is :estimate(effect) {
     effect.rank.position > effect.placebos.count(placebo => rivals(placebo.score, effect.score))
   }
 
-  if analyze(study, tolerance) returns report and report.verdict is :estimate(effect) {
+  if analyze(study, tolerance, sizing) returns report and report.verdict is :estimate(effect) {
     doubt_only_adds_rivals(effect.placebos, effect.score, effect.lowest_score)
   }
 }

@@ -63,3 +63,5 @@ pub spec fn is_in_range(sizing: Sizing, outcomes: [F64], earlier_count: Int) -> 
       and -1e90 <= mean_of(outcomes[..earlier_count]) <= 1e90
       and (sizing is not :scaled or mean_of(outcomes[..earlier_count]) >= 1e-90))
 }
+
+pub spec fn Resizing.is_sound(self) -> Bool { 0.0 < @factor <= 1e181 and -1e91 <= @offset <= 1e91 }

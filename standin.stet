@@ -12,7 +12,7 @@ import ./blend
 import ./figures
 import ./observations
 import ./ranks
-import ./sizes
+import ./sizes { Resizing }
 import ./studies
 import ./trials { Trial }
 
@@ -42,7 +42,8 @@ pub data Report {
   verdict: Verdict,
 }
 
-pub data Share { donor: Text, weight: F64 }
+// The stand-in is the sum, over the donors, of `weight` × (`factor` × outcome + `offset`).
+pub data Share { donor: Text, weight: F64, factor: F64, offset: F64 }
 
 // The gap is the actual outcome minus the stand-in's.
 pub data Period { date: Date, actual: F64, stand_in: F64, gap: F64 }
@@ -92,9 +93,11 @@ pub fn study_from(rows: [Observation], treated: Str, change: Date) -> Study fail
 }
 
 // Builds a stand-in for the treated unit. If its `fit_error` is at most `tolerance`, this goes on
-// to estimate the effect, and to rank it among placebos.
-pub fn analyze(study: Study, tolerance: F64) -> Report fails InputError {
-  claim succeeds == (study.is_valid() and tolerance >= 0.0)
+// to estimate the effect, and to rank it among placebos. Only donors are resized, so every figure
+// is in the units of the unit that it's about.
+pub fn analyze(study: Study, tolerance: F64, sizing: Sizing = :as_they_are) -> Report
+    fails InputError {
+  claim succeeds == (study.is_valid() and study.allows(sizing) and tolerance >= 0.0)
   claim if succeeds {
     (result.verdict is :estimate(_)) == (result.fit_error <= tolerance)
   }
@@ -106,22 +109,21 @@ pub fn analyze(study: Study, tolerance: F64) -> Report fails InputError {
 
   // The weights are what `fit` makes of the outcomes before the change, and it sees nothing else.
   claim if succeeds {
-    identical(
+    trials.is_fit_to(
       result.blend.map(share => share.weight),
-      blend.fit(
-        study.before_change(study.treated),
-        study.donors.map(donor => study.before_change(donor)),
-      ),
+      sizing,
+      study.before_change(study.treated),
+      study.donors.map(donor => study.before_change(donor)),
     )
   }
 
   claim if succeeds {
-    every j, share in result.blend { share.donor == study.donors[j].name }
+    every j, share in result.blend { figures.share_is_right(study, sizing, j, share) }
   }
 
-  claim if succeeds { figures.earlier_is_right(study, result) }
+  claim if succeeds { figures.earlier_is_right(study, sizing, result) }
   claim if succeeds and result.verdict is :estimate(effect) {
-    figures.effect_is_right(study, result, effect)
+    figures.effect_is_right(study, sizing, result, effect)
       and identical(effect.total_gap, math.exact_sum(effect.later.map(period => period.gap)))
   }
 
@@ -131,57 +133,69 @@ pub fn analyze(study: Study, tolerance: F64) -> Report fails InputError {
   }
 
   claim if succeeds and result.verdict is :estimate(effect) {
-    every j, placebo in effect.placebos { figures.placebo_is_right(study, j, placebo) }
+    every j, placebo in effect.placebos { figures.placebo_is_right(study, sizing, j, placebo) }
   }
 
   if tolerance.is_nan() or tolerance < 0.0 { fail :bad_tolerance }
   study.validate()
+  study.validate_sizing(sizing)
 
   earlier_count = study.earlier_count()
   donors = study.donors.map(donor => donor.outcomes[..])
-  trial = trials.run(study.treated.outcomes, donors, earlier_count)
+  trial = trials.run(study.treated.outcomes, donors, earlier_count, sizing)
   Report {
-    blend: shares(study.donors, trial.weights),
+    blend: shares(study.donors, trial.weights, trial.resizings),
     earlier: periods(study, trial, 0, earlier_count),
     fit_error: trial.fit_error,
     verdict: if trial.fit_error <= tolerance {
-      :estimate(estimate_effect(study, trial))
+      :estimate(estimate_effect(study, sizing, trial))
     } else {
       :poor_fit
     },
   }
 }
 
-fn shares(donors: [History], weights: [F64]) -> List<Share> {
-  require weights.size == donors.size
+fn shares(donors: [History], weights: [F64], resizings: [Resizing]) -> List<Share> {
+  require weights.size == donors.size, resizings.size == donors.size
 
   claim identical(result.map(share => share.weight), weights)
   claim result.size == donors.size and every j, share in result { share.donor == donors[j].name }
+  claim every j, share in result {
+    identical(share.factor, resizings[j].factor) and identical(share.offset, resizings[j].offset)
+  }
 
-  List.filled_by(donors.size, j => Share { donor: donors[j].name, weight: weights[j] })
+  List.filled_by(donors.size, j => Share {
+    donor: donors[j].name,
+    weight: weights[j],
+    factor: resizings[j].factor,
+    offset: resizings[j].offset,
+  })
 }
 
-fn estimate_effect(study: Study, trial: Trial) -> Effect {
-  proved require study.is_valid() and figures.trial_is_right(study, trial)
+fn estimate_effect(study: Study, sizing: Sizing, trial: Trial) -> Effect {
+  proved require study.is_valid() and study.allows(sizing)
+  proved require figures.trial_is_right(study, sizing, trial)
 
   spec start = study.dates.count(date => date < study.change)
   claim result.later.size == study.dates.size - start
   claim every t, period in result.later {
-    figures.period_is_right(study, trial.weights, start + t, period)
+    figures.period_is_right(study, sizing, trial.weights, start + t, period)
   }
 
   claim identical(figures.gaps_of(result.later), trial.gaps[start..])
   claim identical(result.total_gap, math.exact_sum(result.later.map(period => period.gap)))
   claim identical(result.mean_gap, result.total_gap / F64(result.later.size))
   claim identical(result.score, trial.score) and identical(result.lowest_score, trial.lowest_score)
+  claim identical(result.lift, trial.lift)
+  claim identical(figures.stand_ins_of(result.later), trial.stand_in[start..])
   claim result.placebos.size == study.donors.size
-  claim every j, placebo in result.placebos { figures.placebo_is_right(study, j, placebo) }
+  claim every j, placebo in result.placebos { figures.placebo_is_right(study, sizing, j, placebo) }
 
   claim result.rank.is_of(result.lowest_score, result.placebos.map(it => it.highest_score))
 
   later = periods(study, trial, study.earlier_count(), study.dates.size)
   total_gap = math.exact_sum(later.map(period => period.gap))
-  placebos = run_placebos(study)
+  placebos = run_placebos(study, sizing)
 
   // Any doubt that rounding leaves goes to the placebos.
   rank = ranks.rank(trial.lowest_score, placebos.map(placebo => placebo.highest_score))
@@ -198,21 +212,23 @@ fn estimate_effect(study: Study, trial: Trial) -> Effect {
 }
 
 // The treated unit is in no placebo's blend, as it would carry the real effect into them.
-fn run_placebos(study: Study) -> List<Placebo> {
-  proved require study.is_valid()
+fn run_placebos(study: Study, sizing: Sizing) -> List<Placebo> {
+  proved require study.is_valid() and study.allows(sizing)
 
   claim result.size == study.donors.size
-  claim every j, placebo in result { figures.placebo_is_right(study, j, placebo) }
+  claim every j, placebo in result { figures.placebo_is_right(study, sizing, j, placebo) }
 
   earlier_count = study.earlier_count()
-  parallel.filled_by(study.donors.size, j => run_placebo(study, j, earlier_count))
+  parallel.filled_by(study.donors.size, j => run_placebo(study, sizing, j, earlier_count))
 }
 
-fn run_placebo(study: Study, j: Size, earlier_count: Size) -> Placebo {
+fn run_placebo(study: Study, sizing: Sizing, j: Size, earlier_count: Size) -> Placebo {
   require j < study.donors.size
-  proved require study.is_valid() and earlier_count == study.earlier_count()
+  proved require study.is_valid()
+    and study.allows(sizing)
+    and earlier_count == study.earlier_count()
 
-  claim figures.placebo_is_right(study, j, result)
+  claim figures.placebo_is_right(study, sizing, j, result)
 
   donors = study.donors.map(donor => donor.outcomes[..])
   spec others = study.donors.without(j)
@@ -223,7 +239,7 @@ fn run_placebo(study: Study, j: Size, earlier_count: Size) -> Placebo {
     others.map(other => study.before_change(other)),
   )
 
-  trial = trials.run_placebo(donors, j, earlier_count)
+  trial = trials.run_placebo(donors, j, earlier_count, sizing)
   Placebo {
     unit: study.donors[j].name,
     gaps: trial.gaps,
@@ -237,11 +253,14 @@ fn run_placebo(study: Study, j: Size, earlier_count: Size) -> Placebo {
 fn periods(study: Study, trial: Trial, from: Size, to: Size) -> List<Period> {
   require from <= to <= study.dates.size, study.treated.outcomes.size == study.dates.size
   require trial.covers(study.dates.size)
-  proved require study.is_valid() and figures.trial_is_right(study, trial)
 
   claim result.size == to - from and identical(figures.gaps_of(result), trial.gaps[from..to])
+  claim identical(figures.stand_ins_of(result), trial.stand_in[from..to])
   claim every t, period in result {
-    figures.period_is_right(study, trial.weights, from + t, period)
+    period.date == study.dates[from + t]
+      and identical(period.actual, study.treated.outcomes[from + t])
+      and identical(period.stand_in, trial.stand_in[from + t])
+      and identical(period.gap, trial.gaps[from + t])
   }
 
   List.filled_by(to - from, i => Period {

@@ -1,12 +1,5 @@
 import random
-import ./samples { day, random_study, study_of }
-
-const any_fit = F64.infinity()
-
-fn effect_of(report: Report) -> Effect {
-  :estimate(effect) = report.verdict else panic("the fit is good enough")
-  effect
-}
+import ./samples { any_fit, day, effect_of, random_study, study_of }
 
 test "a known blend and a known effect are found" {
   study = study_of(3, [

@@ -4,6 +4,7 @@ part proofs/trials
 import math
 import ./blend
 import ./lengths
+import ./sizes { Resizing, Sizing }
 
 // An error below this fraction of the outcomes that went into it is taken to be rounding.
 const rounding_level = 1e-12
@@ -15,6 +16,7 @@ const error_margin = 1e-14
 // is how many times larger the error is after the change than before it. But for rounding, it
 // might have been anything from `lowest_score` to `highest_score`.
 pub data Trial {
+  resizings: List<Resizing>,
   weights: List<F64>,
   stand_in: List<F64>,
   gaps: List<F64>,
@@ -29,29 +31,41 @@ pub fn Trial.covers(self, period_count: Size) -> Bool {
   @stand_in.size == period_count and @gaps.size == period_count
 }
 
-// Fits a blend to the first `earlier_count` periods, and projects it through the rest.
+// Resizes the donors, fits a blend to the first `earlier_count` periods, and projects it through
+// the rest.
 // allow(slow-guard): checking the donors' sizes costs far less than fitting them
-pub fn run(actual: [F64], donors: [[F64]], earlier_count: Size) -> Trial {
+pub fn run(actual: [F64], donors: [[F64]], earlier_count: Size, sizing: Sizing) -> Trial {
   require 0 < earlier_count < actual.size
   require not donors.is_empty(), every donor in donors { donor.size == actual.size }
 
   proved require blend.are_outcomes(actual), every donor in donors { blend.are_outcomes(donor) }
+  proved require sizes.is_in_range(sizing, actual, earlier_count)
+  proved require every donor in donors { sizes.is_in_range(sizing, donor, earlier_count) }
 
   claim terminates
   claim never panics except [blend.solver_went_wrong]
   claim result.weights.size == donors.size and result.covers(actual.size)
-  claim identical(
+  claim is_fit_to(
     result.weights,
-    blend.fit(actual[..earlier_count], donors.map(donor => donor[..earlier_count])),
+    sizing,
+    actual[..earlier_count],
+    donors.map(donor => donor[..earlier_count]),
   )
 
-  claim result.follows_from(actual, donors, earlier_count)
+  claim result.follows_from(actual, donors, earlier_count, sizing)
 
   // This also rules out a NaN, which would lose every comparison, and so would rank first.
   claim result.lowest_score <= result.score <= result.highest_score
 
-  weights = blend.fit(actual[..earlier_count], donors.map(donor => donor[..earlier_count]))
-  stand_in = blend.outcomes(weights, donors)
+  target = actual[..earlier_count]
+  resizings = sizes.resizings(sizing, target, donors)
+  (weights, stand_in) = if sizing is :as_they_are {
+    fit_and_project(target, donors)  // This saves a copy of every donor.
+  } else {
+    resized = List.filled_by(donors.size, j => resizings[j].apply(donors[j]))
+    fit_and_project(target, resized.map(donor => donor[..]))
+  }
+
   gaps = lengths.difference(actual, stand_in)
   prove every t, gap in gaps { gap.is_finite() } by { gap_is_finite(actual[t], stand_in[t]) }
 
@@ -59,10 +73,11 @@ pub fn run(actual: [F64], donors: [[F64]], earlier_count: Size) -> Trial {
   later_error = lengths.root_mean_square(gaps[earlier_count..])
   proof lengths.rms_is_bounded(gaps[..earlier_count])
   proof lengths.rms_is_bounded(gaps[earlier_count..])
-  size = outcome_size(actual, donors, weights)
+  size = outcome_size(actual, donors, resizings, weights)
   proof scores_are_in_order(fit_error, later_error, size)
   (rounding, margin) = (size * rounding_level, size * error_margin)
   Trial {
+    resizings,
     weights,
     stand_in,
     gaps,
@@ -74,13 +89,27 @@ pub fn run(actual: [F64], donors: [[F64]], earlier_count: Size) -> Trial {
   }
 }
 
+// Returns the weights, and the stand-in's outcome in every period.
+// allow(slow-guard): as for `run`
+fn fit_and_project(target: [F64], donors: [[F64]]) -> (List<F64>, List<F64>) {
+  require not donors.is_empty(), target.size <= donors[0].size
+  require every donor in donors { donor.size == donors[0].size }
+
+  proved require every donor in donors { blend.are_outcomes(donor) }
+
+  weights = blend.fit(target, donors.map(donor => donor[..target.size]))
+  stand_in = blend.outcomes(weights, donors)
+  (weights, stand_in)
+}
+
 // Pretends that the change was made to one donor, and builds its stand-in from the others.
 // allow(slow-guard): as for `run`
-pub fn run_placebo(donors: [[F64]], pretended: Size, earlier_count: Size) -> Trial {
+pub fn run_placebo(donors: [[F64]], pretended: Size, earlier_count: Size, sizing: Sizing) -> Trial {
   require pretended < donors.size, donors.size >= 2, 0 < earlier_count < donors[pretended].size
   require every donor in donors { donor.size == donors[pretended].size }
 
   proved require every donor in donors { blend.are_outcomes(donor) }
+  proved require every donor in donors { sizes.is_in_range(sizing, donor, earlier_count) }
 
   claim terminates
   claim never panics except [blend.solver_went_wrong]
@@ -88,14 +117,13 @@ pub fn run_placebo(donors: [[F64]], pretended: Size, earlier_count: Size) -> Tri
   spec rest = donors.without(pretended)
   spec target = donors[pretended][..earlier_count]
   spec histories = rest.map(donor => donor[..earlier_count])
-  claim blend.fit(target, histories) returns _
-    and identical(result.weights, blend.fit(target, histories))
-  claim result.follows_from(donors[pretended], rest, earlier_count)
+  claim is_fit_to(result.weights, sizing, target, histories)
+  claim result.follows_from(donors[pretended], rest, earlier_count, sizing)
   claim result.score <= result.highest_score
 
   var others = copy donors
   actual = others.remove(pretended)
-  run(actual, others, earlier_count)
+  run(actual, others, earlier_count, sizing)
 }
 
 // After a perfect fit, a plain ratio would divide by zero, or rank the units by their rounding.
@@ -113,39 +141,58 @@ fn lift(gaps: [F64], stand_in: [F64]) -> F64? {
   if total > 0.0 and quotient.is_finite() { quotient } else { none }
 }
 
-fn outcome_size(actual: [F64], donors: [[F64]], weights: [F64]) -> F64 {
-  require weights.size == donors.size
+fn outcome_size(actual: [F64], donors: [[F64]], resizings: [Resizing], weights: [F64]) -> F64 {
+  require weights.size == donors.size, resizings.size == donors.size
 
   proved require blend.are_outcomes(actual), every donor in donors { blend.are_outcomes(donor) }
-  proved require blend.are_weights(weights)
+  proved require blend.are_weights(weights), every resizing in resizings { resizing.is_sound() }
 
-  claim identical(result, magnitude_of(actual, donors, weights))
+  claim identical(result, magnitude_of(actual, donors, resizings, weights))
   claim result >= 0.0 and not identical(result, -0.0)
 
   var magnitude = lengths.peak(actual)
   for j, weight in weights {
     invariant magnitude >= 0.0 and not identical(magnitude, -0.0)
-    invariant identical(magnitude, magnitude_of(actual, donors[..j], weights[..j]))
+    invariant identical(magnitude, magnitude_of(actual, donors[..j], resizings[..j], weights[..j]))
 
-    if weight > 0.0 { magnitude += weight * lengths.peak(donors[j]) }
+    if weight > 0.0 {
+      magnitude += weight * (resizings[j].factor * lengths.peak(donors[j]))
+    }
   }
 
   magnitude
 }
 
+// The weights are what `fit` makes of these outcomes, once the `histories` have been resized.
+pub spec fn is_fit_to(weights: [F64], sizing: Sizing, target: [F64], histories: [[F64]]) -> Bool {
+  resized = sizes.resized(sizing, target, histories)
+  blend.fit(target, resized) returns _ and identical(weights, blend.fit(target, resized))
+}
+
 // Every figure is what the outcomes and the weights make it.
-pub spec fn Trial.follows_from(self, actual: [F64], donors: [[F64]], earlier_count: Int) -> Bool {
+pub spec fn Trial.follows_from(
+  self,
+  actual: [F64],
+  donors: [[F64]],
+  earlier_count: Int,
+  sizing: Sizing,
+) -> Bool {
+  target = actual.first_items(max(earlier_count, 0))
   0 < earlier_count < actual.size
     and @covers(actual.size)
+    and identical(@resizings, sizes.resizings_of(sizing, target, donors))
     and @weights.size == donors.size
     and (every donor in donors { donor.size == actual.size })
     and (every t in 0..actual.size {
-      identical(@stand_in[t], blend.outcome_at(@weights, donors, t))
+      identical(@stand_in[t], blend.outcome_at(@weights, sizes.resized(sizing, target, donors), t))
         and identical(@gaps[t], actual[t] - @stand_in[t])
     })
     and lengths.are_finite(@gaps)
     and identical(@fit_error, lengths.rms(@gaps[..earlier_count]))
-    and @has_scores_of(lengths.rms(@gaps[earlier_count..]), magnitude_of(actual, donors, @weights))
+    and @has_scores_of(
+      lengths.rms(@gaps[earlier_count..]),
+      magnitude_of(actual, donors, @resizings, @weights),
+    )
     and is_lift_of(@lift, @gaps[earlier_count..], @stand_in[earlier_count..])
 }
 
@@ -179,14 +226,19 @@ pub spec fn highest_score_of(fit_error: F64, later_error: F64, magnitude: F64) -
 }
 
 // The size of the outcomes that go into a unit's gaps.
-pub spec fn magnitude_of(actual: [F64], donors: [[F64]], weights: [F64]) -> F64 {
-  require weights.size == donors.size
+pub spec fn magnitude_of(
+  actual: [F64],
+  donors: [[F64]],
+  resizings: [Resizing],
+  weights: [F64],
+) -> F64 {
+  require weights.size == donors.size, resizings.size == donors.size
 
   if weights.is_empty() { return lengths.largest_size(actual) }
   last = weights.size - 1
-  others = magnitude_of(actual, donors[..last], weights[..last])
+  others = magnitude_of(actual, donors[..last], resizings[..last], weights[..last])
   if weights[last] > 0.0 {
-    others + weights[last] * lengths.largest_size(donors[last])
+    others + weights[last] * (resizings[last].factor * lengths.largest_size(donors[last]))
   } else {
     others
   }

@@ -1,0 +1,120 @@
+// Small studies of units of different sizes, whose figures can be worked out by hand.
+import ./samples { any_fit, day, effect_of, study_of }
+import ./standin { Period, Report, Study, analyze }
+
+// Mine and the donors A, B and C, with the change on the fifth date.
+fn named_study(rows: [List<F64>]) -> Study {
+  var study = study_of(4, rows)
+  study.treated.name = "Mine"
+  for j, name in ["A", "B", "C"] { study.donors[j].name = name }
+  study
+}
+
+fn stores() -> Study {
+  named_study([
+    [78.0, 102.0, 102.0, 118.0, 115.0, 138.0],
+    [8.0, 12.0, 8.0, 12.0, 10.0, 12.0],
+    [16.0, 16.0, 24.0, 24.0, 20.0, 28.0],
+    [60.0, 45.0, 45.0, 50.0, 50.0, 55.0],
+  ])
+}
+
+fn rounded(values: [F64]) -> List<F64> { values.map(value => value.round_to(9)) }
+
+fn weights(report: Report) -> List<F64> { rounded(report.blend.map(share => share.weight)) }
+
+fn resizings(report: Report) -> List<(F64, F64)> {
+  report.blend.map(share => (share.factor, share.offset))
+}
+
+fn gaps(periods: [Period]) -> List<F64> { rounded(periods.map(period => period.gap)) }
+
+fn stand_ins(periods: [Period]) -> List<F64> { rounded(periods.map(period => period.stand_in)) }
+
+fn is_about(lift: F64?, expected: F64) -> Bool {
+  lift is some(value) and value.is_near(expected, 1e-12)
+}
+
+test "scaled donors match a unit that's larger than all of them, whatever one's own size" {
+  var study = stores()
+  (size, b_factor) = each((1.0, 5.0), (1000.0, 0.005))
+  for edit outcome in study.donors[1].outcomes { outcome *= size }
+
+  report = analyze(study, 3.0, :scaled)
+  expect resizings(report) == [(10.0, 0.0), (b_factor, 0.0), (2.0, 0.0)]
+  expect weights(report) == [0.5, 0.5, 0.0]
+  expect gaps(report.earlier) == [-2.0, 2.0, 2.0, -2.0] and report.fit_error.round_to(9) == 2.0
+
+  effect = effect_of(report)
+  expect stand_ins(effect.later) == [100.0, 130.0] and gaps(effect.later) == [15.0, 8.0]
+  expect is_about(effect.lift, 0.1) and effect.score.round_to(3) == 6.01
+  expect "{effect.rank}" == "1/4"
+
+  [a, b, c] = effect.placebos else panic("each donor has one")
+  expect a.fit_error.round_to(3) == 2.422 and is_about(a.lift, -1.0 / 56.0)
+  expect (b.fit_error / size).round_to(3) == 4.844 and is_about(b.lift, 19.0 / 161.0)
+  expect rounded(c.gaps) == [20.0, -5.0, -5.0, -10.0, 0.0, -10.0] and is_about(c.lift, -2.0 / 23.0)
+
+  usual_b = effect_of(analyze(stores(), 3.0, :scaled)).placebos[1]
+  expect rounded(b.gaps.map(gap => gap / size)) == rounded(usual_b.gaps)
+}
+
+test "a poor fit still gives its weights and factors" {
+  report = analyze(stores(), 1.9, :scaled)
+  expect report.verdict is :poor_fit and report.blend == analyze(stores(), 3.0, :scaled).blend
+}
+
+test "donors are left as they are unless the caller chooses otherwise" {
+  report = analyze(stores(), 3.0)
+  expect report == analyze(stores(), 3.0, :as_they_are)
+  expect report.verdict is :poor_fit and report.fit_error.round_to(3) == 53.493
+  expect weights(report) == [0.0, 0.0, 1.0]
+  expect resizings(report) == [(1.0, 0.0), (1.0, 0.0), (1.0, 0.0)]
+
+  effect = effect_of(analyze(stores(), 100.0))
+  expect gaps(effect.later) == [65.0, 83.0] and is_about(effect.lift, 148.0 / 105.0)
+}
+
+test "later outcomes may be zero or negative, and don't move the scaled blend" {
+  var study = stores()
+  for t, outcome in [-5.0, 0.0] {
+    study.treated.outcomes[4 + t] = outcome
+    for edit donor in study.donors { donor.outcomes[4 + t] = outcome }
+  }
+
+  (report, usual) = (analyze(study, 3.0, :scaled), analyze(stores(), 3.0, :scaled))
+  expect report.blend == usual.blend and report.fit_error == usual.fit_error
+
+  effect = effect_of(report)
+  expect stand_ins(effect.later) == [-37.5, 0.0] and gaps(effect.later) == [32.5, 0.0]
+  expect effect.lift is none and effect.placebos.all(placebo => placebo.lift is none)
+}
+
+test "scaling refuses a negative earlier outcome, whatever the tolerance" {
+  var study = stores()
+  study.donors[0].outcomes[1] = -1.0
+  expect analyze(study, each(0.0, any_fit), :scaled) fails :negative_outcome("A", day(1))
+}
+
+test "scaling refuses a unit whose earlier outcomes are all zero" {
+  var study = stores()
+  study.donors[2].outcomes[..4].fill(0.0)
+  expect analyze(study, 3.0, :scaled) fails :all_zero("C")
+
+  study = stores()
+  study.treated.outcomes[..4].fill(0.0)
+  expect analyze(study, 3.0, :scaled) fails :all_zero("Mine")
+}
+
+test "one earlier date is enough only for donors as they are" {
+  study = Study { ..stores(), change: day(1) }
+  expect analyze(study, 3.0, :scaled) fails :too_few_dates_to_resize
+  expect analyze(study, 3.0, :as_they_are) succeeds
+}
+
+test "a bad tolerance or a bad study is refused before anything about resizing" {
+  var study = Study { ..stores(), change: day(1) }
+  expect analyze(study, -1.0, :scaled) fails :bad_tolerance
+  study.donors[2].outcomes[5] = 1e291
+  expect analyze(study, 3.0, :scaled) fails :bad_outcome("C", _)
+}
