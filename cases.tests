@@ -94,21 +94,24 @@ test "scaling refuses a negative earlier outcome, whatever the tolerance" {
   var study = stores()
   study.donors[0].outcomes[1] = -1.0
   expect analyze(study, each(0.0, any_fit), :scaled) fails :negative_outcome("A", day(1))
+  expect analyze(study, 3.0, :shifted) succeeds
 }
 
 test "scaling refuses a unit whose earlier outcomes are all zero" {
   var study = stores()
   study.donors[2].outcomes[..4].fill(0.0)
   expect analyze(study, 3.0, :scaled) fails :all_zero("C")
+  expect analyze(study, 3.0, :shifted) succeeds
 
   study = stores()
   study.treated.outcomes[..4].fill(0.0)
   expect analyze(study, 3.0, :scaled) fails :all_zero("Mine")
+  expect analyze(study, 3.0, :shifted) succeeds
 }
 
 test "one earlier date is enough only for donors as they are" {
   study = Study { ..stores(), change: day(1) }
-  expect analyze(study, 3.0, :scaled) fails :too_few_dates_to_resize
+  expect analyze(study, 3.0, each(:scaled, :shifted)) fails :too_few_dates_to_resize
   expect analyze(study, 3.0, :as_they_are) succeeds
 }
 
@@ -117,4 +120,39 @@ test "a bad tolerance or a bad study is refused before anything about resizing" 
   expect analyze(study, -1.0, :scaled) fails :bad_tolerance
   study.donors[2].outcomes[5] = 1e291
   expect analyze(study, 3.0, :scaled) fails :bad_outcome("C", _)
+}
+
+test "shifted donors match a unit at another level" {
+  study = named_study([
+    [-13.0, 1.0, -7.0, 3.0, 6.0, 10.0],
+    [92.0, 108.0, 92.0, 108.0, 100.0, 104.0],
+    [42.0, 42.0, 58.0, 58.0, 54.0, 50.0],
+    [10.0, -5.0, -5.0, 0.0, 0.0, 20.0],
+  ])
+
+  report = analyze(study, 2.0, :shifted)
+  expect resizings(report) == [(1.0, -104.0), (1.0, -54.0), (1.0, -4.0)]
+  expect weights(report) == [0.75, 0.25, 0.0] and report.fit_error.round_to(9) == 1.0
+
+  effect = effect_of(report)
+  expect stand_ins(effect.later) == [-3.0, -1.0] and gaps(effect.later) == [9.0, 11.0]
+  expect effect.lift is none and "{effect.rank}" == "1/4"
+
+  c = effect.placebos[2]
+  expect rounded(c.gaps) == [18.0, -5.0, -5.0, -8.0, -2.0, 18.0] and is_about(c.lift, 4.0)
+}
+
+test "what shifting a huge donor loses to rounding isn't an effect" {
+  mine: List<F64> = [1.1, 1.3, 1.2, 1.6, 1.5, 1.4]
+  study = named_study([
+    mine,
+    mine.map(outcome => outcome + 2e9),
+    [5.0, 9.0, 4.0, 7.0, 8.0, 3.0],
+    [7.0, 2.0, 6.0, 3.0, 9.0, 9.0],
+  ])
+
+  report = analyze(study, 0.001, :shifted)
+  expect report.blend[0].weight.is_near(1.0, 1e-6)
+  effect = effect_of(report)
+  expect effect.score == 0.0 and "{effect.rank}" == "4/4"
 }

@@ -1,7 +1,7 @@
 // Brings donors to the size of the unit that they stand in for.
 import math
 
-pub type Sizing = as_they_are | scaled
+pub type Sizing = as_they_are | scaled | shifted
 
 // A donor's outcomes are multiplied by `factor`, and then `offset` is added.
 pub data Resizing { factor: F64, offset: F64 }
@@ -13,12 +13,17 @@ pub fn resizings(sizing: Sizing, target: [F64], donors: [[F64]]) -> List<Resizin
 
   claim identical(result, resizings_of(sizing, target, donors))
 
-  if sizing is :as_they_are {
-    return List.filled(donors.size, Resizing { factor: 1.0, offset: 0.0 })
+  match sizing {
+    :as_they_are => List.filled(donors.size, Resizing { factor: 1.0, offset: 0.0 })
+    :scaled => {
+      wanted = mean(target)
+      donors.map(donor => Resizing { factor: wanted / mean(donor[..target.size]), offset: 0.0 })
+    }
+    :shifted => {
+      wanted = mean(target)
+      donors.map(donor => Resizing { factor: 1.0, offset: wanted - mean(donor[..target.size]) })
+    }
   }
-
-  wanted = mean(target)
-  donors.map(donor => Resizing { factor: wanted / mean(donor[..target.size]), offset: 0.0 })
 }
 
 pub fn Resizing.apply(self, outcomes: [F64]) -> List<F64> {
@@ -42,7 +47,7 @@ pub spec fn resizings_of(sizing: Sizing, target: [F64], donors: [[F64]]) -> [Res
 pub spec fn resizing_of(sizing: Sizing, target: [F64], history: [F64]) -> Resizing {
   Resizing {
     factor: if sizing is :scaled { mean_of(target) / mean_of(history) } else { 1.0 },
-    offset: 0.0,
+    offset: if sizing is :shifted { mean_of(target) - mean_of(history) } else { 0.0 },
   }
 }
 
@@ -54,6 +59,11 @@ pub spec fn resized(sizing: Sizing, target: [F64], donors: [[F64]]) -> [[F64]] {
 
 pub spec fn applied(resizing: Resizing, outcomes: [F64]) -> [F64] {
   outcomes.map(outcome => resizing.factor * outcome + resizing.offset)
+}
+
+// The size of the numbers that go into a resized donor, where `peak` is its largest outcome.
+pub spec fn reach_of(resizing: Resizing, peak: F64) -> F64 {
+  resizing.factor * peak + resizing.offset.abs()
 }
 
 pub spec fn is_in_range(sizing: Sizing, outcomes: [F64], earlier_count: Int) -> Bool {

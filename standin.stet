@@ -27,7 +27,7 @@ pub type Study = studies.Study
 pub type Observation = observations.Observation
 
 // How donors are brought to the size of the unit that they stand in for, by the means before the
-// change. They're left `:as_they_are`, or `:scaled` by a factor.
+// change. They're left `:as_they_are`, `:scaled` by a factor, or `:shifted` by an offset.
 pub type Sizing = sizes.Sizing
 
 pub type InputError = studies.InputError

@@ -55,7 +55,8 @@ fn sizing_refusal(sizing: Sizing, earlier_count: Size, rows: [List<F64>]) -> Tex
 
 test "resizing needs two earlier dates, and says so before anything about a unit" {
   rows: List<List<F64>> = [[-1.0, 2.0], [0.0, 1.0], [1e290, 3.0]]
-  expect sizing_refusal(:scaled, 1, rows) == "resizing needs at least two dates before the change"
+  expect sizing_refusal(each(:scaled, :shifted), 1, rows)
+    == "resizing needs at least two dates before the change"
   expect sizing_refusal(:as_they_are, 1, rows) == "accepted"
 }
 
@@ -83,4 +84,14 @@ test "scaling refuses any unit that's out of range" {
   expect sizing_refusal(:scaled, 2, rows)
     == "the outcomes of {name} are too large or too small to resize"
   expect sizing_refusal(:as_they_are, 2, rows) == "accepted"
+}
+
+test "shifting refuses only a unit that's too large" {
+  var rows: List<List<F64>> = [[-1e90, -1e90, 1e90], [0.0, 0.0, 0.0], [1e-300, 0.0, 4.0]]
+  expect sizing_refusal(:shifted, 2, rows) == "accepted"
+
+  (row, name) = each((0, "treated"), (1, "donor 0"), (2, "donor 1"))
+  rows[row][each(0..3)] = each(1.1e90, -1.1e90)
+  expect sizing_refusal(:shifted, 2, rows)
+    == "the outcomes of {name} are too large or too small to resize"
 }

@@ -155,8 +155,10 @@ fn outcome_size(actual: [F64], donors: [[F64]], resizings: [Resizing], weights: 
     invariant magnitude >= 0.0 and not identical(magnitude, -0.0)
     invariant identical(magnitude, magnitude_of(actual, donors[..j], resizings[..j], weights[..j]))
 
+    // This isn't the resized donor's peak, since shifting a donor down doesn't undo its rounding.
+    resizing = resizings[j]
     if weight > 0.0 {
-      magnitude += weight * (resizings[j].factor * lengths.peak(donors[j]))
+      magnitude += weight * (resizing.factor * lengths.peak(donors[j]) + resizing.offset.abs())
     }
   }
 
@@ -238,7 +240,7 @@ pub spec fn magnitude_of(
   last = weights.size - 1
   others = magnitude_of(actual, donors[..last], resizings[..last], weights[..last])
   if weights[last] > 0.0 {
-    others + weights[last] * (resizings[last].factor * lengths.largest_size(donors[last]))
+    others + weights[last] * sizes.reach_of(resizings[last], lengths.largest_size(donors[last]))
   } else {
     others
   }
