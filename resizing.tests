@@ -1,0 +1,147 @@
+// What has to hold of any study whose donors are scaled or shifted.
+import random
+import ./samples { any_fit, effect_of, random_study, study_of }
+import ./standin { History, Report, Sizing, Study, analyze }
+
+type Count = Int where 1 <= it <= 8
+type Digits = Int where 0 <= it <= 9
+
+fn either_sizing() -> Sizing { each(:scaled, :shifted) }
+
+// Changes a unit's size, in the way that `sizing` should undo.
+fn grow(edit unit: History, sizing: Sizing, size: F64) {
+  for edit outcome in unit.outcomes {
+    outcome = if sizing is :scaled { outcome * size } else { outcome + size }
+  }
+}
+
+// Each donor is up to `size` times as large as the treated unit, or that far above it.
+fn uneven_study(seed: u64, donor_count: Size, sizing: Sizing, size: F64) -> Study {
+  var study = random_study(seed, donor_count, 12, 3), rng = random.new(seed)
+  for edit donor in study.donors { grow(edit donor, sizing, size.pow(rng.float())) }
+  study
+}
+
+fn all_gaps(report: Report) -> List<F64> {
+  (report.earlier + effect_of(report).later).map(period => period.gap)
+}
+
+fn weights(report: Report) -> List<F64> { report.blend.map(share => share.weight) }
+
+fn are_near(a: [F64], b: [F64], tolerance: F64) -> Bool {
+  a.size == b.size and List.filled_by(a.size, i => a[i] - b[i]).all(it => it.abs() <= tolerance)
+}
+
+test "the blend is the one that resizing by hand would give" (seed: u64, extra: Count) {
+  sizing = either_sizing()
+  study = uneven_study(seed, extra + 1, sizing, 1000.0)
+  report = analyze(study, any_fit, sizing)
+
+  var by_hand = copy study
+  wanted = study.treated.outcomes[..12].sum() / 12.0
+  for j, edit donor in by_hand.donors {
+    own = donor.outcomes[..12].sum() / 12.0
+    (factor, offset) = if sizing is :scaled { (wanted / own, 0.0) } else { (1.0, wanted - own) }
+    expect are_near([report.blend[j].factor, report.blend[j].offset], [factor, offset], 1e-10)
+    for edit outcome in donor.outcomes { outcome = factor * outcome + offset }
+  }
+
+  expected = analyze(by_hand, any_fit)
+  expect are_near(weights(report), weights(expected), 1e-9)
+  expect are_near(all_gaps(report), all_gaps(expected), 1e-9)
+}
+
+test "a placebo is the same analysis, with the other donors brought to its size" (seed: u64) {
+  sizing = either_sizing()
+  study = uneven_study(seed, 5, sizing, 1000.0)
+  for j, placebo in effect_of(analyze(study, any_fit, sizing)).placebos {
+    var pretended = copy study
+    pretended.treated = pretended.donors.remove(j)
+    report = analyze(pretended, any_fit, sizing)
+    expect placebo.gaps == all_gaps(report) and placebo.fit_error == report.fit_error
+    expect placebo.lift == effect_of(report).lift and placebo.score == effect_of(report).score
+  }
+}
+
+test "later data moves no weight, factor or offset" (seed: u64) {
+  sizing = either_sizing()
+  study = uneven_study(seed, 5, sizing, 1000.0)
+  var rewritten = copy study, rng = random.new(seed)
+  for t in 12..15 {
+    rewritten.treated.outcomes[t] = rng.normal() * 1e80
+    for edit donor in rewritten.donors { donor.outcomes[t] = rng.normal() * 1e80 }
+  }
+
+  (a, b) = (analyze(study, any_fit, sizing), analyze(rewritten, any_fit, sizing))
+  expect a.blend == b.blend and a.earlier == b.earlier
+}
+
+test "the donors' sizes don't matter" (seed: u64, extra: Count, digits: Digits) {
+  sizing = either_sizing()
+  size = F64(10.0).powi(each(digits, -digits))
+  a = analyze(random_study(seed, extra + 1, 12, 3), any_fit, sizing)
+  b = analyze(uneven_study(seed, extra + 1, sizing, size), any_fit, sizing)
+
+  rounding = 1e-10 + if sizing is :shifted { size * 1e-14 } else { 0.0 }
+  expect a.fit_error.is_near(b.fit_error, rounding)
+  expect are_near(weights(a), weights(b), rounding) and are_near(all_gaps(a), all_gaps(b), rounding)
+  expect effect_of(a).rank == effect_of(b).rank
+}
+
+test "an exact blend of huge donors shows no effect, until it's given one" (seed: u64, n: Count) {
+  sizing = either_sizing()
+  var study = random_study(seed, n + 1, 30, 5), rng = random.new(seed)
+  shares = study.donors.map(_ => rng.float() + 0.01)
+  study.treated.outcomes.fill(0.0)
+  for j, edit donor in study.donors {
+    for t, outcome in donor.outcomes { study.treated.outcomes[t] += outcome * shares[j] }
+  }
+
+  for edit outcome in study.treated.outcomes { outcome /= shares.sum() }
+  size = if sizing is :scaled { 1e9 } else { 1e11 }  // The outcomes start near 100.
+  for edit donor in study.donors { grow(edit donor, sizing, size * (1.0 + rng.float())) }
+
+  effect = effect_of(analyze(study, any_fit, sizing))
+  expect effect.score == 0.0 and effect.rank.position == effect.rank.out_of
+
+  for edit outcome in study.treated.outcomes[30..] { outcome += 1.0 }
+  expect effect_of(analyze(study, any_fit, sizing)).score > 1.0
+}
+
+// Every unit repeats its history after the change, a level higher, so every score is 1. Scaled
+// units stay at their level. The outcomes start between 1 and 2.
+fn tied_study(seed: u64, donor_count: Size, sizing: Sizing, size: F64) -> Study {
+  var rng = random.new(seed)
+  rise = if sizing is :scaled { 0.0 } else { rng.float() }
+  var study = study_of(20, List.filled_by(donor_count + 1, _ => {
+    earlier = List.filled_by(20, _ => 1.0 + rng.float())
+    earlier + earlier.map(outcome => outcome + rise)
+  }))
+
+  for edit donor in study.donors {
+    if rng.below(4) > 0 { grow(edit donor, sizing, size * (1.0 + rng.float())) }
+  }
+
+  study
+}
+
+test "ties count at any size, and so does a small lead" (seed: u64, n: Count, digits: Digits) {
+  sizing = either_sizing()
+  var study = tied_study(seed, n + 1, sizing, F64(10.0).powi(digits))
+  tied = effect_of(analyze(study, any_fit, sizing))
+  expect tied.rank.position == tied.rank.out_of
+
+  for t, period in tied.later { study.treated.outcomes[20 + t] += period.gap * 0.01 }
+  expect effect_of(analyze(study, any_fit, sizing)).rank.position == 1
+}
+
+test "units at both ends of the range give finite figures" {
+  huge: List<F64> = [1e90, 5e89, 1e90, -1e90]
+  tiny: List<F64> = [1e-90, 3e-90, 1e90, 1e-300]
+  study = study_of(2, [each(huge, tiny), huge, tiny, each(huge, tiny)])
+  report = analyze(study, any_fit, either_sizing())
+  effect = effect_of(report)
+  expect report.blend.all(share => share.factor > 0.0 and share.factor.is_finite())
+  expect all_gaps(report).all(gap => gap.is_finite()) and effect.total_gap.is_finite()
+  expect effect.placebos.all(it => it.gaps.all(gap => gap.is_finite()) and not it.score.is_nan())
+}
