@@ -90,14 +90,15 @@ spec fn has_figures_of(
       placebo,
       lengths.rms(placebo.gaps[start..]),
       trials.magnitude_of(unit.outcomes, donors, resizings, weights),
+      sizing,
     )
 }
 
-spec fn has_scores_of(placebo: Placebo, later_error: F64, size: F64) -> Bool {
+spec fn has_scores_of(placebo: Placebo, later_error: F64, size: F64, sizing: Sizing) -> Bool {
   identical(placebo.score, trials.score_of(placebo.fit_error, later_error, size))
     and identical(
       placebo.highest_score,
-      trials.highest_score_of(placebo.fit_error, later_error, size),
+      trials.highest_score_of(placebo.fit_error, later_error, size, sizing),
     )
     and placebo.score <= placebo.highest_score
 }

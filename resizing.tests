@@ -145,3 +145,19 @@ test "units at both ends of the range give finite figures" {
   expect all_gaps(report).all(gap => gap.is_finite()) and effect.total_gap.is_finite()
   expect effect.placebos.all(it => it.gaps.all(gap => gap.is_finite()) and not it.score.is_nan())
 }
+
+test "a shifted placebo that fits perfectly ties with my perfect fit, at any level" {
+  // The treated unit is half of each of the first two donors, and the last is half of each of the
+  // two before it. Both then gain 5.
+  var study = study_of(5, [
+    [5.0, 5.0, 0.0, 0.0, 0.0, 7.0],
+    [10.0, 0.0, 0.0, 0.0, 0.0, 2.0],
+    [0.0, 10.0, 0.0, 0.0, 0.0, 2.0],
+    [0.0, 0.0, 10.0, 0.0, 0.0, 2.0],
+    [0.0, 0.0, 0.0, 10.0, 0.0, 2.0],
+    [0.0, 0.0, 5.0, 5.0, 0.0, 7.0],
+  ])
+
+  grow(edit study.donors[each(0..5)], :shifted, each(0.0, 1000.1, -1e6, 1e9))
+  expect "{effect_of(analyze(study, 1e-6, :shifted)).rank}" == "2/6"
+}

@@ -74,17 +74,21 @@ pub fn run(actual: [F64], donors: [[F64]], earlier_count: Size, sizing: Sizing) 
   proof lengths.rms_is_bounded(gaps[..earlier_count])
   proof lengths.rms_is_bounded(gaps[earlier_count..])
   size = outcome_size(actual, donors, resizings, weights)
-  proof scores_are_in_order(fit_error, later_error, size)
+  proof scores_are_in_order(fit_error, later_error, size, sizing)
   (rounding, margin) = (size * rounding_level, size * error_margin)
+
+  // A shifted unit's gaps don't grow with its level, but `rounding` does. If a placebo's highest
+  // score divided by that, raising a donor would break a tie between perfect fits.
+  least_error = if sizing is :shifted { 0.0 } else { rounding }
   Trial {
     resizings,
     weights,
     stand_in,
     gaps,
     fit_error,
-    score: error_ratio(fit_error, later_error, rounding),
-    lowest_score: error_ratio(fit_error + margin, later_error - margin, rounding),
-    highest_score: error_ratio(fit_error - margin, later_error + margin, rounding),
+    score: error_ratio(fit_error, later_error, rounding, rounding),
+    lowest_score: error_ratio(fit_error + margin, later_error - margin, rounding, rounding),
+    highest_score: error_ratio(fit_error - margin, later_error + margin, rounding, least_error),
     lift: lift(gaps[earlier_count..], stand_in[earlier_count..]),
   }
 }
@@ -127,10 +131,12 @@ pub fn run_placebo(donors: [[F64]], pretended: Size, earlier_count: Size, sizing
 }
 
 // After a perfect fit, a plain ratio would divide by zero, or rank the units by their rounding.
-fn error_ratio(fit_error: F64, later_error: F64, rounding: F64) -> F64 {
-  claim if fit_error >= 0.0 and rounding >= 0.0 and later_error.is_finite() { not result.is_nan() }
+fn error_ratio(fit_error: F64, later_error: F64, rounding: F64, least_error: F64) -> F64 {
+  claim if fit_error >= 0.0 and rounding >= 0.0 and least_error >= 0.0 and later_error.is_finite() {
+    not result.is_nan()
+  }
 
-  if later_error <= rounding { 0.0 } else { later_error / max(fit_error, rounding) }
+  if later_error <= rounding { 0.0 } else { later_error / max(fit_error, least_error) }
 }
 
 fn lift(gaps: [F64], stand_in: [F64]) -> F64? {
@@ -194,6 +200,7 @@ pub spec fn Trial.follows_from(
     and @has_scores_of(
       lengths.rms(@gaps[earlier_count..]),
       magnitude_of(actual, donors, @resizings, @weights),
+      sizing,
     )
     and is_lift_of(@lift, @gaps[earlier_count..], @stand_in[earlier_count..])
 }
@@ -208,10 +215,10 @@ pub spec fn is_lift_of(given: F64?, gaps: [F64], stand_in: [F64]) -> Bool {
   }
 }
 
-spec fn Trial.has_scores_of(self, later_error: F64, magnitude: F64) -> Bool {
+spec fn Trial.has_scores_of(self, later_error: F64, magnitude: F64, sizing: Sizing) -> Bool {
   identical(@score, score_of(@fit_error, later_error, magnitude))
     and identical(@lowest_score, lowest_score_of(@fit_error, later_error, magnitude))
-    and identical(@highest_score, highest_score_of(@fit_error, later_error, magnitude))
+    and identical(@highest_score, highest_score_of(@fit_error, later_error, magnitude, sizing))
 }
 
 pub spec fn score_of(fit_error: F64, later_error: F64, magnitude: F64) -> F64 {
@@ -223,8 +230,15 @@ pub spec fn lowest_score_of(fit_error: F64, later_error: F64, magnitude: F64) ->
   score_of(fit_error + magnitude * 1e-14, later_error - magnitude * 1e-14, magnitude)
 }
 
-pub spec fn highest_score_of(fit_error: F64, later_error: F64, magnitude: F64) -> F64 {
-  score_of(fit_error - magnitude * 1e-14, later_error + magnitude * 1e-14, magnitude)
+pub spec fn highest_score_of(
+  fit_error: F64,
+  later_error: F64,
+  magnitude: F64,
+  sizing: Sizing,
+) -> F64 {
+  (least, most) = (fit_error - magnitude * 1e-14, later_error + magnitude * 1e-14)
+  if sizing is not :shifted { return score_of(least, most, magnitude) }
+  if most <= magnitude * 1e-12 { 0.0 } else { most / max(least, 0.0) }
 }
 
 // The size of the outcomes that go into a unit's gaps.
