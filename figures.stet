@@ -40,12 +40,18 @@ pub spec fn effect_is_right(study: Study, sizing: Sizing, report: Report, effect
   resizings = sizes.resizings_of(sizing, study.before_change(study.treated), donors)
   size = trials.magnitude_of(study.treated.outcomes, donors, resizings, weights)
   start + effect.later.size == study.dates.size
+    and (every donor in donors { donor.size == study.dates.size })
     and (every t, period in effect.later {
       period_is_right(study, sizing, weights, start + t, period)
     })
     and effect.lowest_score <= effect.score
     and identical(effect.mean_gap, effect.total_gap / F64(effect.later.size))
-    and trials.is_lift_of(effect.lift, gaps_of(effect.later), stand_ins_of(effect.later))
+    and trials.is_lift_of(
+      effect.lift,
+      gaps_of(effect.later),
+      stand_ins_of(effect.later),
+      trials.doubt_of(sizing, donors, start, resizings, weights),
+    )
     and identical(effect.score, trials.score_of(report.fit_error, later_error, size))
     and identical(effect.lowest_score, trials.lowest_score_of(report.fit_error, later_error, size))
 }
@@ -84,7 +90,12 @@ spec fn has_figures_of(
   stand_in = range_list(0, study.dates.size).map(t => blend.outcome_at(weights, resized, t))
   placebo.unit == unit.name
     and (every t, gap in placebo.gaps { identical(gap, unit.outcomes[t] - stand_in[t]) })
-    and trials.is_lift_of(placebo.lift, placebo.gaps[start..], stand_in[start..])
+    and trials.is_lift_of(
+      placebo.lift,
+      placebo.gaps[start..],
+      stand_in[start..],
+      trials.doubt_of(sizing, donors, start, resizings, weights),
+    )
     and identical(placebo.fit_error, lengths.rms(placebo.gaps[..start]))
     and has_scores_of(
       placebo,

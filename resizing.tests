@@ -161,3 +161,23 @@ test "a shifted placebo that fits perfectly ties with my perfect fit, at any lev
   grow(edit study.donors[each(0..5)], :shifted, each(0.0, 1000.1, -1e6, 1e9))
   expect "{effect_of(analyze(study, 1e-6, :shifted)).rank}" == "2/6"
 }
+
+test "a stand-in whose later total is only resizing's rounding gives no lift" {
+  // The first donor fits exactly, and its later outcomes add up to zero once they're resized.
+  (sizing, level) = each((Sizing.scaled, 0.0), (Sizing.shifted, 7.0), (Sizing.shifted, 2e9))
+  size = F64(each(1..20)) / 10.0
+  factor = if sizing is :scaled { size } else { 1.0 }
+  start = if sizing is :scaled { 0.0 } else { size }
+  var study = study_of(3, [
+    [start + factor, start + 2.0 * factor, start + 4.0 * factor, 1.0, 1.0, 1.0],
+    [start + 1.0, start + 2.0, start + 4.0, -5.0, 2.0, 3.0],
+    [9.0, 1.0, 1.0, 0.0, 0.0, 0.0],
+  ])
+
+  if sizing is :shifted { grow(edit study.donors[0], sizing, level) }
+  expect effect_of(analyze(study, any_fit, sizing)).lift is none
+
+  study.donors[0].outcomes[5] += 0.01
+  lift = effect_of(analyze(study, any_fit, sizing)).lift else panic("the total is above zero")
+  expect lift.is_near(300.0 / factor - 1.0, 0.1)
+}

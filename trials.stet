@@ -80,6 +80,8 @@ pub fn run(actual: [F64], donors: [[F64]], earlier_count: Size, sizing: Sizing) 
   // A shifted unit's gaps don't grow with its level, but `rounding` does. If a placebo's highest
   // score divided by that, raising a donor would break a tie between perfect fits.
   least_error = if sizing is :shifted { 0.0 } else { rounding }
+  doubt = resizing_doubt(sizing, donors, earlier_count, resizings, weights)
+  lift = later_lift(gaps[earlier_count..], stand_in[earlier_count..], doubt)
   Trial {
     resizings,
     weights,
@@ -89,7 +91,7 @@ pub fn run(actual: [F64], donors: [[F64]], earlier_count: Size, sizing: Sizing) 
     score: error_ratio(fit_error, later_error, rounding, rounding),
     lowest_score: error_ratio(fit_error + margin, later_error - margin, rounding, rounding),
     highest_score: error_ratio(fit_error - margin, later_error + margin, rounding, least_error),
-    lift: lift(gaps[earlier_count..], stand_in[earlier_count..]),
+    lift,
   }
 }
 
@@ -139,12 +141,34 @@ fn error_ratio(fit_error: F64, later_error: F64, rounding: F64, least_error: F64
   if later_error <= rounding { 0.0 } else { later_error / max(fit_error, least_error) }
 }
 
-fn lift(gaps: [F64], stand_in: [F64]) -> F64? {
-  claim is_lift_of(result, gaps, stand_in)
+// Each of the stand-in's outcomes may be out by `doubt`.
+fn later_lift(gaps: [F64], stand_in: [F64], doubt: F64) -> F64? {
+  claim is_lift_of(result, gaps, stand_in, doubt)
 
   total = math.exact_sum(stand_in)
   quotient = math.exact_sum(gaps) / total
-  if total > 0.0 and quotient.is_finite() { quotient } else { none }
+  if total > doubt * F64(stand_in.size) and quotient.is_finite() { quotient } else { none }
+}
+
+// Resizing can round a later total of zero to just above it, and make a huge lift out of nothing.
+// allow(slow-guard): as for `run`
+fn resizing_doubt(
+  sizing: Sizing,
+  donors: [[F64]],
+  start: Size,
+  resizings: [Resizing],
+  weights: [F64],
+) -> F64 {
+  require weights.size == donors.size, resizings.size == donors.size
+  require every donor in donors { start <= donor.size }
+
+  proved require every donor in donors { blend.are_outcomes(donor) }
+  proved require blend.are_weights(weights), every resizing in resizings { resizing.is_sound() }
+
+  claim identical(result, doubt_of(sizing, donors, start, resizings, weights))
+
+  if sizing is :as_they_are { return 0.0 }
+  outcome_size([], donors.map(donor => donor[start..]), resizings, weights) * error_margin
 }
 
 fn outcome_size(actual: [F64], donors: [[F64]], resizings: [Resizing], weights: [F64]) -> F64 {
@@ -202,17 +226,34 @@ pub spec fn Trial.follows_from(
       magnitude_of(actual, donors, @resizings, @weights),
       sizing,
     )
-    and is_lift_of(@lift, @gaps[earlier_count..], @stand_in[earlier_count..])
+    and is_lift_of(
+      @lift,
+      @gaps[earlier_count..],
+      @stand_in[earlier_count..],
+      doubt_of(sizing, donors, earlier_count, @resizings, @weights),
+    )
 }
 
-// The gaps' total over the stand-in's, if that's above zero and the quotient is finite.
-pub spec fn is_lift_of(given: F64?, gaps: [F64], stand_in: [F64]) -> Bool {
+// The gaps' total over the stand-in's, if that's surely above zero and the quotient is finite.
+pub spec fn is_lift_of(given: F64?, gaps: [F64], stand_in: [F64], doubt: F64) -> Bool {
   (gap, total) = (math.exact_sum(gaps), math.exact_sum(stand_in))
-  if given is some(value) {
-    total > 0.0 and value.is_finite() and identical(value, gap / total)
-  } else {
-    not (total > 0.0 and (gap / total).is_finite())
-  }
+  has_lift = total > doubt * F64(stand_in.size) and (gap / total).is_finite()
+  if given is some(value) { has_lift and identical(value, gap / total) } else { not has_lift }
+}
+
+// How far resizing may have moved each of a stand-in's outcomes, from period `start` onward.
+pub spec fn doubt_of(
+  sizing: Sizing,
+  donors: [[F64]],
+  start: Int,
+  resizings: [Resizing],
+  weights: [F64],
+) -> F64 {
+  require weights.size == donors.size, resizings.size == donors.size
+  require every donor in donors { 0 <= start <= donor.size }
+
+  if sizing is :as_they_are { return 0.0 }
+  magnitude_of([], donors.map(donor => donor[start..]), resizings, weights) * 1e-14
 }
 
 spec fn Trial.has_scores_of(self, later_error: F64, magnitude: F64, sizing: Sizing) -> Bool {
