@@ -1,7 +1,7 @@
 // Analyzes large studies in a built program, and prints how long each one takes.
 import math
 import random
-import standin { History, Study }
+import standin { History, Sizing, Study }
 import time { Date }
 
 const true_effect = 50.0
@@ -31,36 +31,47 @@ fn make_study(
   Study { dates, change: dates[earlier_count], treated, donors: units }
 }
 
-fn finds_the_effect(donor_count: Size, earlier_count: Size, trend_count: Size) -> Bool {
+fn finds_the_effect(
+  donor_count: Size,
+  earlier_count: Size,
+  trend_count: Size,
+  sizing: Sizing,
+) -> Bool {
   study = make_study(donor_count, earlier_count, trend_count)
   start = Clock.monotonic()
-  :estimate(effect) = standin.analyze(study, 20.0).verdict else return false
-  size = "{donor_count} donors, {earlier_count} days, {trend_count} trends"
+  :estimate(effect) = standin.analyze(study, 20.0, sizing).verdict else return false
+  size = "{donor_count} donors, {earlier_count} days, {trend_count} trends, {sizing.name}"
   Console.print("{size}: gap {effect.mean_gap}, rank {effect.rank}, {Clock.monotonic() - start}")
   (effect.mean_gap - true_effect).abs() < 5.0
     and effect.rank.position == 1
     and effect.rank.out_of == donor_count + 1
 }
 
-fn time_to_analyze(study: Study) -> Duration {
+fn time_to_analyze(study: Study, sizing: Sizing) -> Duration {
   start = Clock.monotonic()
-  _ = standin.analyze(study, F64.infinity())
+  _ = standin.analyze(study, F64.infinity(), sizing)
   Clock.monotonic() - start
 }
 
 // Data with little or no noise has nothing more to fit, so it shouldn't take longer. The factor of
 // three is room for a busy machine.
-fn clean_data_is_as_quick(trend_count: Size) -> Bool {
-  usual = time_to_analyze(make_study(1500, 60, trend_count))
-  times =
-    [1e-13, 1e-15, 0.0].map(noise => time_to_analyze(make_study(1500, 60, trend_count, noise)))
-  Console.print("{trend_count} trends: {usual} with noise, and {times} with little or none")
+fn clean_data_is_as_quick(trend_count: Size, sizing: Sizing) -> Bool {
+  usual = time_to_analyze(make_study(1500, 60, trend_count), sizing)
+  times = [1e-13, 1e-15, 0.0].map(
+    noise => time_to_analyze(make_study(1500, 60, trend_count, noise), sizing)
+  )
+  Console.print(
+    "{trend_count} trends, {sizing.name}: {usual} with noise, and {times} with little or none"
+  )
   times.all(clean => clean < usual * 3)
 }
 
 fn main() -> u8 {
   sizes = [(100, 104, 5), (1000, 365, 5), (300, 730, 100), (20, 100_000, 5)]
-  passed = sizes.all(((donors, days, trends)) => finds_the_effect(donors, days, trends))
-    and [2, 5, 6].all(trends => clean_data_is_as_quick(trends))
+  passed = Sizing.all.all(sizing => {
+    sizes.all(((donors, days, trends)) => finds_the_effect(donors, days, trends, sizing))
+      and [2, 5, 6].all(trends => clean_data_is_as_quick(trends, sizing))
+  })
+
   if passed { 0 } else { 1 }
 }
