@@ -311,3 +311,29 @@ Market Street,2026-09-06,9154
 Market Street,2026-09-13,9060
 Market Street,2026-09-20,9344
 Market Street,2026-09-27,9350
+Superstore,2026-04-05,29454
+Superstore,2026-04-12,30535
+Superstore,2026-04-19,30634
+Superstore,2026-04-26,30721
+Superstore,2026-05-03,30902
+Superstore,2026-05-10,31437
+Superstore,2026-05-17,32587
+Superstore,2026-05-24,32018
+Superstore,2026-05-31,31981
+Superstore,2026-06-07,31235
+Superstore,2026-06-14,30747
+Superstore,2026-06-21,30204
+Superstore,2026-06-28,28278
+Superstore,2026-07-05,29854
+Superstore,2026-07-12,29185
+Superstore,2026-07-19,29061
+Superstore,2026-07-26,27405
+Superstore,2026-08-02,27357
+Superstore,2026-08-09,28098
+Superstore,2026-08-16,28518
+Superstore,2026-08-23,32157
+Superstore,2026-08-30,32666
+Superstore,2026-09-06,33600
+Superstore,2026-09-13,32977
+Superstore,2026-09-20,34471
+Superstore,2026-09-27,35108
