@@ -64,9 +64,9 @@ pub spec fn placebo_is_right(study: Study, sizing: Sizing, j: Int, placebo: Plac
   unit = study.donors[j]
   others = study.donors.without(j)
   target = study.before_change(unit)
-  histories = sizes.resized(sizing, target, others.map(other => study.before_change(other)))
-  blend.fit(target, histories) returns _
-    and has_figures_of(study, sizing, placebo, unit, others, blend.fit(target, histories))
+  histories = others.map(other => study.before_change(other))
+  trials.best_weights(sizing, target, histories) is some(weights)
+    and has_figures_of(study, sizing, placebo, unit, others, weights)
 }
 
 spec fn has_figures_of(

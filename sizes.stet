@@ -1,5 +1,8 @@
 // Brings donors to the size of the unit that they stand in for.
+part proofs/sizes
+
 import math
+import ./blend
 
 pub type Sizing = as_they_are | scaled | shifted
 
@@ -11,7 +14,7 @@ pub data Resizing { factor: F64, offset: F64 }
 pub fn resizings(sizing: Sizing, target: [F64], donors: [[F64]]) -> List<Resizing> {
   require every donor in donors { target.size <= donor.size }
 
-  claim identical(result, resizings_of(sizing, target, donors))
+  claim result.size == donors.size and identical(result, resizings_of(sizing, target, donors))
 
   match sizing {
     :as_they_are => List.filled(donors.size, Resizing { factor: 1.0, offset: 0.0 })
@@ -26,7 +29,19 @@ pub fn resizings(sizing: Sizing, target: [F64], donors: [[F64]]) -> List<Resizin
   }
 }
 
-pub fn Resizing.apply(self, outcomes: [F64]) -> List<F64> {
+// Returns each donor's whole history, with its resizing applied.
+pub fn resize(resizings: [Resizing], donors: [[F64]]) -> List<List<F64>> {
+  require resizings.size == donors.size
+
+  claim result.size == donors.size
+  claim every j, outcomes in result { identical(outcomes[..], applied(resizings[j], donors[j])) }
+
+  List.filled_by(donors.size, j => resizings[j].apply(donors[j]))
+}
+
+fn Resizing.apply(self, outcomes: [F64]) -> List<F64> {
+  claim identical(result[..], applied(self, outcomes))
+
   outcomes.map(outcome => @factor * outcome + @offset)
 }
 
@@ -37,10 +52,20 @@ pub fn mean(values: [F64]) -> F64 {
   math.exact_sum(values) / F64(values.size)
 }
 
-pub spec fn mean_of(values: [F64]) -> F64 { math.exact_sum(values) / F64(values.size) }
+pub spec fn mean_of(values: [F64]) -> F64 {
+  total_of(values) / F64(min(values.size, Size.max_items()))
+}
+
+// No list in a program is longer than the limit, but one in a proof may be.
+pub spec fn total_of(values: [F64]) -> F64 {
+  opaque
+
+  if values.size <= Size.max_items() { math.exact_sum(values) } else { 0.0 }
+}
 
 pub spec fn resizings_of(sizing: Sizing, target: [F64], donors: [[F64]]) -> [Resizing] {
-  donors.map(donor => resizing_of(sizing, target, donor.first_items(target.size)))
+  range_list(0, donors.size)
+    .map(j => resizing_of(sizing, target, donors[j].first_items(target.size)))
 }
 
 // `target` and `history` hold only the outcomes before the change.
@@ -53,8 +78,11 @@ pub spec fn resizing_of(sizing: Sizing, target: [F64], history: [F64]) -> Resizi
 
 // Each donor's outcomes, times its factor, plus its offset.
 pub spec fn resized(sizing: Sizing, target: [F64], donors: [[F64]]) -> [[F64]] {
+  claim result.size == donors.size and every j, donor in result { donor.size == donors[j].size }
+
   if sizing is :as_they_are { return donors }
-  donors.map(donor => applied(resizing_of(sizing, target, donor.first_items(target.size)), donor))
+  range_list(0, donors.size)
+    .map(j => applied(resizing_of(sizing, target, donors[j].first_items(target.size)), donors[j]))
 }
 
 pub spec fn applied(resizing: Resizing, outcomes: [F64]) -> [F64] {

@@ -122,6 +122,10 @@ pub fn Study.validate_sizing(self, sizing: Sizing) fails InputError {
 fn History.validate_signs(self, earlier_dates: [Date]) fails InputError {
   require earlier_dates.size <= @outcomes.size
 
+  proved require every outcome in @outcomes { -1e290 <= outcome <= 1e290 }
+
+  claim succeeds == can_be_scaled(@outcomes[..earlier_dates.size])
+
   earlier = @outcomes[..earlier_dates.size]
   if earlier.find_where(outcome => outcome < 0.0) is some(t) {
     fail :negative_outcome(@name, earlier_dates[t])
@@ -132,6 +136,10 @@ fn History.validate_signs(self, earlier_dates: [Date]) fails InputError {
 
 fn History.validate_range(self, sizing: Sizing, earlier_count: Size) fails InputError {
   require earlier_count <= @outcomes.size
+
+  proved require sizing is not :as_they_are
+
+  claim succeeds == sizes.is_in_range(sizing, @outcomes, earlier_count)
 
   mean = sizes.mean(@outcomes[..earlier_count])
   lowest_mean = if sizing is :scaled { min_mean_to_scale } else { -max_to_resize }
@@ -150,9 +158,11 @@ pub spec fn Study.allows(self, sizing: Sizing) -> Bool {
 spec fn Study.can_resize(self, unit: History, sizing: Sizing) -> Bool {
   earlier = @before_change(unit)
   sizes.is_in_range(sizing, unit.outcomes, earlier.size)
-    and (sizing is not :scaled
-      or ((every outcome in earlier { outcome >= 0.0 })
-        and any outcome in earlier { outcome > 0.0 }))
+    and (sizing is not :scaled or can_be_scaled(earlier))
+}
+
+spec fn can_be_scaled(earlier: [F64]) -> Bool {
+  (every outcome in earlier { outcome >= 0.0 }) and any outcome in earlier { outcome > 0.0 }
 }
 
 pub spec fn Study.is_valid(self) -> Bool {

@@ -45,6 +45,7 @@ pub fn run(actual: [F64], donors: [[F64]], earlier_count: Size, sizing: Sizing) 
   claim terminates
   claim never panics except [blend.solver_went_wrong]
   claim result.weights.size == donors.size and result.covers(actual.size)
+  claim result.resizings.size == donors.size and blend.are_weights(result.weights)
   claim is_fit_to(
     result.weights,
     sizing,
@@ -59,13 +60,22 @@ pub fn run(actual: [F64], donors: [[F64]], earlier_count: Size, sizing: Sizing) 
 
   target = actual[..earlier_count]
   resizings = sizes.resizings(sizing, target, donors)
+  prove every j, resizing in resizings {
+    resizing.is_sound()
+      and (sizing is :as_they_are or blend.are_outcomes(sizes.applied(resizing, donors[j])))
+  } by {
+    sizes.stays_in_range(sizing, actual, donors[j], earlier_count)
+  }
+
   (weights, stand_in) = if sizing is :as_they_are {
     fit_and_project(target, donors)  // This saves a copy of every donor.
   } else {
-    resized = List.filled_by(donors.size, j => resizings[j].apply(donors[j]))
+    resized = sizes.resize(resizings, donors)
+    prove identical(resized.map(donor => donor[..]), sizes.resized(sizing, target, donors))
     fit_and_project(target, resized.map(donor => donor[..]))
   }
 
+  proof sizes.needs_no_later_outcome(sizing, target, donors)
   gaps = lengths.difference(actual, stand_in)
   prove every t, gap in gaps { gap.is_finite() } by { gap_is_finite(actual[t], stand_in[t]) }
 
@@ -102,6 +112,14 @@ fn fit_and_project(target: [F64], donors: [[F64]]) -> (List<F64>, List<F64>) {
   require every donor in donors { donor.size == donors[0].size }
 
   proved require every donor in donors { blend.are_outcomes(donor) }
+
+  claim result.0.size == donors.size and blend.are_weights(result.0)
+  claim blend.fit(target, donors.map(donor => donor[..target.size])) returns _
+    and identical(result.0, blend.fit(target, donors.map(donor => donor[..target.size])))
+  claim result.1.size == donors[0].size
+  claim every t, value in result.1 {
+    identical(value, blend.outcome_at(result.0, donors, t)) and -2e307 <= value <= 2e307
+  }
 
   weights = blend.fit(target, donors.map(donor => donor[..target.size]))
   stand_in = blend.outcomes(weights, donors)
@@ -195,10 +213,19 @@ fn outcome_size(actual: [F64], donors: [[F64]], resizings: [Resizing], weights: 
   magnitude
 }
 
-// The weights are what `fit` makes of these outcomes, once the `histories` have been resized.
 pub spec fn is_fit_to(weights: [F64], sizing: Sizing, target: [F64], histories: [[F64]]) -> Bool {
+  best_weights(sizing, target, histories) is some(best) and identical(weights, best)
+}
+
+// What `fit` makes of these outcomes, once the `histories` have been resized. It's none if `fit`
+// can't take them, or doesn't return.
+pub spec fn best_weights(sizing: Sizing, target: [F64], histories: [[F64]]) -> [F64]? {
+  opaque
+
+  if histories.is_empty() or max(target.size, histories.size) > Size.max_items() { return none }
+  if any history in histories { history.size != target.size } { return none }
   resized = sizes.resized(sizing, target, histories)
-  blend.fit(target, resized) returns _ and identical(weights, blend.fit(target, resized))
+  if blend.fit(target, resized) returns _ { blend.fit(target, resized)[..] } else { none }
 }
 
 // Every figure is what the outcomes and the weights make it.
@@ -236,7 +263,7 @@ pub spec fn Trial.follows_from(
 
 // The gaps' total over the stand-in's, if that's surely above zero and the quotient is finite.
 pub spec fn is_lift_of(given: F64?, gaps: [F64], stand_in: [F64], doubt: F64) -> Bool {
-  (gap, total) = (math.exact_sum(gaps), math.exact_sum(stand_in))
+  (gap, total) = (sizes.total_of(gaps), sizes.total_of(stand_in))
   has_lift = total > doubt * F64(stand_in.size) and (gap / total).is_finite()
   if given is some(value) { has_lift and identical(value, gap / total) } else { not has_lift }
 }

@@ -45,7 +45,7 @@ proof fn total_stays_finite(total: F64, weight: F64, outcome: F64) {
   sums_keep_order(total, 2e307, part, 1e290)
 }
 
-proof fn sums_keep_order(a: F64, above_a: F64, b: F64, above_b: F64) {
+pub proof fn sums_keep_order(a: F64, above_a: F64, b: F64, above_b: F64) {
   require a.is_finite(), above_a.is_finite(), b.is_finite(), above_b.is_finite()
   require a <= above_a, b <= above_b
 
