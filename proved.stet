@@ -149,6 +149,52 @@ pub proof fn the_verdict_answers_to_the_gaps(study: Study, tolerance: F64, sizin
   }
 }
 
+// Resizing never wipes a donor out, turns it upside down or overflows.
+pub proof fn factors_and_offsets_are_usable(study: Study, tolerance: F64, sizing: Sizing) {
+  claim if analyze(study, tolerance, sizing) returns report {
+    every share in report.blend {
+      share.factor > 0.0 and share.factor.is_finite() and share.offset.is_finite()
+    }
+  }
+
+  if analyze(study, tolerance, sizing) returns report {
+    prove every j, share in report.blend {
+      0.0 < share.factor <= 1e181 and -1e91 <= share.offset <= 1e91
+    } by {
+      sizes.stays_in_range(
+        sizing,
+        study.treated.outcomes,
+        study.donors[j].outcomes,
+        report.earlier.size,
+      )
+    }
+  }
+}
+
+// A lift is a number, and never shows a loss as a gain or a gain as a loss.
+pub proof fn the_lift_agrees_with_the_gap(study: Study, tolerance: F64, sizing: Sizing) {
+  claim if analyze(study, tolerance, sizing) returns report
+      and report.verdict is :estimate(effect)
+      and effect.lift is some(lift) {
+    lift.is_finite() and if effect.total_gap > 0.0 { lift >= 0.0 } else { lift <= 0.0 }
+  }
+
+  if analyze(study, tolerance, sizing) returns report
+      and report.verdict is :estimate(effect)
+      and effect.lift is some(lift) {
+    spec total = sizes.total_of(figures.stand_ins_of(effect.later))
+    prove identical(effect.total_gap, sizes.total_of(figures.gaps_of(effect.later)))
+    prove total > 0.0 and identical(lift, effect.total_gap / total) and lift.is_finite()
+    quotient_keeps_its_sign(effect.total_gap, total)
+  }
+}
+
+proof fn quotient_keeps_its_sign(gap: F64, total: F64) {
+  require total > 0.0, (gap / total).is_finite()
+
+  claim if gap > 0.0 { gap / total >= 0.0 } else { gap / total <= 0.0 }
+}
+
 // `study_from` lets a bad number through, but never drops it or mends it, so `analyze` refuses it.
 pub proof fn no_bad_row_is_analyzed(
   rows: [Observation],

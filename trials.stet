@@ -161,6 +161,8 @@ fn error_ratio(fit_error: F64, later_error: F64, rounding: F64, least_error: F64
 
 // Each of the stand-in's outcomes may be out by `doubt`.
 fn later_lift(gaps: [F64], stand_in: [F64], doubt: F64) -> F64? {
+  proved require doubt >= 0.0
+
   claim is_lift_of(result, gaps, stand_in, doubt)
 
   total = math.exact_sum(stand_in)
@@ -183,7 +185,7 @@ fn resizing_doubt(
   proved require every donor in donors { blend.are_outcomes(donor) }
   proved require blend.are_weights(weights), every resizing in resizings { resizing.is_sound() }
 
-  claim identical(result, doubt_of(sizing, donors, start, resizings, weights))
+  claim identical(result, doubt_of(sizing, donors, start, resizings, weights)) and result >= 0.0
 
   if sizing is :as_they_are { return 0.0 }
   outcome_size([], donors.map(donor => donor[start..]), resizings, weights) * error_margin
@@ -264,7 +266,7 @@ pub spec fn Trial.follows_from(
 // The gaps' total over the stand-in's, if that's surely above zero and the quotient is finite.
 pub spec fn is_lift_of(given: F64?, gaps: [F64], stand_in: [F64], doubt: F64) -> Bool {
   (gap, total) = (sizes.total_of(gaps), sizes.total_of(stand_in))
-  has_lift = total > doubt * F64(stand_in.size) and (gap / total).is_finite()
+  has_lift = total > 0.0 and total > doubt * F64(stand_in.size) and (gap / total).is_finite()
   if given is some(value) { has_lift and identical(value, gap / total) } else { not has_lift }
 }
 
