@@ -23,7 +23,7 @@
 - Should the solver ever go wrong, so that its amounts can't be scaled into weights, `analyze` panics. It never falls back to a worse blend.
 - A poor fit still reports its blend and its earlier gaps, but no projection and no placebos.
 - The tolerance is compared with the error as it was computed, so a tolerance of 0 can refuse a fit that's perfect but for rounding. An infinite one accepts any fit.
-- In a score, an error below 1e-12 of the outcomes' size is taken to be rounding. If the later error is that small, the score is 0 and the unit ranks last. If only the earlier one is, the score divides by that threshold instead.
+- In a score, an error below 1e-12 of the outcomes' size is taken to be rounding. If the later error is that small, the score is 0 and the unit ranks last, so such a placebo doesn't count against a unit whose gaps are just above that. If only the earlier one is, the score divides by that threshold instead.
 - The outcomes' size is the unit's largest outcome, plus the weighted sum of the donors'. A donor's is multiplied by its factor, and the size of its offset is added, since shifting a donor down doesn't undo its rounding.
 - A larger error is taken to be uncertain by 1e-14 of the outcomes' size. `lowest_score` and `highest_score` are the score with both errors moved that far, against the unit and for it.
 - When shifting, `highest_score` never divides by the threshold, which grows with a donor's level. So a placebo that fits perfectly and then has real gaps always counts against my unit, and its `highest_score` is infinite.

@@ -32,19 +32,35 @@ fn main() {
 }
 ```
 
-If your data is rows of a unit, a date and an outcome, `standin.study_from(rows, "Market", change)` makes the `Study`. demo/main.stet does that with a CSV file. Run it with `stet run demo/main.stet`.
+If your data is rows of a unit, a date and an outcome, `standin.study_from(rows, "Market", change)` makes the `Study`. demo/main.stet does that with a CSV file, for a store of the usual size and for one that's larger than all of its donors. Run it with `stet run demo/main.stet`.
 
 Both calls fail with an `InputError` that says what's wrong. A study needs rising dates on both sides of the change, at least two donors, a different name for each unit, and one number within ±1e290 for each unit on each date.
+
+## Units of different sizes
+A blend can't match a unit that's larger or smaller than all of its donors. So `analyze` can resize them first, as in `standin.analyze(study, tolerance: 1.0, sizing: :scaled)`.
+
+| `sizing` | Use it when | What happens to a donor's whole history |
+|-|-|-|
+| `:as_they_are`, the default | Your unit has donors of about its own size, both above and below it. | Nothing. |
+| `:scaled` | Units move by the same percentage, as sales in large and small stores do. | It's multiplied by a factor: your unit's earlier mean over its own. |
+| `:shifted` | Units move by the same amount, as temperatures or margins may. It also takes negative outcomes. | An offset is added: your unit's earlier mean less its own. |
+
+An earlier mean is over the dates before the change, so no later data gets into the blend. Your unit is never resized, so its stand-in, gaps, fit error and tolerance stay in its own units. Each placebo has the other donors brought to its size in the same way, and its figures are in its own units. Choose the sizing before you see the answer.
+
+Resizing needs more of a study, whatever the tolerance:
+- Both ways need two dates before the change.
+- Scaling needs each unit's earlier outcomes to be zero or more, and not all zero. Later ones may be zero or negative.
+- **The limit is 1e90.** Every unit's outcomes and earlier mean have to be within ±1e90, and for scaling that mean has to be at least 1e-90.
 
 ## Reading the report
 | Field | What it is |
 |-|-|
-| `blend` | Each donor's weight. |
+| `blend` | Each donor's `weight`, `factor` and `offset`. The last two are 1 and 0 where they aren't used. The stand-in is the weighted sum of factor × outcome + offset. |
 | `earlier` | The actual outcome, the stand-in's and the gap between them, for each date before the change. |
 | `fit_error` | The root mean square of those gaps. This is what `tolerance` limits, in the outcome's own units. |
 | `verdict` | `:poor_fit`, or `:estimate(effect)` if the fit is within the tolerance. |
 | `effect.later` | Like `earlier`, from the date of the change onward. `mean_gap` and `total_gap` sum it up. |
-| `effect.lift` | `total_gap` over the stand-in's later total, so 0.1 means 10% more. It lets you read large and small units side by side. It's none if that total isn't above zero, or the quotient isn't finite. |
+| `effect.lift` | `total_gap` over the stand-in's later total, so 0.1 means 10% more. It lets you read large and small units side by side. It's none if that total isn't above zero, beyond what resizing loses to rounding, or the quotient isn't finite. |
 | `effect.score` | The root mean square of the later gaps, divided by `fit_error`. Gaps in either direction count. |
 | `effect.placebos` | The gaps, fit error, lift and score of each donor, with a stand-in made of the other donors. |
 | `effect.rank` | `position` out of `out_of`: how many units, yours included, scored at least as high as yours. `p_value()` divides them. So that rounding can't break a tie, it compares `effect.lowest_score` with each placebo's `highest_score`. |
@@ -55,24 +71,25 @@ Both calls fail with an `InputError` that says what's wrong. A study needs risin
 - **Give it a long earlier history.** With few dates and many donors, several blends may fit perfectly by chance and disagree about the future. You get one of them.
 - **Leave out donors that the change touched,** such as a neighbor that lost customers to it.
 
-Each donor takes one more fit, and the fits run on all cores. On four cores, with a year of daily history, 1,000 donors take about a second, and 3,000 about ten.
+Each donor takes one more fit, and the fits run on all cores. On four cores, with a year of daily history, 1,000 donors take about a second, and 3,000 about ten. Resizing adds about a third, or more if it puts more donors in each blend.
 
 ## What's proved
 `study_from` always ends, without a panic.
 - It refuses exactly those rows that have a repeat, a hole, or nothing for your unit.
 - Otherwise each row's outcome is in the study, under its own unit and date, and every outcome in the study came from such a row. A bad number gets as far as `analyze`, which refuses it.
 
-`analyze` has no index, size or integer that can go out of range, and its solver always ends. These hold for every call that passes the one check in the next section:
+`analyze` has no index, size or integer that can go out of range, and its solver always ends. These hold under each sizing, for every call that passes the one check in the next section:
 - **Refusals.** A study is refused exactly when it lacks one of the things that it needs, above, or the tolerance is negative or NaN.
 - **Weights.** Each donor has one, under its own name. None is negative, and they add up to one, within 1e-15 for each donor.
-- **Later data.** Two studies with the same outcomes before the change get the same weights, earlier gaps and `fit_error`, to the last bit, whatever comes after. At the same tolerance, both get an estimate or neither does.
-- **Figures.** Each stand-in is the weighted sum of the donors' outcomes on its date, and each gap is the actual outcome less that, and is finite. `fit_error`, `total_gap`, `mean_gap` and the scores are worked out from those gaps as the table says, in floating point, with the allowances for rounding that are in NOTES.md.
+- **Resizing.** Each donor's factor and offset come from the earlier means as the table says, in floating point. Both are finite, and the factor is above zero.
+- **Later data.** Two studies with the same outcomes before the change, and the same sizing, get the same weights, factors, offsets, earlier gaps and `fit_error`, to the last bit, whatever comes after. At the same tolerance, both get an estimate or neither does.
+- **Figures.** Each stand-in is the weighted sum of the resized donors' outcomes on its date, and each gap is the actual outcome less that, and is finite. `fit_error`, `total_gap`, `mean_gap`, the lift and the scores are worked out from those gaps as the table says, in floating point, with the allowances for rounding that are in NOTES.md. The effect's lift is finite, and never has the opposite sign to `total_gap`.
 - **Tolerance.** There's an estimate exactly when `fit_error` is within the tolerance. With n earlier dates, no gap behind an estimate is more than √n times the tolerance, beyond rounding, and a poor fit always has a gap that's over it.
 - **The fit error's accuracy.** Its square is the mean squared gap, to within 1e-8 of the largest gap's square. That proof stops at a million earlier dates, and needs the largest gap to be between 1e-20 and 1e20.
-- **Placebos.** Each donor has one, under its own name. Its blend is fitted in the same way, to the other donors' outcomes before the change, and its figures follow from that blend. Neither your unit's outcomes nor the tolerance can change a placebo.
+- **Placebos.** Each donor has one, under its own name. Its blend is resized and fitted in the same way, from the other donors' outcomes before the change, and its figures follow from that blend. Neither your unit's outcomes nor the tolerance can change a placebo.
 - **Rank.** It's out of all the donors and your unit. Its position counts your unit, and exactly those placebos whose `highest_score` beats your `lowest_score` or ties it to nine digits. That includes every placebo whose `score` beats or ties yours. No score is NaN.
 
-The proofs rely on Stet's own libraries, such as `math.exact_sum` for `total_gap`, and don't cover running out of memory. The claims are on the two functions in standin.stet and in proved.stet, and figures.stet defines the figures.
+The proofs rely on Stet's own libraries, such as `math.exact_sum` for totals and means, and don't cover running out of memory. The claims are on the two functions in standin.stet and in proved.stet, and figures.stet defines the figures.
 
 ## What's checked on every call
 The solver gives an amount of each donor, which is then scaled into a weight. A fit checks that the amounts add up to between 0.25 and 2, and panics if they don't, since it would otherwise have to guess a blend. That's the one call of `panic` that `stet add` mentions. No input is known to reach it.
@@ -82,6 +99,7 @@ The solver gives an amount of each donor, which is then scaled into a weight. A 
 - That the solver's amounts pass the check above.
 - The accuracy of `fit_error` beyond the limits of its proof, and that `total_gap` doesn't overflow.
 - That the allowance for rounding is wide enough to keep every tie, and narrow enough that a lead of a thousandth counts. Both are tested with outcomes of up to a billion times the gaps.
-- That a gap which is only rounding ranks last, and that a change which did nothing ranks first about as often as chance would have it, with nine donors and any fit accepted.
+- That a donor's size doesn't matter when it's resized, and that what resizing loses to rounding makes no effect or lift and breaks no tie. These are tested with donors of up to a billion times your unit's size. NOTES.md says where a shifted donor's level does matter.
+- That a gap which is only rounding ranks last, and that a change which did nothing ranks first about as often as chance would have it, with nine donors as they are and any fit accepted.
 - That data with little or no noise takes no longer.
 - That a refusal names the right problem, unit and date, and how a rank prints and becomes a `p_value()`.
