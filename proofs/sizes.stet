@@ -41,7 +41,6 @@ proof fn offset_is_bounded(wanted: F64, own: F64) {
 
   claim -1e91 <= wanted - own <= 1e91
 
-  prove -1e90 - own <= wanted - own <= 1e90 - own
   prove 1e90 - own <= F64(1e90) - F64(-1e90)
   prove -1e90 - own >= F64(-1e90) - F64(1e90)
 }
@@ -70,11 +69,4 @@ pub proof fn needs_no_later_outcome(sizing: Sizing, target: [F64], donors: [[F64
     resized(sizing, target, donors).map(donor => donor[..target.size]),
     resized(sizing, target, histories),
   )
-
-  prove every j in 0..donors.size {
-    identical(
-      resized(sizing, target, donors)[j][..target.size],
-      resized(sizing, target, histories)[j],
-    )
-  }
 }
