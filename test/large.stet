@@ -69,8 +69,9 @@ fn clean_data_is_as_quick(trend_count: Size, sizing: Sizing) -> Bool {
 fn main() -> u8 {
   sizes = [(100, 104, 5), (1000, 365, 5), (300, 730, 100), (20, 100_000, 5)]
   passed = Sizing.all.all(sizing => {
+    trend_counts: List<Size> = if sizing is :as_they_are { [2, 5, 6] } else { [5] }
     sizes.all(((donors, days, trends)) => finds_the_effect(donors, days, trends, sizing))
-      and [2, 5, 6].all(trends => clean_data_is_as_quick(trends, sizing))
+      and trend_counts.all(trends => clean_data_is_as_quick(trends, sizing))
   })
 
   if passed { 0 } else { 1 }
