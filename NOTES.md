@@ -1,22 +1,25 @@
 # Notes
 
 ## Open questions about the spec
-- **When shifting, may a donor's level turn its gaps into rounding?** Gaps below 1e-12 of the outcomes are rounding, and a donor's size mustn't matter. The two clash once a donor's level is some 1e12 times its gaps, and here the first wins. So a placebo at 1e9 whose later gaps are below 0.002 scores 0, and doesn't count against a small unit with the same gaps and a blend of small donors. The alternative is to count it, which would sometimes rank units by their rounding.
+- **May a donor be left out when it only lacks dates from the change onward?** For now it isn't, and the rows are refused, naming that donor and the first date that it lacks. The ticket asks to leave out donors with missing rows, but SPEC.md and rule 2 say that nothing after the change affects a weight. Leaving out a store that shut afterward would move the weights, and the change may be why it shut. The cost is that users still remove such donors by hand, one refusal at a time. The alternative is to leave them out too, and give rule 2 that exception.
 
 ## Rules that must always hold
 1. No donor has a negative weight, and the weights add up to one, within rounding.
-2. Nothing that happened on or after the date of the change affects a weight, a factor or an offset.
+2. Nothing that happened on or after the date of the change affects a weight, a factor or an offset. So a missing row from then onward never takes a donor out of the blend.
 3. No other blend of the resized donors tracks the earlier history better, beyond rounding.
 4. I'm given no effect if the earlier fit misses my tolerance, and I'm always given one if it doesn't. The tolerance limits the root mean square of the earlier gaps, in my unit's own units, and a fit that equals it passes.
-5. The rank is an exact count of the units that look at least as unusual as mine, out of mine and every donor, however it fits. A tie never flatters my unit.
-6. Data with a hole, a repeat or a bad number in it is refused, and never patched up.
+5. The rank is an exact count of the units that look at least as unusual as mine, out of mine and every donor in the study, however it fits. A tie never flatters my unit, unless the placebo's later gaps are below 1e-12 of its outcomes, and so are rounding.
+6. No missing outcome is ever filled in. Data with a repeat or a bad number in it is refused, even in a donor that would be left out. So is data with a hole, unless I ask for donors to be left out and the hole is in one that is.
 7. No placebo's blend or sizing uses my unit, since that would leak the real effect into the placebos.
-8. Gaps below 1e-12 of the outcomes are rounding, as for a cent in ten billion. What resizing loses to rounding never passes for an effect, or breaks a tie in my favor, even when donors are a billion times my unit's size.
-9. A donor's size doesn't matter. Multiplying its whole history by a positive number when scaling, or adding a constant when shifting, leaves my fit error as it was, beyond rounding. Where each best blend is unique, the same goes for my weights, gaps and rank.
+8. Gaps below 1e-12 of the outcomes are rounding, as for a cent in ten billion, even where it's a shifted donor's level that makes them so. What resizing loses to rounding never passes for an effect, or breaks a tie in my favor between gaps above that limit, even when donors are a billion times my unit's size.
+9. A donor's size doesn't matter. Multiplying its whole history by a positive number when scaling, or adding a constant when shifting, leaves my fit error as it was, beyond rounding. Where each best blend is unique, the same goes for my weights, gaps and rank. The limit is rule 8's: a shifted donor's level can put gaps below 1e-12 of the outcomes, which can move a score and my rank. So a placebo at 1e9 whose later gaps are below 0.002 scores 0, and doesn't count against a small unit with the same gaps and a blend of small donors.
+10. A donor is left out only if I ask, and only if it lacks a date before the change. I'm told of each one, in order of name, with the first date that it lacks and how many it lacks. The study's dates are those that any row has, and my unit is never left out.
+11. A report is the same, to the last bit, as if I had removed the left-out donors' rows myself. So they have no weight and no placebo, and aren't counted in the rank.
 
 ## Other rules
 - **The rank can flatter my unit.** The tolerance doesn't filter the placebos, so it can't be tuned to get a better rank. But only a unit that fits well gets a rank at all, and a good fit raises its score. In simulations with 11 donors as they are, 12 earlier dates and no real effect, 10% of units ranked first, and 19% of those that passed a tolerance which refused three in five. 1/12 is 8%. A placebo also has one donor fewer, and so fits worse. With two donors, a change that did nothing ranked first 53% of the time, where 1/3 is reported.
 - The blend is fitted to the outcomes alone, with every earlier date counting equally.
+- When donors may be left out, rows are refused in this order: the first repeat, the first bad number, no row for my unit, the first date that my unit lacks, and the first donor by name that only lacks later dates. `analyze` refuses the rest, such as too few donors, so by then I've been told who was left out.
 - The refusals for resizing come after all others, in this order: too few earlier dates, a unit that can't be scaled, and a unit that's out of range. Each names the first unit at fault, starting with mine.
 - If donors have the same earlier history, the first that's listed gets their weight. `study_from` lists them by name.
 - A donor that's over 4e307 times as far from the unit as the nearest one gets no weight, since a float couldn't hold one that small accurately. Rule 3 is then about the other donors.
@@ -26,5 +29,5 @@
 - In a score, an error below 1e-12 of the outcomes' size is taken to be rounding. If the later error is that small, the score is 0 and the unit ranks last, so such a placebo doesn't count against a unit whose gaps are just above that. If only the earlier one is, the score divides by that threshold instead.
 - The outcomes' size is the unit's largest outcome, plus the weighted sum of the donors'. A donor's is multiplied by its factor, and the size of its offset is added, since shifting a donor down doesn't undo its rounding.
 - A larger error is taken to be uncertain by 1e-14 of the outcomes' size. `lowest_score` and `highest_score` are the score with both errors moved that far, against the unit and for it.
-- When shifting, `highest_score` never divides by the threshold, which grows with a donor's level. So a placebo that fits perfectly and then has real gaps always counts against my unit, and its `highest_score` is infinite.
+- When shifting, `highest_score` never divides by the threshold, which grows with a donor's level. So a placebo that fits perfectly and then has gaps above the threshold always counts against my unit, and its `highest_score` is infinite.
 - When donors are resized, a stand-in's later total counts as zero, and gives no lift, unless its mean is over 1e-14 of the size of the donors' later outcomes.
