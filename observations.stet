@@ -4,6 +4,8 @@ import ./studies { History, InputError, Study }
 
 pub data Observation { unit: Text, date: Date, outcome: F64 }
 
+pub data LeftOut { donor: Text, first_missing: Date, missing_count: Size }
+
 pub fn to_study(rows: [Observation], treated: Str, change: Date) -> Study fails InputError {
   claim succeeds == are_complete(rows, treated)
   claim if succeeds { arranges(result, rows, treated, change) }
@@ -13,6 +15,48 @@ pub fn to_study(rows: [Observation], treated: Str, change: Date) -> Study fails 
   position = donors.find_where(unit => unit.name == treated) else fail :unknown_unit(treated)
 
   Study { dates, change, treated: donors.remove(position), donors }
+}
+
+// Removes the rows of each donor that lacks a date before the change, and arranges the rest.
+pub fn to_study_leaving_out(
+  rows: [Observation],
+  treated: Str,
+  change: Date,
+) -> (Study, List<LeftOut>) fails InputError {
+  left_out = donors_to_leave_out(rows, treated, change)
+  names = Set.of(left_out.map(it => it.donor))
+  (to_study(rows.filter(row => not names.has(row.unit)), treated, change), left_out)
+}
+
+fn donors_to_leave_out(rows: [Observation], treated: Str, change: Date) -> List<LeftOut>
+    fails InputError {
+  by_unit = group_by_unit(rows)
+
+  // `analyze` never sees a donor that's left out, so it couldn't refuse that one's bad number.
+  if rows.first_where(row => studies.is_bad_number(row.outcome)) is some(bad) {
+    fail :bad_outcome(bad.unit, bad.date)
+  }
+
+  dates = dates_of(rows)
+  if not by_unit.has(treated) { fail :unknown_unit(treated) }
+  if shortfall(treated, by_unit[treated], dates) is some(mine) {
+    fail :missing_outcome(treated, mine.first_missing)
+  }
+
+  left_out = sorted_keys(by_unit).filter_map(unit => shortfall(unit, by_unit[unit], dates))
+
+  // Leaving out a donor for a later date alone would let what came after the change move the blend.
+  if left_out.first_where(it => it.first_missing >= change) is some(late) {
+    fail :missing_only_later(late.donor, late.first_missing)
+  }
+
+  left_out
+}
+
+// Returns what a unit lacks, or none if it has every date.
+fn shortfall(unit: Str, by_date: Map<Date, F64>, dates: [Date]) -> LeftOut? {
+  first_missing = try dates.first_where(date => not by_date.has(date))
+  LeftOut { donor: unit, first_missing, missing_count: dates.size - by_date.size }
 }
 
 // Sorting the units keeps the order of the rows from deciding a tie between donors.

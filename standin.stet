@@ -26,6 +26,10 @@ pub type Study = studies.Study
 // The `outcome` of one `unit` on one `date`.
 pub type Observation = observations.Observation
 
+// A `donor` that was left out of a study. It has no row for `missing_count` of the study's dates,
+// and the earliest of those is `first_missing`.
+pub type LeftOut = observations.LeftOut
+
 // How donors are brought to the size of the unit that they stand in for, by the means before the
 // change. They're left `:as_they_are`, `:scaled` by a factor, or `:shifted` by an offset.
 pub type Sizing = sizes.Sizing
@@ -90,6 +94,17 @@ pub fn study_from(rows: [Observation], treated: Str, change: Date) -> Study fail
   }
 
   observations.to_study(rows, treated, change)
+}
+
+// Like `study_from`, but leaves out each donor that lacks a date before the change, and returns
+// those too, in order of name. A donor that only lacks later dates is still refused, since nothing
+// from the change onward may affect the blend. So is a repeat or a bad number in any unit.
+pub fn study_leaving_out_donors(
+  rows: [Observation],
+  treated: Str,
+  change: Date,
+) -> (Study, List<LeftOut>) fails InputError {
+  observations.to_study_leaving_out(rows, treated, change)
 }
 
 // Builds a stand-in for the treated unit. If its `fit_error` is at most `tolerance`, this goes on

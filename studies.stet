@@ -34,6 +34,7 @@ pub type InputError =
   | negative_outcome(unit: Text, date: Date)
   | all_zero(Text)
   | too_extreme_to_resize(Text)
+  | missing_only_later(unit: Text, date: Date)
 
 InputError is Shown {
   fn text(self) -> Text {
@@ -53,6 +54,8 @@ InputError is Shown {
       :negative_outcome(unit, date) => "{unit} can't be scaled, as it's negative on {date}"
       :all_zero(unit) => "{unit} can't be scaled, as it's always zero before the change"
       :too_extreme_to_resize(unit) => "the outcomes of {unit} are too large or too small to resize"
+      :missing_only_later(unit, date) =>
+        "{unit} has no outcome on {date}, and can't be left out for a date on or after the change"
     }
   }
 }
@@ -93,9 +96,11 @@ fn History.validate(self, dates: [Date]) fails InputError {
 
   if @outcomes.size != dates.size { fail :wrong_length(@name) }
   for t, outcome in @outcomes {
-    if outcome.is_nan() or outcome.abs() > max_outcome { fail :bad_outcome(@name, dates[t]) }
+    if is_bad_number(outcome) { fail :bad_outcome(@name, dates[t]) }
   }
 }
+
+pub fn is_bad_number(outcome: F64) -> Bool { outcome.is_nan() or outcome.abs() > max_outcome }
 
 // Checks what the placebos need as well, so that a refusal doesn't depend on the tolerance.
 pub fn Study.validate_sizing(self, sizing: Sizing) fails InputError {
