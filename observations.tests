@@ -1,5 +1,6 @@
 import random
-import ./samples { day, random_study }
+import ./samples { any_fit, day, random_study }
+import ./standin { Sizing, analyze }
 
 fn rows_of(study: Study) -> List<Observation> {
   ([study.treated] + study.donors).flat_map(unit => List.filled_by(study.dates.size, t => {
@@ -58,4 +59,60 @@ test "a refusal names a repeat or a hole that's really there" (cells: [Cell]) {
   }
 
   expect (study.donors.size + 1) * study.dates.size == rows.size
+}
+
+// Five donors on seven dates, of which the last three are from the change onward.
+type Donor = Int where 0 <= it < 5
+type Day = Int where 0 <= it < 7
+
+fn rows_with_holes(study: Study, holes: [(Donor, Day)]) -> List<Observation> {
+  rows_of(study).filter(row => {
+    not holes.any(hole => row.unit == "donor {hole.0}" and row.date == day(hole.1))
+  })
+}
+
+fn refusal_leaving_out(rows: [Observation], change: Date) -> InputError? {
+  _ = to_study_leaving_out(rows, "treated", change) catch e { return e }
+  none
+}
+
+test "leaving donors out is the same as removing them by hand" (seed: u64, holes: [(Donor, Day)]) {
+  whole = random_study(seed, 5, 4, 3)
+  var rows = rows_with_holes(whole, holes), rng = random.new(seed)
+  rng.shuffle(edit rows)
+
+  var by_hand = Study { ..whole, donors: [] }, expected = List<LeftOut>()
+  for donor in whole.donors {
+    lacked =
+      whole.dates.filter(date => not rows.any(it => it.unit == donor.name and it.date == date))
+    first_missing = lacked.first() else {
+      by_hand.donors.push(donor)
+      continue
+    }
+
+    if first_missing >= whole.change {
+      expect refusal_leaving_out(rows, whole.change)
+        == :missing_only_later(donor.name, first_missing)
+      rows.retain(row => row.unit != donor.name)
+    } else if rows.any(row => row.unit == donor.name) {
+      expected.push(LeftOut { donor: donor.name, first_missing, missing_count: lacked.size })
+    }
+  }
+
+  expect to_study_leaving_out(rows, "treated", whole.change) == (by_hand, expected)
+}
+
+test "a row that's lost after the change never moves the blend" (seed: u64) {
+  whole = random_study(seed, 5, 4, 3)
+  sizing = each(Sizing.all)
+  (usual, _) = to_study_leaving_out(rows_with_holes(whole, [(1, 2)]), "treated", whole.change)
+
+  (donor, date) = (each(0..5), each(4..7))
+  rows = rows_with_holes(whole, [(1, 2), (donor, date)])
+  (study, _) = to_study_leaving_out(rows, "treated", whole.change) catch e {
+    expect donor != 1 and e == :missing_only_later("donor {donor}", day(date))
+    return
+  }
+
+  expect analyze(study, any_fit, sizing).blend == analyze(usual, any_fit, sizing).blend
 }
