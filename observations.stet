@@ -1,4 +1,6 @@
 // Turns rows of a unit, a date and an outcome, as a database or a CSV file has them, into a study.
+part proofs/observations
+
 import time { Date }
 import ./studies { History, InputError, Study }
 
@@ -23,13 +25,33 @@ pub fn to_study_leaving_out(
   treated: Str,
   change: Date,
 ) -> (Study, List<LeftOut>) fails InputError {
+  claim succeeds == can_leave_out(rows, treated, change)
+  claim if succeeds { tells_of(result.1, rows, result.0.dates, change) }
+  claim if succeeds { are_dates_of(result.0.dates, rows) }
+  claim if succeeds {
+    to_study(without_donors(rows, result.1), treated, change) returns by_hand
+      and identical(result.0, by_hand)
+  }
+
   left_out = donors_to_leave_out(rows, treated, change)
   names = Set.of(left_out.map(it => it.donor))
-  (to_study(rows.filter(row => not names.has(row.unit)), treated, change), left_out)
+  kept = rows.filter(row => not names.has(row.unit))
+  prove every row in rows { names.has(row.unit) == is_listed(left_out, row.unit) }
+  proof filter_same(rows, row => not names.has(row.unit), row => not is_listed(left_out, row.unit))
+  prove identical(kept, without_donors(rows, left_out))
+  proof the_rest_are_complete(rows, treated, change, left_out)
+  study = to_study(kept, treated, change)
+  spec dates = dates_of(rows)
+  proof dates_are_kept(study, rows, kept, treated, change)
+  proof dates_are_unique(study.dates, dates, rows)
+  (study, left_out)
 }
 
 fn donors_to_leave_out(rows: [Observation], treated: Str, change: Date) -> List<LeftOut>
     fails InputError {
+  claim succeeds == can_leave_out(rows, treated, change)
+  claim if succeeds { tells_of(result, rows, dates_of(rows), change) }
+
   by_unit = group_by_unit(rows)
 
   // `analyze` never sees a donor that's left out, so it couldn't refuse that one's bad number.
@@ -43,7 +65,9 @@ fn donors_to_leave_out(rows: [Observation], treated: Str, change: Date) -> List<
     fail :missing_outcome(treated, mine.first_missing)
   }
 
-  left_out = sorted_keys(by_unit).filter_map(unit => shortfall(unit, by_unit[unit], dates))
+  left_out = shortfalls(by_unit, dates)
+  proof shortfalls_describe_the_rows(left_out, by_unit, rows, dates)
+  proof first_missing_dates_decide(left_out, rows, dates, change)
 
   // Leaving out a donor for a later date alone would let what came after the change move the blend.
   if left_out.first_where(it => it.first_missing >= change) is some(late) {
@@ -53,8 +77,46 @@ fn donors_to_leave_out(rows: [Observation], treated: Str, change: Date) -> List<
   left_out
 }
 
+fn shortfalls(by_unit: Map<Text, Map<Date, F64>>, dates: [Date]) -> List<LeftOut> {
+  proved require every i in 1..dates.size { dates[i - 1] < dates[i] }
+  proved require every _, by_date in by_unit {
+    every date, _ in by_date { dates.has(date) }
+  }
+
+  claim every j in 1..result.size { result[j - 1].donor < result[j].donor }
+  claim are_shortfalls(result, by_unit, dates)
+
+  units = sorted_keys(by_unit)
+  var found = List<LeftOut>()
+  for at, unit in units {
+    invariant every j in 1..found.size { found[j - 1].donor < found[j].donor }
+    invariant every it in found {
+      every k in at..units.size { it.donor < units[k] }
+    }
+
+    invariant every it in found {
+      by_unit.has(it.donor) and it.is_shortfall_of(by_unit[it.donor], dates)
+    }
+
+    invariant every k in 0..at {
+      is_listed(found, units[k]) or every date in dates { by_unit[units[k]].has(date) }
+    }
+
+    if shortfall(unit, by_unit[unit], dates) is some(it) { found.push(it) }
+  }
+
+  found
+}
+
 // Returns what a unit lacks, or none if it has every date.
 fn shortfall(unit: Str, by_date: Map<Date, F64>, dates: [Date]) -> LeftOut? {
+  proved require every i in 1..dates.size { dates[i - 1] < dates[i] }
+  proved require every date, _ in by_date { dates.has(date) }
+
+  claim (result is none) == every date in dates { by_date.has(date) }
+  claim if result is some(it) { it.donor == unit and it.is_shortfall_of(by_date, dates) }
+
+  proof keys_are_counted(by_date, dates)
   first_missing = try dates.first_where(date => not by_date.has(date))
   LeftOut { donor: unit, first_missing, missing_count: dates.size - by_date.size }
 }
@@ -152,6 +214,82 @@ spec fn has_no_hole(rows: [Observation]) -> Bool {
   every a in rows {
     every b in rows { has_row(rows, a.unit, b.date) }
   }
+}
+
+// The treated unit has every date, and so does each donor, unless it lacks one before the change.
+pub spec fn can_leave_out(rows: [Observation], treated: Str, change: Date) -> Bool {
+  has_no_repeat(rows)
+    and (every row in rows { -1e290 <= row.outcome <= 1e290 })
+    and rows.any(row => row.unit == treated)
+    and has_every_date(rows, treated)
+    and every row in rows {
+      has_every_date(rows, row.unit) or lacks_earlier_date(rows, row.unit, change)
+    }
+}
+
+spec fn has_every_date(rows: [Observation], unit: Str) -> Bool {
+  every row in rows { has_row(rows, unit, row.date) }
+}
+
+spec fn lacks_earlier_date(rows: [Observation], unit: Str, change: Date) -> Bool {
+  any row in rows { row.date < change and not has_row(rows, unit, row.date) }
+}
+
+// `left_out` has just the units that lack a date before the change, in order of name.
+pub spec fn tells_of(
+  left_out: [LeftOut],
+  rows: [Observation],
+  dates: [Date],
+  change: Date,
+) -> Bool {
+  (every j in 1..left_out.size { left_out[j - 1].donor < left_out[j].donor })
+    and (every row in rows {
+      is_listed(left_out, row.unit) == lacks_earlier_date(rows, row.unit, change)
+    })
+    and every it in left_out { it.describes(rows, dates) }
+}
+
+spec fn LeftOut.describes(self, rows: [Observation], dates: [Date]) -> Bool {
+  rows.any(row => row.unit == @donor)
+    and dates.has(@first_missing)
+    and not has_row(rows, @donor, @first_missing)
+    and (every date in dates { date >= @first_missing or has_row(rows, @donor, date) })
+    and @missing_count == dates.count(date => not has_row(rows, @donor, date))
+}
+
+spec fn are_shortfalls(
+  found: [LeftOut],
+  by_unit: Map<Text, Map<Date, F64>>,
+  dates: [Date],
+) -> Bool {
+  (every it in found {
+    by_unit.has(it.donor) and it.is_shortfall_of(by_unit[it.donor], dates)
+  })
+    and every unit, by_date in by_unit {
+      is_listed(found, unit) or every date in dates { by_date.has(date) }
+    }
+}
+
+spec fn LeftOut.is_shortfall_of(self, by_date: Map<Date, F64>, dates: [Date]) -> Bool {
+  dates.has(@first_missing)
+    and not by_date.has(@first_missing)
+    and (every date in dates { date >= @first_missing or by_date.has(date) })
+    and @missing_count == dates.count(date => not by_date.has(date))
+}
+
+pub spec fn is_listed(left_out: [LeftOut], unit: Str) -> Bool {
+  any it in left_out { it.donor == unit }
+}
+
+pub spec fn without_donors(rows: [Observation], left_out: [LeftOut]) -> [Observation] {
+  rows.filter(row => not is_listed(left_out, row.unit))
+}
+
+// `dates` are those that any row has, in rising order.
+pub spec fn are_dates_of(dates: [Date], rows: [Observation]) -> Bool {
+  (every i in 1..dates.size { dates[i - 1] < dates[i] })
+    and (every row in rows { dates.has(row.date) })
+    and every date in dates { rows.any(row => row.date == date) }
 }
 
 // The study has every row's outcome in its place, and nothing that no row gave.

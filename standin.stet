@@ -104,6 +104,19 @@ pub fn study_leaving_out_donors(
   treated: Str,
   change: Date,
 ) -> (Study, List<LeftOut>) fails InputError {
+  claim never panics
+  claim terminates
+  claim succeeds == observations.can_leave_out(rows, treated, change)
+  claim if succeeds { observations.are_dates_of(result.0.dates, rows) }
+  claim if succeeds {
+    observations.tells_of(result.1, rows, result.0.dates, change)
+  }
+
+  claim if succeeds {
+    study_from(observations.without_donors(rows, result.1), treated, change) returns by_hand
+      and identical(result.0, by_hand)
+  }
+
   observations.to_study_leaving_out(rows, treated, change)
 }
 
