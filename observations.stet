@@ -29,6 +29,10 @@ pub fn to_study_leaving_out(
   claim if succeeds { tells_of(result.1, rows, result.0.dates, change) }
   claim if succeeds { are_dates_of(result.0.dates, rows) }
   claim if succeeds {
+    arranges(result.0, without_donors(rows, result.1), treated, change)
+  }
+
+  claim if succeeds {
     to_study(without_donors(rows, result.1), treated, change) returns by_hand
       and identical(result.0, by_hand)
   }
@@ -285,6 +289,13 @@ pub spec fn without_donors(rows: [Observation], left_out: [LeftOut]) -> [Observa
   rows.filter(row => not is_listed(left_out, row.unit))
 }
 
+// Each of `others` that's before the change is in `rows` too.
+pub spec fn has_earlier_rows_of(rows: [Observation], others: [Observation], change: Date) -> Bool {
+  every other in others {
+    other.date >= change or any row in rows { identical(row, other) }
+  }
+}
+
 // `dates` are those that any row has, in rising order.
 pub spec fn are_dates_of(dates: [Date], rows: [Observation]) -> Bool {
   (every i in 1..dates.size { dates[i - 1] < dates[i] })
@@ -308,7 +319,7 @@ pub spec fn arranges(study: Study, rows: [Observation], treated: Str, change: Da
     }
 }
 
-spec fn comes_from(rows: [Observation], unit: History, dates: [Date]) -> Bool {
+pub spec fn comes_from(rows: [Observation], unit: History, dates: [Date]) -> Bool {
   unit.outcomes.size == dates.size and every t, date in dates {
     any row in rows {
       row.unit == unit.name and row.date == date and identical(row.outcome, unit.outcomes[t])

@@ -5,7 +5,9 @@ import ./figures
 import ./lengths
 import ./observations
 import ./sizes
-import ./standin { Observation, Placebo, Report, Sizing, Study, analyze, study_from }
+import ./standin {
+  Observation, Placebo, Report, Share, Sizing, Study, analyze, study_from, study_leaving_out_donors,
+}
 
 // Two studies that agree before the change get the same weights, factors and offsets, to the last
 // bit, whatever either holds from that date onward, and however long it goes on.
@@ -218,6 +220,94 @@ proof fn kept_row_is_sound(study: Study, row: Observation) {
   require study.is_valid(), observations.has_outcome(study, row)
 
   claim -1e290 <= row.outcome <= 1e290
+}
+
+// No outcome is made up, and none is dropped unless the caller is told of its donor.
+pub proof fn leaving_out_hides_nothing(rows: [Observation], treated: Str, change: Date) {
+  claim if study_leaving_out_donors(rows, treated, change) returns (study, left_out) {
+    observations.comes_from(rows, study.treated, study.dates)
+      and (every donor in study.donors { observations.comes_from(rows, donor, study.dates) })
+      and every row in rows {
+        observations.has_outcome(study, row) or observations.is_listed(left_out, row.unit)
+      }
+  }
+
+  if study_leaving_out_donors(rows, treated, change) returns (study, left_out) {
+    observations.keeps_its_whole_units(study, left_out, rows, treated, change)
+    observations.keeps_the_other_rows(study, left_out, rows, treated, change)
+  }
+}
+
+// A donor that's left out has no weight and no placebo, and isn't counted in the rank.
+pub proof fn a_left_out_donor_takes_no_part(
+  rows: [Observation],
+  treated: Str,
+  change: Date,
+  tolerance: F64,
+  sizing: Sizing,
+) {
+  claim if study_leaving_out_donors(rows, treated, change) returns (study, left_out)
+      and analyze(study, tolerance, sizing) returns report {
+    not observations.is_listed(left_out, treated)
+      and (every share in report.blend { not observations.is_listed(left_out, share.donor) })
+      and if report.verdict is :estimate(effect) {
+        effect.rank.out_of == report.blend.size + 1 and every placebo in effect.placebos {
+          not observations.is_listed(left_out, placebo.unit)
+        }
+      }
+  }
+
+  if study_leaving_out_donors(rows, treated, change) returns (study, left_out)
+      and study.is_valid() {
+    observations.has_no_listed_unit(study, left_out, rows, treated, change)
+  }
+}
+
+// Two sets of rows that agree before the change get the same blend, to the last bit, whichever
+// rows either has or lacks from then onward.
+pub proof fn later_rows_never_move_the_blend(
+  a: [Observation],
+  b: [Observation],
+  treated: Str,
+  change: Date,
+  tolerance: F64,
+  sizing: Sizing,
+) {
+  require observations.has_earlier_rows_of(a, b, change),
+    observations.has_earlier_rows_of(b, a, change)
+
+  claim if study_leaving_out_donors(a, treated, change) returns (one, _)
+      and study_leaving_out_donors(b, treated, change) returns (other, _)
+      and analyze(one, tolerance, sizing) returns first
+      and analyze(other, tolerance, sizing) returns second {
+    identical(first.blend, second.blend)
+  }
+
+  if study_leaving_out_donors(a, treated, change) returns (one, one_left_out)
+      and study_leaving_out_donors(b, treated, change) returns (other, other_left_out)
+      and analyze(one, tolerance, sizing) returns first
+      and analyze(other, tolerance, sizing) returns second {
+    observations.keeps_its_whole_units(one, one_left_out, a, treated, change)
+    observations.keeps_its_whole_units(other, other_left_out, b, treated, change)
+    earlier_dates_come_first(one)
+    earlier_dates_come_first(other)
+    observations.earlier_rows_decide(one, other, a, b, treated, change)
+    later_data_never_moves_the_blend(one, other, tolerance, sizing)
+    prove identical(first.blend.map(share => share.donor), one.donors.map(donor => donor.name))
+    prove identical(second.blend.map(share => share.donor), other.donors.map(donor => donor.name))
+    same_fields_make_the_same_blend(first.blend, second.blend)
+  }
+}
+
+proof fn same_fields_make_the_same_blend(a: [Share], b: [Share]) {
+  require identical(a.map(share => share.donor), b.map(share => share.donor))
+  require identical(a.map(share => share.weight), b.map(share => share.weight))
+  require identical(a.map(share => share.factor), b.map(share => share.factor))
+  require identical(a.map(share => share.offset), b.map(share => share.offset))
+
+  claim identical(a, b)
+
+  prove every j in 0..a.size { identical(a[j], b[j]) }
 }
 
 // The outcomes that `before_change` keeps are exactly those whose dates are before the change.
