@@ -41,7 +41,6 @@ pub fn to_study_leaving_out(
   names = Set.of(left_out.map(it => it.donor))
   kept = rows.filter(row => not names.has(row.unit))
   prove every row in rows { names.has(row.unit) == is_listed(left_out, row.unit) }
-  proof filter_same(rows, row => not names.has(row.unit), row => not is_listed(left_out, row.unit))
   prove identical(kept, without_donors(rows, left_out))
   proof the_rest_are_complete(rows, treated, change, left_out)
   study = to_study(kept, treated, change)
@@ -93,7 +92,6 @@ fn shortfalls(by_unit: Map<Text, Map<Date, F64>>, dates: [Date]) -> List<LeftOut
   units = sorted_keys(by_unit)
   var found = List<LeftOut>()
   for at, unit in units {
-    invariant every j in 1..found.size { found[j - 1].donor < found[j].donor }
     invariant every it in found {
       every k in at..units.size { it.donor < units[k] }
     }

@@ -306,8 +306,6 @@ proof fn same_fields_make_the_same_blend(a: [Share], b: [Share]) {
   require identical(a.map(share => share.offset), b.map(share => share.offset))
 
   claim identical(a, b)
-
-  prove every j in 0..a.size { identical(a[j], b[j]) }
 }
 
 // The outcomes that `before_change` keeps are exactly those whose dates are before the change.

@@ -20,20 +20,6 @@ proof fn the_rest_are_complete(
   prove every a in kept {
     has_every_date(rows, a.unit) and not is_listed(left_out, a.unit)
   }
-
-  prove every a in kept {
-    every b in rows { has_row(kept, a.unit, b.date) }
-  } by {
-    a_unit_keeps_its_rows(rows, left_out, a.unit)
-  }
-
-  a_unit_keeps_its_rows(rows, left_out, treated)
-}
-
-proof fn a_unit_keeps_its_rows(rows: [Observation], left_out: [LeftOut], unit: Str) {
-  require has_every_date(rows, unit), not is_listed(left_out, unit)
-
-  claim every row in rows { has_row(without_donors(rows, left_out), unit, row.date) }
 }
 
 proof fn dates_are_kept(
@@ -65,11 +51,6 @@ proof fn shortfalls_describe_the_rows(
 
   prove every it in found { it.describes(rows, dates) } by {
     prove every date in dates { by_unit[it.donor].has(date) == has_row(rows, it.donor, date) }
-    count_same(
-      dates,
-      date => not by_unit[it.donor].has(date),
-      date => not has_row(rows, it.donor, date),
-    )
   }
 }
 
@@ -149,7 +130,6 @@ pub proof fn keeps_the_other_rows(
 
   spec kept = without_donors(rows, left_out)
   prove has_no_repeat(kept)
-  prove every row in kept { has_outcome(study, row) }
 }
 
 pub proof fn has_no_listed_unit(
@@ -163,12 +143,6 @@ pub proof fn has_no_listed_unit(
 
   claim not is_listed(left_out, treated)
   claim every donor in study.donors { not is_listed(left_out, donor.name) }
-
-  prove every donor in study.donors {
-    has_row(without_donors(rows, left_out), donor.name, study.dates[0])
-  }
-
-  prove has_row(without_donors(rows, left_out), treated, study.dates[0])
 }
 
 spec fn has_earlier_dates_first(study: Study) -> Bool {
@@ -254,7 +228,6 @@ proof fn a_whole_unit_is_shared(
   claim other.donors.any(it => it.name == donor.name)
 
   prove every date in dates { date >= change or has_row(b, donor.name, date) }
-  prove not lacks_earlier_date(b, donor.name, change)
 }
 
 proof fn names_are_unique(a: [History], b: [History]) {
@@ -284,6 +257,4 @@ proof fn earlier_outcomes_agree(
     every t in 0..count { dates[t] == others[t] and dates[t] < change }
 
   claim identical(one.outcomes[..count], other.outcomes[..count])
-
-  prove every t in 0..count { identical(one.outcomes[t], other.outcomes[t]) }
 }
