@@ -36,6 +36,26 @@ If your data is rows of a unit, a date and an outcome, `standin.study_from(rows,
 
 Both calls fail with an `InputError` that says what's wrong. A study needs rising dates on both sides of the change, at least two donors, a different name for each unit, and one number within ±1e290 for each unit on each date.
 
+## Donors with missing rows
+`study_from` refuses rows in which any unit lacks a date. To go ahead without a store that opened late or was shut for a refit, call this in its place:
+
+```stet
+(study, left_out) = standin.study_leaving_out_donors(rows, "Market", change)
+for it in left_out {
+  Console.print("Left out {it.donor}: {it.missing_count} missing, first on {it.first_missing}")
+}
+
+report = standin.analyze(study, tolerance: 1.0)
+```
+
+The study's dates are those that any row has. **A donor is left out exactly when it has no row for one of those dates that's before the change.** `left_out` lists those donors by name, each with the first date that it lacks, and how many it lacks on either side of the change. Nothing is filled in. The report is the one that you'd get by removing their rows yourself, so they have no weight and no placebo, and aren't counted in the rank.
+
+These are still refused:
+- **A donor that has every date before the change, but lacks a later one.** Leaving it out would let what happened after the change move the weights, and the change may be why it shut. Find its missing rows, or end the study before that date. If you're sure that the change had nothing to do with it, remove its rows yourself.
+- **Your unit, if it lacks any date,** even one that only a left-out donor has.
+- **A repeated row, or an outcome that isn't a number within ±1e290,** even in a donor that would be left out.
+- **A study that `analyze` can't use,** as when fewer than two donors remain. What resizing needs, below, is only asked of the units that remain.
+
 ## Units of different sizes
 A blend can't match a unit that's larger or smaller than all of its donors. So `analyze` can resize them first, as in `standin.analyze(study, tolerance: 1.0, sizing: :scaled)`.
 
@@ -78,6 +98,13 @@ Each donor takes one more fit, and the fits run on all cores. On four cores, wit
 - It refuses exactly those rows that have a repeat, a hole, or nothing for your unit.
 - Otherwise each row's outcome is in the study, under its own unit and date, and every outcome in the study came from such a row. A bad number gets as far as `analyze`, which refuses it.
 
+`study_leaving_out_donors` always ends, without a panic, too.
+- It refuses exactly those rows that have a repeat, a bad number, nothing for your unit, a date that your unit lacks, or a donor that only lacks dates from the change onward.
+- Otherwise it lists exactly the donors that lack a date before the change, in order of name, each with the right first date and count.
+- The study has just the dates that any row has. It's the same, to the last bit, as what `study_from` makes of the rows without those donors, and so the report is too.
+- Every outcome in the study came from a row for that unit and date, and each row is either in the study or belongs to a listed donor. No listed donor has a weight or a placebo, or is counted in the rank.
+- If two sets of rows agree before the change and both get a report, at the same sizing and tolerance, their blends are the same to the last bit, whichever later rows either has or lacks.
+
 `analyze` has no index, size or integer that can go out of range, and its solver always ends. These hold under each sizing, for every call that passes the one check in the next section:
 - **Refusals.** A study is refused exactly when it lacks one of the things that it needs, above, or the tolerance is negative or NaN.
 - **Weights.** Each donor has one, under its own name. None is negative, and they add up to one, within 1e-15 for each donor.
@@ -89,7 +116,7 @@ Each donor takes one more fit, and the fits run on all cores. On four cores, wit
 - **Placebos.** Each donor has one, under its own name. Its blend is resized and fitted in the same way, from the other donors' outcomes before the change, and its figures follow from that blend. Neither your unit's outcomes nor the tolerance can change a placebo.
 - **Rank.** It's out of all the donors and your unit. Its position counts your unit, and exactly those placebos whose `highest_score` beats your `lowest_score` or ties it to nine digits. That includes every placebo whose `score` beats or ties yours. No score is NaN.
 
-The proofs rely on Stet's own libraries, such as `math.exact_sum` for totals and means, and don't cover running out of memory. The claims are on the two functions in standin.stet and in proved.stet, and figures.stet defines the figures.
+The proofs rely on Stet's own libraries, such as `math.exact_sum` for totals and means, and don't cover running out of memory. The claims are on the three public functions in standin.stet and in proved.stet, and figures.stet defines the figures.
 
 ## What's checked on every call
 The solver gives an amount of each donor, which is then scaled into a weight. A fit checks that the amounts add up to between 0.25 and 2, and panics if they don't, since it would otherwise have to guess a blend. That's the one call of `panic` that `stet add` mentions. No input is known to reach it.
