@@ -105,16 +105,21 @@ Each donor takes one more fit, and the fits run on all cores. On four cores, wit
 - Every outcome in the study came from a row for that unit and date, and each row is either in the study or belongs to a listed donor. No listed donor has a weight or a placebo, or is counted in the rank.
 - If two sets of rows agree before the change and both get a report, at the same sizing and tolerance, their blends are the same to the last bit, whichever later rows either has or lacks.
 
-`analyze` has no index, size or integer that can go out of range, and its solver always ends. These hold under each sizing, for every call that passes the one check in the next section:
+`analyze` has no index, size or integer that can go out of range, and its solver always ends. These hold under each sizing, for every call that passes the one check in the next section. That the blend is the best one is only tested.
 - **Refusals.** A study is refused exactly when it lacks one of the things that it needs, above, or the tolerance is negative or NaN.
 - **Weights.** Each donor has one, under its own name. None is negative, and they add up to one, within 1e-15 for each donor.
 - **Resizing.** Each donor's factor and offset come from the earlier means as the table says, in floating point. Both are finite, and the factor is above zero.
-- **Later data.** Two studies with the same outcomes before the change, and the same sizing, get the same weights, factors, offsets, earlier gaps and `fit_error`, to the last bit, whatever comes after. At the same tolerance, both get an estimate or neither does.
-- **Figures.** Each stand-in is the weighted sum of the resized donors' outcomes on its date, and each gap is the actual outcome less that, and is finite. `fit_error`, `total_gap`, `mean_gap`, the lift and the scores are worked out from those gaps as the table says, in floating point, with the allowances for rounding that are in NOTES.md. The effect's lift is finite, and never has the opposite sign to `total_gap`.
+- **Later data.** Two studies with the same outcomes before the change, the same order of donors and the same sizing get the same weights, factors, offsets, earlier gaps and `fit_error`, to the last bit, whatever comes after. At the same tolerance, both get an estimate or neither does.
+- **Figures.** Each stand-in is the weighted sum of the resized donors' outcomes on its date, and each gap is the actual outcome less that, and is finite. `fit_error`, `total_gap`, `mean_gap`, the lift and the scores are worked out from those gaps as the table says, in floating point, apart from the allowances for rounding below. The effect's lift is finite, and never has the opposite sign to `total_gap`.
 - **Tolerance.** There's an estimate exactly when `fit_error` is within the tolerance. With n earlier dates, no gap behind an estimate is more than √n times the tolerance, beyond rounding, and a poor fit always has a gap that's over it.
 - **The fit error's accuracy.** Its square is the mean squared gap, to within 1e-8 of the largest gap's square. That proof stops at a million earlier dates, and needs the largest gap to be between 1e-20 and 1e20.
 - **Placebos.** Each donor has one, under its own name. Its blend is resized and fitted in the same way, from the other donors' outcomes before the change, and its figures follow from that blend. Neither your unit's outcomes nor the tolerance can change a placebo.
-- **Rank.** It's out of all the donors and your unit. Its position counts your unit, and exactly those placebos whose `highest_score` beats your `lowest_score` or ties it to nine digits. That includes every placebo whose `score` beats or ties yours. No score is NaN.
+- **Rank.** It's out of all the donors and your unit. Its position counts your unit, and exactly those placebos whose `highest_score` beats your `lowest_score` or ties it to nine digits. That includes every placebo whose reported `score` beats or ties yours. No score is NaN.
+
+**The lift, the scores and the rank are proved to follow their formulas. It isn't proved that they tell rounding from a real effect.** The formulas allow for rounding, as NOTES.md sets out. For example, after a perfect fit a score divides by 1e-12 of the outcomes' size, and not by `fit_error`. Those allowances are only tested, and REVIEWS.md has three cases in which they fail, each after a perfect fit:
+- Unless donors are shifted, your unit can rank ahead of a placebo that also fits perfectly and has later gaps as large as yours, or larger.
+- A stand-in whose later total should be zero can still give a lift, which may be huge.
+- If two donors are nearly alike before the change, rounding alone can give you a score and a better rank.
 
 The proofs rely on Stet's own libraries, such as `math.exact_sum` for totals and means, and don't cover running out of memory. The claims are on the three public functions in standin.stet and in proved.stet, and figures.stet defines the figures.
 
@@ -125,8 +130,8 @@ The solver gives an amount of each donor, which is then scaled into a weight. A 
 - That the blend is the best one. Tests check the condition for an optimum, and that a planted blend is matched to 13 digits. They include ties, donors that are nearly alike, far away or cancel each other, and a blend of a hundred. The claims alone would allow any weights that are worked out from the earlier history.
 - That the solver's amounts pass the check above.
 - The accuracy of `fit_error` beyond the limits of its proof, and that `total_gap` doesn't overflow.
-- That the allowance for rounding is wide enough to keep every tie, and narrow enough that a lead of a thousandth counts. Both are tested with outcomes of up to a billion times the gaps.
-- That a donor's size doesn't matter when it's resized, and that what resizing loses to rounding makes no effect or lift and breaks no tie. These are tested with donors of up to a billion times your unit's size. NOTES.md says where a shifted donor's level does matter.
+- That the allowance for rounding is wide enough to keep every tie, and narrow enough that a lead of a thousandth counts. Both are tested with outcomes of up to a billion times the gaps. The first case above is a known exception.
+- That a donor's size doesn't matter when it's resized, and that what resizing loses to rounding makes no effect or lift and breaks no tie. These are tested with donors of up to a billion times your unit's size. The second and third cases above are known exceptions, and NOTES.md says where a shifted donor's level does matter.
 - That a gap which is only rounding ranks last, and that a change which did nothing ranks first about as often as chance would have it, with nine donors as they are and any fit accepted.
 - That data with little or no noise takes no longer.
 - That a refusal names the right problem, unit and date, and how a rank prints and becomes a `p_value()`.
