@@ -1,13 +1,10 @@
 # Notes
 
-## Open questions about the spec
-- **May a donor be left out when it only lacks dates from the change onward?** For now it isn't, and the rows are refused, naming that donor and the first date that it lacks. The ticket asks to leave out donors with missing rows, but SPEC.md and rule 2 say that nothing after the change affects a weight. Leaving out a store that shut afterward would move the weights, and the change may be why it shut. The cost is that users still remove such donors by hand, one refusal at a time. The alternative is to leave them out too, and give rule 2 that exception.
-
 ## Rules that must always hold
 1. No donor has a negative weight, and the weights add up to one, within rounding.
 2. Nothing that happened on or after the date of the change affects a weight, a factor or an offset. So a missing row from then onward never takes a donor out of the blend.
 3. No other blend of the resized donors tracks the earlier history better, beyond rounding.
-4. I'm given no effect if the earlier fit misses my tolerance, and I'm always given one if it doesn't. The tolerance limits the root mean square of the earlier gaps, in my unit's own units, and a fit that equals it passes.
+4. I'm given no effect if the earlier fit misses my tolerance, and I'm always given one if it doesn't. The tolerance limits the root mean square of the earlier gaps, in my unit's own units. It's compared with the fit error as that's reported, and an error that equals it passes. So rounding can refuse a fit that would exactly equal any tolerance.
 5. The rank is an exact count of the units that look at least as unusual as mine, out of mine and every donor in the study, however it fits. A tie never flatters my unit, unless the placebo's later gaps are below 1e-12 of its outcomes, and so are rounding.
 6. No missing outcome is ever filled in. Data with a repeat or a bad number in it is refused, even in a donor that would be left out. So is data with a hole, unless I ask for donors to be left out and the hole is in one that is.
 7. No placebo's blend or sizing uses my unit, since that would leak the real effect into the placebos.
@@ -25,7 +22,7 @@
 - A donor that's over 4e307 times as far from the unit as the nearest one gets no weight, since a float couldn't hold one that small accurately. Rule 3 is then about the other donors.
 - Should the solver ever go wrong, so that its amounts can't be scaled into weights, `analyze` panics. It never falls back to a worse blend.
 - A poor fit still reports its blend and its earlier gaps, but no projection and no placebos.
-- The tolerance is compared with the error as it was computed, so a tolerance of 0 can refuse a fit that's perfect but for rounding. An infinite one accepts any fit.
+- An infinite tolerance accepts any fit.
 - In a score, an error below 1e-12 of the outcomes' size is taken to be rounding. If the later error is that small, the score is 0 and the unit ranks last, so such a placebo doesn't count against a unit whose gaps are just above that. If only the earlier one is, the score divides by that threshold instead.
 - The outcomes' size is the unit's largest outcome, plus the weighted sum of the donors'. A donor's is multiplied by its factor, and the size of its offset is added, since shifting a donor down doesn't undo its rounding.
 - A larger error is taken to be uncertain by 1e-14 of the outcomes' size. `lowest_score` and `highest_score` are the score with both errors moved that far, against the unit and for it.
