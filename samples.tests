@@ -39,3 +39,15 @@ pub fn random_study(seed: u64, donor_count: Size, earlier_count: Size, later_cou
     trends.map(trend => 100.0 + a * trend.0 + b * trend.1 + rng.normal())
   }))
 }
+
+// The first unit is the treated one, and the change is on day `earlier_count`.
+pub fn study_of_units(earlier_count: Size, units: [History]) -> Study {
+  Study {
+    dates: List.filled_by(units[0].outcomes.size, t => day(t)),
+    change: day(earlier_count),
+    treated: units[0],
+    donors: copy units[1..],
+  }
+}
+
+pub fn unit(name: Str, outcomes: [F64]) -> History { History { name, outcomes: copy outcomes } }

@@ -1,0 +1,59 @@
+// Donors that are refused, because a report with them in it would show an effect that isn't there.
+import ./samples { any_fit, effect_of, study_of_units, unit }
+import ./standin { History, Sizing, Study, analyze }
+
+// Mine is about half A and half B, and the change is on the fifth date.
+fn stores_with(others: [History]) -> Study {
+  usual = [
+    unit("Mine", [99.0, 101.0, 97.0, 103.0, 102.0, 100.0]),
+    unit("A", [102.0, 100.0, 98.0, 100.0, 104.0, 96.0]),
+    unit("B", [98.0, 104.0, 98.0, 100.0, 98.0, 102.0]),
+  ]
+
+  study_of_units(4, usual[..] + others)
+}
+
+fn new_store(earlier: [F64]) -> History { unit("New", earlier + [100.0, 100.0]) }
+
+fn lift_and_rank(study: Study, sizing: Sizing) -> (F64?, Text) {
+  effect = effect_of(analyze(study, 2.0, sizing))
+  (effect.lift?.round_to(9), "{effect.rank}")
+}
+
+fn refusal(study: Study, sizing: Sizing, tolerance: F64 = 2.0) -> Text {
+  _ = analyze(study, tolerance, sizing) catch e { return "{e}" }
+  "accepted"
+}
+
+test "the usual stores give a small lift under every sizing" {
+  sizing = each(Sizing.all)
+  expect analyze(stores_with([]), 2.0, sizing).blend.map(it => it.weight.round_to(9)) == [0.5, 0.5]
+  expect lift_and_rank(stores_with([]), sizing) == (0.01, "3/3")
+}
+
+test "a store that has just opened can't be resized, whatever the tolerance" {
+  study = stores_with([new_store([0.0, 0.0, 0.0, 10.0])])
+  expect lift_and_rank(study, :as_they_are) == (0.01, "3/4")
+  expect refusal(study, each(:scaled, :shifted), each(0.0, 2.0, any_fit))
+    == "New can't be resized, as it has almost no history before the change"
+}
+
+test "nor can one that only opens with the change" {
+  study = stores_with([new_store([0.0, 0.0, 0.0, 0.0])])
+  expect refusal(study, :scaled) == "New can't be scaled, as it's always zero before the change"
+  expect refusal(study, :shifted)
+    == "New can't be resized, as it has almost no history before the change"
+}
+
+test "a store that opened a date sooner is accepted" {
+  study = stores_with([new_store([0.0, 0.0, 10.0, 100.0])])
+  expect analyze(study, 2.0, each(Sizing.all)).verdict is :estimate(_)
+}
+
+test "so is one that has just opened, if there are only three earlier dates" {
+  var study = stores_with([new_store([0.0, 0.0, 0.0, 10.0])])
+  _ = study.dates.remove(0)
+  _ = study.treated.outcomes.remove(0)
+  for edit donor in study.donors { _ = donor.outcomes.remove(0) }
+  expect analyze(study, 3.0, each(Sizing.all)).verdict is :estimate(_)
+}
