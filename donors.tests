@@ -1,5 +1,6 @@
 // Donors that are refused, because a report with them in it would show an effect that isn't there.
-import ./samples { any_fit, effect_of, study_of_units, unit }
+import random
+import ./samples { any_fit, effect_of, random_study, study_of_units, unit }
 import ./standin { History, Sizing, Study, analyze }
 
 // Mine is about half A and half B, and the change is on the fifth date.
@@ -56,4 +57,25 @@ test "so is one that has just opened, if there are only three earlier dates" {
   _ = study.treated.outcomes.remove(0)
   for edit donor in study.donors { _ = donor.outcomes.remove(0) }
   expect analyze(study, 3.0, each(Sizing.all)).verdict is :estimate(_)
+}
+
+type Count = Int where 2 <= it <= 7
+
+test "the first donor that has just opened is the one that's named" (seed: u64, earlier: Count) {
+  var study = random_study(seed, 4, earlier, 2), rng = random.new(seed)
+  study.treated.outcomes[..rng.below(earlier)].fill(0.0)
+  var just_opened = List<Text>()
+  for edit donor in study.donors {
+    closed_count = rng.below(earlier)
+    donor.outcomes[..closed_count].fill(if rng.below(2) == 0 { 0.0 } else { -0.0 })
+    if earlier >= 4 and closed_count == earlier - 1 { just_opened.push(donor.name) }
+  }
+
+  expect refusal(study, :as_they_are) == "accepted"
+  expect refusal(study, each(:scaled, :shifted))
+    == if just_opened.first() is some(name) {
+      "{name} can't be resized, as it has almost no history before the change"
+    } else {
+      "accepted"
+    }
 }

@@ -125,7 +125,11 @@ pub fn study_leaving_out_donors(
 // is in the units of the unit that it's about.
 pub fn analyze(study: Study, tolerance: F64, sizing: Sizing = :as_they_are) -> Report
     fails InputError {
-  claim succeeds == (study.is_valid() and study.allows(sizing) and tolerance >= 0.0)
+  claim succeeds
+    == (study.is_valid()
+      and study.allows(sizing)
+      and study.has_fair_donors(sizing)
+      and tolerance >= 0.0)
   claim if succeeds {
     (result.verdict is :estimate(_)) == (result.fit_error <= tolerance)
   }

@@ -170,6 +170,16 @@ spec fn can_be_scaled(earlier: [F64]) -> Bool {
   (every outcome in earlier { outcome >= 0.0 }) and any outcome in earlier { outcome > 0.0 }
 }
 
+// With four or more earlier dates, a donor that's resized has an outcome other than zero on one that
+// isn't the last.
+pub spec fn Study.has_fair_donors(self, sizing: Sizing) -> Bool {
+  sizing is :as_they_are or every donor in @donors { has_history(@before_change(donor)) }
+}
+
+spec fn has_history(earlier: [F64]) -> Bool {
+  earlier.size < 4 or any t in 0..earlier.size - 1 { earlier[t] != 0.0 }
+}
+
 pub spec fn Study.is_valid(self) -> Bool {
   (every i in 1..@dates.size { @dates[i - 1] < @dates[i] })
     and @dates.any(date => date < @change)
