@@ -71,6 +71,7 @@ Resizing needs more of a study, whatever the tolerance:
 - Both ways need two dates before the change.
 - Scaling needs each unit's earlier outcomes to be zero or more, and not all zero. Later ones may be zero or negative.
 - **The limit is 1e90.** Every unit's outcomes and earlier mean have to be within ±1e90, and for scaling that mean has to be at least 1e-90.
+- With four or more earlier dates, both ways refuse a donor whose earlier outcomes are all zero, apart perhaps from the last. That's how a store that has just opened looks in a sales export, and resizing it would wreck the estimate. Remove its rows, or just those from before it opened, so that it can be left out. **A donor that opened a little sooner is accepted, and can still mislead.**
 
 ## Reading the report
 | Field | What it is |

@@ -101,7 +101,7 @@ test "scaling refuses a unit whose earlier outcomes are all zero" {
   var study = stores()
   study.donors[2].outcomes[..4].fill(0.0)
   expect analyze(study, 3.0, :scaled) fails :all_zero("C")
-  expect analyze(study, 3.0, :shifted) succeeds
+  expect analyze(study, 3.0, :shifted) fails :almost_no_history("C")
 
   study = stores()
   study.treated.outcomes[..4].fill(0.0)

@@ -79,3 +79,8 @@ test "the first donor that has just opened is the one that's named" (seed: u64, 
       "accepted"
     }
 }
+
+test "a unit that's out of range is named before a donor that has just opened" {
+  study = stores_with([new_store([0.0, 0.0, 0.0, 10.0]), unit("Huge", [1e91; 6])])
+  expect analyze(study, 2.0, each(:scaled, :shifted)) fails :too_extreme_to_resize("Huge")
+}

@@ -112,3 +112,9 @@ test "a donor that lacks an earlier date is left out, and its later ones are cou
   (report, left_out) = run(stores() + rows_from(5, "E", [9.0]))
   expect left_out == [lacks("D", 0, 2), lacks("E", 0, 5)] and report == run(stores()).0
 }
+
+test "a donor that has just opened is only refused if it isn't left out" {
+  opened = rows_from(1, "New", [0.0, 0.0, 10.0, 100.0, 100.0])
+  expect run(stores() + opened).0 == run(stores()).0
+  expect run(stores() + opened + rows_from(0, "New", [0.0])) fails :almost_no_history("New")
+}

@@ -171,6 +171,7 @@ pub fn analyze(study: Study, tolerance: F64, sizing: Sizing = :as_they_are) -> R
   if tolerance.is_nan() or tolerance < 0.0 { fail :bad_tolerance }
   study.validate()
   study.validate_sizing(sizing)
+  study.validate_donors(sizing)
 
   earlier_count = study.earlier_count()
   donors = study.donors.map(donor => donor.outcomes[..])

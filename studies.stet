@@ -11,6 +11,9 @@ const max_outcome = 1e290
 const max_to_resize = 1e90
 const min_mean_to_scale = 1e-90
 
+// With fewer earlier dates than this, a run of zeros is too short to say that a donor was closed.
+const min_dates_to_spot_opening = 4
+
 // One unit's outcomes, with one for each of the study's dates.
 pub data History { name: Text, outcomes: List<F64> }
 
@@ -35,6 +38,7 @@ pub type InputError =
   | all_zero(Text)
   | too_extreme_to_resize(Text)
   | missing_only_later(unit: Text, date: Date)
+  | almost_no_history(Text)
 
 InputError is Shown {
   fn text(self) -> Text {
@@ -56,6 +60,8 @@ InputError is Shown {
       :too_extreme_to_resize(unit) => "the outcomes of {unit} are too large or too small to resize"
       :missing_only_later(unit, date) =>
         "{unit} has no outcome on {date}, and can't be left out for a date on or after the change"
+      :almost_no_history(unit) =>
+        "{unit} can't be resized, as it has almost no history before the change"
     }
   }
 }
@@ -153,6 +159,25 @@ fn History.validate_range(self, sizing: Sizing, earlier_count: Size) fails Input
   if not is_in_range { fail :too_extreme_to_resize(@name) }
 }
 
+// Refuses donors that could be analyzed, but would make the report show an effect that isn't there.
+pub fn Study.validate_donors(self, sizing: Sizing) fails InputError {
+  proved require @is_valid()
+
+  claim never panics
+  claim terminates
+  claim succeeds == @has_fair_donors(sizing)
+
+  earlier_count = @earlier_count()
+  if sizing is :as_they_are or earlier_count < min_dates_to_spot_opening { return }
+
+  // A store that has just opened would be resized by the zeros from while it was closed.
+  for donor in @donors {
+    if donor.outcomes[..earlier_count - 1].all(outcome => outcome == 0.0) {
+      fail :almost_no_history(donor.name)
+    }
+  }
+}
+
 pub spec fn Study.allows(self, sizing: Sizing) -> Bool {
   sizing is :as_they_are
     or (@dates.count(date => date < @change) >= 2
@@ -170,8 +195,8 @@ spec fn can_be_scaled(earlier: [F64]) -> Bool {
   (every outcome in earlier { outcome >= 0.0 }) and any outcome in earlier { outcome > 0.0 }
 }
 
-// With four or more earlier dates, a donor that's resized has an outcome other than zero on one that
-// isn't the last.
+// With four or more earlier dates, a donor that's resized has an outcome other than zero on one
+// that isn't the last.
 pub spec fn Study.has_fair_donors(self, sizing: Sizing) -> Bool {
   sizing is :as_they_are or every donor in @donors { has_history(@before_change(donor)) }
 }
