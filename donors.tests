@@ -84,3 +84,36 @@ test "a unit that's out of range is named before a donor that has just opened" {
   study = stores_with([new_store([0.0, 0.0, 0.0, 10.0]), unit("Huge", [1e91; 6])])
   expect analyze(study, 2.0, each(:scaled, :shifted)) fails :too_extreme_to_resize("Huge")
 }
+
+fn copy_of(name: Str, donor: Size) -> History { unit(name, stores_with([]).donors[donor].outcomes) }
+
+fn dormant(names: [Str]) -> List<History> { names.map(name => unit(name, [0.0; 6])) }
+
+test "copies are refused under every sizing, whatever the tolerance" {
+  study = stores_with([copy_of("A2", 0), copy_of("B2", 1)])
+  expect refusal(study, each(Sizing.all), each(0.0, 2.0, any_fit))
+    == "A and A2 are copies, with equal outcomes on every date"
+}
+
+test "a donor that differs on one date is accepted" {
+  var study = stores_with([copy_of("A2", 0)])
+  study.donors[2].outcomes[5] = 97.0
+  expect refusal(study, each(Sizing.all)) == "accepted"
+  expect lift_and_rank(study, :as_they_are).1 == "4/4"
+}
+
+test "dormant stores take one refusal, which comes before that for having no history" {
+  study = stores_with(dormant(["X", "Y", "Z"]))
+  expect refusal(study, each(:as_they_are, :shifted))
+    == "X, Y and Z are copies, with equal outcomes on every date"
+  expect refusal(study, :scaled) == "X can't be scaled, as it's always zero before the change"
+}
+
+test "one dormant store is accepted as it is" {
+  expect lift_and_rank(stores_with(dormant(["X"])), :as_they_are).1 == "4/4"
+}
+
+test "a study in which every unit is all zero is refused for its copies" {
+  expect refusal(study_of_units(4, dormant(["Mine", "X", "Y"])), :as_they_are, 0.0)
+    == "X and Y are copies, with equal outcomes on every date"
+}
