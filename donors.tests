@@ -117,3 +117,21 @@ test "a study in which every unit is all zero is refused for its copies" {
   expect refusal(study_of_units(4, dormant(["Mine", "X", "Y"])), :as_they_are, 0.0)
     == "X and Y are copies, with equal outcomes on every date"
 }
+
+// With so few possible histories, many of the units are equal. Zeros of either sign are equal too.
+test "the first donor that has a copy is named, with all its copies" (seed: u64, count: Count) {
+  var rng = random.new(seed)
+  units = List.filled_by(count + 1, j => {
+    unit("S{9 - j}", [F64(1 + rng.below(2)), [0.0, -0.0, 1.0][rng.below(3)], F64(rng.below(2))])
+  })
+
+  study = study_of_units(2, units)
+  groups = study.donors.map(donor => study.donors.filter(other => other.outcomes == donor.outcomes))
+  sizing = each(Sizing.all)
+  if groups.first_where(group => group.size > 1) is some(copies) {
+    named = refusal(study, sizing).replace(",", "").words().filter(word => word.starts_with("S"))
+    expect named.join(" ") == copies.map(donor => donor.name).join(" ")
+  } else {
+    expect refusal(study, sizing) == "accepted"
+  }
+}

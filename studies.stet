@@ -195,10 +195,17 @@ spec fn can_be_scaled(earlier: [F64]) -> Bool {
   (every outcome in earlier { outcome >= 0.0 }) and any outcome in earlier { outcome > 0.0 }
 }
 
-// With four or more earlier dates, a donor that's resized has an outcome other than zero on one
-// that isn't the last.
+// No two donors are equal on every date. With four or more earlier dates, a donor that's resized
+// has an outcome other than zero on one that isn't the last.
 pub spec fn Study.has_fair_donors(self, sizing: Sizing) -> Bool {
-  sizing is :as_they_are or every donor in @donors { has_history(@before_change(donor)) }
+  all_differ(@donors)
+    and (sizing is :as_they_are or every donor in @donors { has_history(@before_change(donor)) })
+}
+
+spec fn all_differ(donors: [History]) -> Bool {
+  every i in 0..donors.size {
+    every j in 0..i { donors[i].outcomes != donors[j].outcomes }
+  }
 }
 
 spec fn has_history(earlier: [F64]) -> Bool {
