@@ -13,12 +13,13 @@
 10. A donor is left out only if I ask, and only if it lacks a date before the change. I'm told of each one, in order of name, with the first date that it lacks and how many it lacks. The study's dates are those that any row has, and my unit is never left out.
 11. A report is the same, to the last bit, as if I had removed the left-out donors' rows myself. So they have no weight and no placebo, and aren't counted in the rank.
 12. With four or more earlier dates, a donor whose earlier outcomes are all zero, apart perhaps from the last, is never scaled or shifted. The study is refused, whatever the tolerance. This outranks rules 4 and 9.
+13. A study in which two donors have equal outcomes on every date is refused, under every sizing and whatever the tolerance. This outranks rules 4 and 9 too. Neither it nor rule 12 looks at my unit, or at donors that were left out.
 
 ## Other rules
 - **The rank can flatter my unit.** The tolerance doesn't filter the placebos, so it can't be tuned to get a better rank. But only a unit that fits well gets a rank at all, and a good fit raises its score. In simulations with 11 donors as they are, 12 earlier dates and no real effect, 10% of units ranked first, and 19% of those that passed a tolerance which refused three in five. 1/12 is 8%. A placebo also has one donor fewer, and so fits worse. With two donors, a change that did nothing ranked first 53% of the time, where 1/3 is reported.
 - The blend is fitted to the outcomes alone, with every earlier date counting equally.
 - When donors may be left out, rows are refused in this order: the first repeat, the first bad number, no row for my unit, the first date that my unit lacks, and the first donor by name that only lacks later dates. `analyze` refuses the rest, such as too few donors, so by then I've been told who was left out.
-- These refusals come after all others, in this order: too few earlier dates to resize, a unit that can't be scaled, a unit that's out of range, and a donor with almost no history. Each names the first unit at fault, starting with mine.
+- These refusals come after all others, in this order: too few earlier dates to resize, a unit that can't be scaled, a unit that's out of range, donors that are copies, and a donor with almost no history. Each names the first unit at fault, starting with mine.
 - If donors have the same earlier history, the first that's listed gets their weight. `study_from` lists them by name.
 - A donor that's over 4e307 times as far from the unit as the nearest one gets no weight, since a float couldn't hold one that small accurately. Rule 3 is then about the other donors.
 - Should the solver ever go wrong, so that its amounts can't be scaled into weights, `analyze` panics. It never falls back to a worse blend.

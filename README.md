@@ -36,6 +36,8 @@ If your data is rows of a unit, a date and an outcome, `standin.study_from(rows,
 
 Both calls fail with an `InputError` that says what's wrong. A study needs rising dates on both sides of the change, at least two donors, a different name for each unit, and one number within ±1e290 for each unit on each date.
 
+**No two donors may have equal outcomes on every date,** as a store that's listed under two names does, or dormant stores whose rows are all zero. Each would be the other's perfect stand-in, and flatter your rank. The refusal names the first donor that has a copy, and all of its copies, in the study's order. Only exact copies are refused. Donors that differ on any date are accepted, however slightly and even if resizing makes them equal, and can still flatter your rank. A donor that equals your unit is accepted too.
+
 ## Donors with missing rows
 `study_from` refuses rows in which any unit lacks a date. To go ahead without a store that opened late or was shut for a refit, call this in its place:
 
@@ -54,7 +56,7 @@ These are still refused:
 - **A donor that has every date before the change, but lacks a later one.** Leaving it out would let what happened after the change move the weights, and the change may be why it shut. Find its missing rows, or end the study before that date. If you're sure that the change had nothing to do with it, remove its rows yourself.
 - **Your unit, if it lacks any date,** even one that only a left-out donor has.
 - **A repeated row, or an outcome that isn't a number within ±1e290,** even in a donor that would be left out.
-- **A study that `analyze` can't use,** as when fewer than two donors remain. What resizing needs, below, is only asked of the units that remain.
+- **A study that `analyze` can't use,** as when fewer than two donors remain. Only the units that remain are checked for copies, and for what resizing needs, below.
 
 ## Units of different sizes
 A blend can't match a unit that's larger or smaller than all of its donors. So `analyze` can resize them first, as in `standin.analyze(study, tolerance: 1.0, sizing: :scaled)`.
@@ -110,7 +112,7 @@ Each donor takes one more fit, and the fits run on all cores. On four cores, wit
 - **Refusals.** A study is refused exactly when it lacks one of the things that it needs, above, or the tolerance is negative or NaN.
 - **Weights.** Each donor has one, under its own name. None is negative, and they add up to one, within 1e-15 for each donor.
 - **Resizing.** Each donor's factor and offset come from the earlier means as the table says, in floating point. Both are finite, and the factor is above zero.
-- **Later data.** Two studies with the same outcomes before the change, the same order of donors and the same sizing get the same weights, factors, offsets, earlier gaps and `fit_error`, to the last bit, whatever comes after. At the same tolerance, both get an estimate or neither does.
+- **Later data.** Two studies with the same outcomes before the change, the same order of donors and the same sizing get the same weights, factors, offsets, earlier gaps and `fit_error`, to the last bit, whatever comes after. At the same tolerance, both get an estimate or neither does. That's if neither is refused, and later outcomes do count in whether two donors are copies.
 - **Figures.** Each stand-in is the weighted sum of the resized donors' outcomes on its date, and each gap is the actual outcome less that, and is finite. `fit_error`, `total_gap`, `mean_gap`, the lift and the scores are worked out from those gaps as the table says, in floating point, apart from the allowances for rounding below. The effect's lift is finite, and never has the opposite sign to `total_gap`.
 - **Tolerance.** There's an estimate exactly when `fit_error` is within the tolerance. With n earlier dates, no gap behind an estimate is more than √n times the tolerance, beyond rounding, and a poor fit always has a gap that's over it.
 - **The fit error's accuracy.** Its square is the mean squared gap, to within 1e-8 of the largest gap's square. That proof stops at a million earlier dates, and needs the largest gap to be between 1e-20 and 1e20.

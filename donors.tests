@@ -95,6 +95,11 @@ test "copies are refused under every sizing, whatever the tolerance" {
     == "A and A2 are copies, with equal outcomes on every date"
 }
 
+test "a donor that equals my unit is accepted" {
+  study = stores_with([unit("Twin", stores_with([]).treated.outcomes)])
+  expect refusal(study, each(Sizing.all)) == "accepted"
+}
+
 test "a donor that differs on one date is accepted" {
   var study = stores_with([copy_of("A2", 0)])
   study.donors[2].outcomes[5] = 97.0

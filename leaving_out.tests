@@ -118,3 +118,9 @@ test "a donor that has just opened is only refused if it isn't left out" {
   expect run(stores() + opened).0 == run(stores()).0
   expect run(stores() + opened + rows_from(0, "New", [0.0])) fails :almost_no_history("New")
 }
+
+test "donors that are copies are only refused if they aren't left out" {
+  expect run(stores() + rows_from(2, "D2", [51.0, 59.0, 40.0, 45.0])).0 == run(stores()).0
+  expect refusal(stores() + rows_from(0, "A2", [8.0, 12.0, 8.0, 12.0, 10.0, 12.0]))
+    == "A and A2 are copies, with equal outcomes on every date"
+}

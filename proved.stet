@@ -6,7 +6,8 @@ import ./lengths
 import ./observations
 import ./sizes
 import ./standin {
-  Observation, Placebo, Report, Share, Sizing, Study, analyze, study_from, study_leaving_out_donors,
+  Observation, Period, Placebo, Report, Share, Sizing, Study, analyze, study_from,
+  study_leaving_out_donors,
 }
 
 // Two studies that agree before the change get the same weights, factors and offsets, to the last
@@ -144,11 +145,26 @@ pub proof fn the_verdict_answers_to_the_gaps(study: Study, tolerance: F64, sizin
 
   if analyze(study, tolerance, sizing) returns report {
     spec gaps = figures.gaps_of(report.earlier)
-    lengths.rms_is_bounded(gaps)
+    the_error_answers_to_the_gaps(report.earlier, report.fit_error, tolerance)
     if gaps.size <= 1_000_000 and 1e-20 <= lengths.largest_size(gaps) <= 1e20 {
       lengths.rms_is_accurate(gaps)
     }
   }
+}
+
+proof fn the_error_answers_to_the_gaps(periods: [Period], error: F64, tolerance: F64) {
+  require 1 <= periods.size <= 1 << 48, every period in periods { period.gap.is_finite() }
+  require identical(error, lengths.rms(figures.gaps_of(periods))), tolerance >= 0.0
+
+  claim if error <= tolerance {
+    every period in periods {
+      period.gap.abs() * (1.0 / F64(periods.size)).sqrt() <= tolerance
+    }
+  } else {
+    any period in periods { period.gap.abs() > tolerance }
+  }
+
+  lengths.rms_is_bounded(figures.gaps_of(periods))
 }
 
 // Resizing never wipes a donor out, turns it upside down or overflows.

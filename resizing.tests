@@ -138,7 +138,8 @@ test "ties count at any size, and so does a small lead" (seed: u64, n: Count, di
 test "units at both ends of the range give finite figures" {
   huge: List<F64> = [1e90, 5e89, 1e90, -1e90]
   tiny: List<F64> = [1e-90, 3e-90, 1e90, 1e-300]
-  study = study_of(2, [each(huge, tiny), huge, tiny, each(huge, tiny)])
+  var study = study_of(2, [each(huge, tiny), huge, tiny, each(huge, tiny)])
+  study.donors[2].outcomes[3] /= 2.0  // A copy would be refused.
   report = analyze(study, any_fit, either_sizing())
   effect = effect_of(report)
   expect report.blend.all(share => share.factor > 0.0 and share.factor.is_finite())

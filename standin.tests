@@ -31,7 +31,7 @@ test "a fit that equals the tolerance passes, and one that's a hair over it does
 }
 
 test "misses in opposite directions don't cancel out" {
-  study = study_of(2, [[8.0, 2.0, 9.0], [5.0, 5.0, 5.0], [5.0, 5.0, 5.0]])
+  study = study_of(2, [[8.0, 2.0, 9.0], [5.0, 5.0, 5.0], [5.0, 5.0, 6.0]])
   expect analyze(study, 2.9).verdict is :poor_fit
 }
 
@@ -130,8 +130,8 @@ test "nor does it when the gaps are cents and the outcomes are millions" {
   expect "{effect_of(analyze(study, any_fit)).rank}" == "3/4"
 }
 
-test "units that are all zero tie" {
-  effect = effect_of(analyze(study_of(1, [[0.0, 0.0], [0.0, 0.0], [0.0, 0.0]]), 0.0))
+test "a unit that's all zero, like its stand-in, ranks last" {
+  effect = effect_of(analyze(study_of(1, [[0.0, 0.0], [0.0, 0.0], [1.0, 0.0]]), 0.0))
   expect effect.score == 0.0 and "{effect.rank}" == "3/3"
 }
 

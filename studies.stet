@@ -1,5 +1,6 @@
 // What the user supplies, and the checks that it has to pass.
 import time { Date }
+import ./blend
 import ./sizes { Sizing }
 
 // The largest magnitude that an outcome may have. It leaves room to add up the gaps of any history
@@ -39,6 +40,7 @@ pub type InputError =
   | too_extreme_to_resize(Text)
   | missing_only_later(unit: Text, date: Date)
   | almost_no_history(Text)
+  | copied_donors(List<Text>)
 
 InputError is Shown {
   fn text(self) -> Text {
@@ -62,8 +64,16 @@ InputError is Shown {
         "{unit} has no outcome on {date}, and can't be left out for a date on or after the change"
       :almost_no_history(unit) =>
         "{unit} can't be resized, as it has almost no history before the change"
+      :copied_donors(units) => "{listed(units)} are copies, with equal outcomes on every date"
     }
   }
+}
+
+// Joins names as in "X, Y and Z".
+fn listed(names: [Text]) -> Text {
+  if names.size < 2 { return names.join("") }
+  last = names.size - 1
+  names[..last].join(", ") + " and " + names[last]
 }
 
 // Returns how many dates are before the change.
@@ -167,6 +177,12 @@ pub fn Study.validate_donors(self, sizing: Sizing) fails InputError {
   claim terminates
   claim succeeds == @has_fair_donors(sizing)
 
+  // Each copy is its twin's perfect stand-in, so both would score 0 and still count in the rank.
+  if first_with_copy(@donors) is some(first) {
+    copies = @donors.filter(donor => donor.outcomes == @donors[first].outcomes)
+    fail :copied_donors(copies.map(donor => donor.name))
+  }
+
   earlier_count = @earlier_count()
   if sizing is :as_they_are or earlier_count < min_dates_to_spot_opening { return }
 
@@ -176,6 +192,52 @@ pub fn Study.validate_donors(self, sizing: Sizing) fails InputError {
       fail :almost_no_history(donor.name)
     }
   }
+}
+
+// Comparing every pair would take far longer than a fit, if there are many donors.
+fn first_with_copy(donors: [History]) -> Size? {
+  proved require every donor in donors { blend.are_outcomes(donor.outcomes) }
+
+  claim (result is none) == all_differ(donors)
+  claim if result is some(first) { first < donors.size }
+
+  var later_keys = Set<List<u64>>(), first: Size? = none
+  for at, donor in reverse donors {
+    invariant every j in at..donors.size { later_keys.has(key_of(donors[j].outcomes)) }
+    invariant every key in later_keys {
+      any j in at..donors.size { key_of(donors[j].outcomes) == key }
+    }
+
+    invariant (first is none) == every i in at..donors.size {
+      every j in at..i { key_of(donors[i].outcomes) != key_of(donors[j].outcomes) }
+    }
+
+    key = key_of(donor.outcomes)
+    if later_keys.has(key) { first = at }
+    later_keys.add(key)
+  }
+
+  prove every i in 0..donors.size {
+    every j in 0..i {
+      (key_of(donors[i].outcomes) == key_of(donors[j].outcomes))
+        == (donors[i].outcomes == donors[j].outcomes)
+    }
+  } by {
+    keys_match(donors[i].outcomes, donors[j].outcomes)
+  }
+
+  first
+}
+
+// A float can't be a key. Zero and minus zero are the only equal outcomes whose bits differ.
+fn key_of(outcomes: [F64]) -> List<u64> {
+  outcomes.map(outcome => if outcome == 0.0 { 0 } else { outcome.bits() })
+}
+
+proof fn keys_match(a: [F64], b: [F64]) {
+  require blend.are_outcomes(a), blend.are_outcomes(b), a.size <= 1 << 48, b.size <= 1 << 48
+
+  claim (key_of(a) == key_of(b)) == (a == b)
 }
 
 pub spec fn Study.allows(self, sizing: Sizing) -> Bool {

@@ -66,6 +66,19 @@ fn clean_data_is_as_quick(trend_count: Size, sizing: Sizing) -> Bool {
   times.all(clean => clean < usual * 3)
 }
 
+// Every donor is the same until the last date, so comparing each pair would take minutes.
+fn finds_copies_among(donor_count: Size) -> Bool {
+  var study = make_study(donor_count, 10, 0, noise: 0.0)
+  for j, edit donor in study.donors { donor.outcomes[99] = F64(min(j, donor_count - 2)) }
+  start = Clock.monotonic()
+  _ = standin.analyze(study, 0.0) catch e {
+    Console.print("{donor_count} donors: {e}, {Clock.monotonic() - start}")
+    return e == :copied_donors(["store {donor_count - 1}", "store {donor_count}"])
+  }
+
+  false
+}
+
 fn main() -> u8 {
   sizes = [(100, 104, 5), (1000, 365, 5), (300, 730, 100), (20, 100_000, 5)]
   passed = Sizing.all.all(sizing => {
@@ -74,5 +87,5 @@ fn main() -> u8 {
       and trend_counts.all(trends => clean_data_is_as_quick(trends, sizing))
   })
 
-  if passed { 0 } else { 1 }
+  if passed and finds_copies_among(200_000) { 0 } else { 1 }
 }
