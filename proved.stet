@@ -356,6 +356,24 @@ pub proof fn no_rival_is_passed_over(study: Study, tolerance: F64, sizing: Sizin
   }
 }
 
+// A placebo that fits to 1e-12 of its own outcomes, and then has gaps that earn it any score at all,
+// counts against the treated unit, whatever the sizing and whatever their sizes.
+pub proof fn a_perfect_placebo_with_a_gap_counts(study: Study, tolerance: F64, sizing: Sizing) {
+  claim if analyze(study, tolerance, sizing) returns report
+      and report.verdict is :estimate(effect) {
+    every j, placebo in effect.placebos {
+      if placebo.fit_error <= lengths.largest_size(study.donors[j].outcomes) * 1e-12 and placebo.score > 0.0 {
+        placebo.highest_score == F64.infinity()
+      }
+    }
+  }
+
+  claim if analyze(study, tolerance, sizing) returns report
+      and report.verdict is :estimate(effect) {
+    effect.rank.position > effect.placebos.count(placebo => placebo.highest_score == F64.infinity())
+  }
+}
+
 spec fn rivals(other: F64, score: F64) -> Bool { other >= score or score - other <= other * 1e-9 }
 
 proof fn doubt_only_adds_rivals(placebos: [Placebo], score: F64, lowest: F64) {

@@ -1,6 +1,9 @@
 // Rounding mustn't make a score or a lift, or put my unit ahead of a placebo.
-import ./samples { effect_of, study_of }
-import ./standin { Sizing, Study, analyze }
+import random
+import ./samples { any_fit, effect_of, random_study, study_of }
+import ./standin { History, Sizing, Study, analyze }
+
+type Digits = Int where 0 <= it <= 9
 
 fn rank_of(study: Study, sizing: Sizing) -> Text { "{effect_of(analyze(study, 1.0, sizing)).rank}" }
 
@@ -34,4 +37,27 @@ test "so does one that's scaled" {
   ])
 
   expect rank_of(study, :scaled) == "2/6"
+}
+
+fn mix(a: History, b: History, share: F64) -> List<F64> {
+  List.filled_by(a.outcomes.size, t => share * a.outcomes[t] + (1.0 - share) * b.outcomes[t])
+}
+
+fn multiply(edit outcomes: [F64], factor: F64) {
+  for edit outcome in outcomes { outcome *= factor }
+}
+
+test "a perfect placebo counts exactly when it has a gap, at any size" (seed: u64, digits: Digits) {
+  var study = random_study(seed, 5, 12, 3), rng = random.new(seed)
+  size = F64(10.0).powi(each(digits, -digits))
+  for edit donor in study.donors[2..] { multiply(edit donor.outcomes, size) }
+  study.treated.outcomes = mix(study.donors[0], study.donors[1], rng.float())
+  study.donors[4].outcomes = mix(study.donors[2], study.donors[3], rng.float())
+  study.donors[4].outcomes[0] *= each(1.0, 1.0 + 1e-12)  // A miss this small is still rounding.
+  multiply(edit study.treated.outcomes[12..], 2.0)
+
+  sizing = each(Sizing.all)
+  gain = each(0.0, 1e-9, -0.01, 5.0)
+  multiply(edit study.donors[4].outcomes[12..], 1.0 + gain)
+  expect effect_of(analyze(study, any_fit, sizing)).rank.position == if gain == 0.0 { 1 } else { 2 }
 }
