@@ -86,7 +86,7 @@ Resizing needs more of a study, whatever the tolerance:
 | `effect.lift` | `total_gap` over the stand-in's later total, so 0.1 means 10% more. It lets you read large and small units side by side. It's none if that total isn't above zero, beyond what resizing loses to rounding, or the quotient isn't finite. |
 | `effect.score` | The root mean square of the later gaps, divided by `fit_error`. Gaps in either direction count. |
 | `effect.placebos` | The gaps, fit error, lift and score of each donor, with a stand-in made of the other donors. |
-| `effect.rank` | `position` out of `out_of`: how many units, yours included, scored at least as high as yours. `p_value()` divides them. So that rounding can't break a tie, it compares `effect.lowest_score` with each placebo's `highest_score`. |
+| `effect.rank` | `position` out of `out_of`: how many units, yours included, scored at least as high as yours. `p_value()` divides them. So that rounding can't break a tie, it compares `effect.lowest_score` with each placebo's `highest_score`. That's infinite if a placebo fits perfectly but for rounding, and then has gaps beyond rounding, so such a placebo always counts. |
 
 - **An estimate isn't yet a finding, so look at its rank.** With 11 donors the best that it can be is 1/12, which a change that did nothing gets about one time in twelve.
 - **`p_value()` can flatter your unit,** if there are few donors, or if a fit like yours would often have missed the tolerance. NOTES.md has the figures.
@@ -118,9 +118,9 @@ Each donor takes one more fit, and the fits run on all cores. On four cores, wit
 - **The fit error's accuracy.** Its square is the mean squared gap, to within 1e-8 of the largest gap's square. That proof stops at a million earlier dates, and needs the largest gap to be between 1e-20 and 1e20.
 - **Placebos.** Each donor has one, under its own name. Its blend is resized and fitted in the same way, from the other donors' outcomes before the change, and its figures follow from that blend. Neither your unit's outcomes nor the tolerance can change a placebo.
 - **Rank.** It's out of all the donors and your unit. Its position counts your unit, and exactly those placebos whose `highest_score` beats your `lowest_score` or ties it to nine digits. That includes every placebo whose reported `score` beats or ties yours. No score is NaN.
+- **Perfect placebos.** A placebo counts against your unit if its `fit_error` is at most 1e-12 of its largest outcome and its `score` is above 0, whatever your own score is.
 
-**The lift, the scores and the rank are proved to follow their formulas. It isn't proved that they tell rounding from a real effect.** The formulas allow for rounding, as NOTES.md sets out. For example, after a perfect fit a score divides by 1e-12 of the outcomes' size, and not by `fit_error`. Those allowances are only tested, and REVIEWS.md has three cases in which they fail, each after a perfect fit:
-- Unless donors are shifted, your unit can rank ahead of a placebo that also fits perfectly and has later gaps as large as yours, or larger.
+**The lift, the scores and the rank are proved to follow their formulas. It isn't proved that they tell rounding from a real effect.** The formulas allow for rounding, as NOTES.md sets out. For example, after a perfect fit a score divides by 1e-12 of the outcomes' size, and not by `fit_error`. Those allowances are only tested, and REVIEWS.md has cases in which they fail:
 - A stand-in whose later total should be zero can still give a lift, which may be huge.
 - If two donors are nearly alike before the change, rounding alone can give you a score and a better rank.
 
@@ -133,8 +133,8 @@ The solver gives an amount of each donor, which is then scaled into a weight. A 
 - That the blend is the best one. Tests check the condition for an optimum, and that a planted blend is matched to 13 digits. They include ties, donors that are nearly alike, far away or cancel each other, and a blend of a hundred. The claims alone would allow any weights that are worked out from the earlier history.
 - That the solver's amounts pass the check above.
 - The accuracy of `fit_error` beyond the limits of its proof, and that `total_gap` doesn't overflow.
-- That the allowance for rounding is wide enough to keep every tie, and narrow enough that a lead of a thousandth counts. Both are tested with outcomes of up to a billion times the gaps. The first case above is a known exception.
-- That a donor's size doesn't matter when it's resized, and that what resizing loses to rounding makes no effect or lift and breaks no tie. These are tested with donors of up to a billion times your unit's size. The second and third cases above are known exceptions, and NOTES.md says where a shifted donor's level does matter.
+- That the allowance for rounding is wide enough to keep every tie, and narrow enough that a lead of a thousandth counts. Both are tested with outcomes of up to a billion times the gaps.
+- That a donor's size doesn't matter when it's resized, and that what resizing loses to rounding makes no effect or lift and breaks no tie. These are tested with donors of up to a billion times your unit's size. The cases above are known exceptions, and NOTES.md says where a shifted donor's level does matter.
 - That a gap which is only rounding ranks last, and that a change which did nothing ranks first about as often as chance would have it, with nine donors as they are and any fit accepted.
 - That data with little or no noise takes no longer.
 - That a refusal names the right problem, unit and date, and how a rank prints and becomes a `p_value()`.

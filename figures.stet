@@ -88,6 +88,7 @@ spec fn has_figures_of(
   resizings = sizes.resizings_of(sizing, study.before_change(unit), donors)
   resized = sizes.resized(sizing, study.before_change(unit), donors)
   stand_in = range_list(0, study.dates.size).map(t => blend.outcome_at(weights, resized, t))
+  size = trials.magnitude_of(unit.outcomes, donors, resizings, weights)
   placebo.unit == unit.name
     and (every t, gap in placebo.gaps { identical(gap, unit.outcomes[t] - stand_in[t]) })
     and trials.is_lift_of(
@@ -97,19 +98,15 @@ spec fn has_figures_of(
       trials.doubt_of(sizing, donors, start, resizings, weights),
     )
     and identical(placebo.fit_error, lengths.rms(placebo.gaps[..start]))
-    and has_scores_of(
-      placebo,
-      lengths.rms(placebo.gaps[start..]),
-      trials.magnitude_of(unit.outcomes, donors, resizings, weights),
-      sizing,
-    )
+    and lengths.largest_size(unit.outcomes) <= size
+    and has_scores_of(placebo, lengths.rms(placebo.gaps[start..]), size)
 }
 
-spec fn has_scores_of(placebo: Placebo, later_error: F64, size: F64, sizing: Sizing) -> Bool {
+spec fn has_scores_of(placebo: Placebo, later_error: F64, size: F64) -> Bool {
   identical(placebo.score, trials.score_of(placebo.fit_error, later_error, size))
     and identical(
       placebo.highest_score,
-      trials.highest_score_of(placebo.fit_error, later_error, size, sizing),
+      trials.highest_score_of(placebo.fit_error, later_error, size),
     )
     and placebo.score <= placebo.highest_score
 }

@@ -6,7 +6,7 @@ import ./lengths
 import ./observations
 import ./sizes
 import ./standin {
-  Observation, Period, Placebo, Report, Share, Sizing, Study, analyze, study_from,
+  History, Observation, Period, Placebo, Report, Share, Sizing, Study, analyze, study_from,
   study_leaving_out_donors,
 }
 
@@ -356,21 +356,40 @@ pub proof fn no_rival_is_passed_over(study: Study, tolerance: F64, sizing: Sizin
   }
 }
 
-// A placebo that fits to 1e-12 of its own outcomes, and then has gaps that earn it any score at all,
-// counts against the treated unit, whatever the sizing and whatever their sizes.
+// A placebo that fits to 1e-12 of its own outcomes, and then has gaps that earn it any score at
+// all, counts against the treated unit, whatever the sizing and whatever their sizes.
 pub proof fn a_perfect_placebo_with_a_gap_counts(study: Study, tolerance: F64, sizing: Sizing) {
   claim if analyze(study, tolerance, sizing) returns report
       and report.verdict is :estimate(effect) {
-    every j, placebo in effect.placebos {
-      if placebo.fit_error <= lengths.largest_size(study.donors[j].outcomes) * 1e-12 and placebo.score > 0.0 {
-        placebo.highest_score == F64.infinity()
-      }
-    }
+    every j, placebo in effect.placebos { counts_if_perfect(study.donors[j], placebo) }
   }
 
   claim if analyze(study, tolerance, sizing) returns report
       and report.verdict is :estimate(effect) {
     effect.rank.position > effect.placebos.count(placebo => placebo.highest_score == F64.infinity())
+  }
+
+  if analyze(study, tolerance, sizing) returns report and report.verdict is :estimate(effect) {
+    prove every j, placebo in effect.placebos { counts_if_perfect(study.donors[j], placebo) } by {
+      one_perfect_placebo_counts(study, sizing, j, placebo)
+    }
+  }
+}
+
+spec fn counts_if_perfect(donor: History, placebo: Placebo) -> Bool {
+  if placebo.fit_error <= lengths.largest_size(donor.outcomes) * 1e-12 and placebo.score > 0.0 {
+    placebo.highest_score == F64.infinity()
+  }
+}
+
+proof fn one_perfect_placebo_counts(study: Study, sizing: Sizing, j: Int, placebo: Placebo) {
+  require 0 <= j < study.donors.size, figures.placebo_is_right(study, sizing, j, placebo)
+
+  claim counts_if_perfect(study.donors[j], placebo)
+
+  spec own = lengths.largest_size(study.donors[j].outcomes)
+  prove every size: F64 {
+    if own <= size { own * 1e-12 <= size * 1e-12 }
   }
 }
 

@@ -84,12 +84,8 @@ pub fn run(actual: [F64], donors: [[F64]], earlier_count: Size, sizing: Sizing) 
   proof lengths.rms_is_bounded(gaps[..earlier_count])
   proof lengths.rms_is_bounded(gaps[earlier_count..])
   size = outcome_size(actual, donors, resizings, weights)
-  proof scores_are_in_order(fit_error, later_error, size, sizing)
+  proof scores_are_in_order(fit_error, later_error, size)
   (rounding, margin) = (size * rounding_level, size * error_margin)
-
-  // A shifted unit's gaps don't grow with its level, but `rounding` does. If a placebo's highest
-  // score divided by that, raising a donor would break a tie between perfect fits.
-  least_error = if sizing is :shifted { 0.0 } else { rounding }
   doubt = resizing_doubt(sizing, donors, earlier_count, resizings, weights)
   lift = later_lift(gaps[earlier_count..], stand_in[earlier_count..], doubt)
   Trial {
@@ -98,9 +94,9 @@ pub fn run(actual: [F64], donors: [[F64]], earlier_count: Size, sizing: Sizing) 
     stand_in,
     gaps,
     fit_error,
-    score: error_ratio(fit_error, later_error, rounding, rounding),
-    lowest_score: error_ratio(fit_error + margin, later_error - margin, rounding, rounding),
-    highest_score: error_ratio(fit_error - margin, later_error + margin, rounding, least_error),
+    score: error_ratio(fit_error, later_error, rounding),
+    lowest_score: error_ratio(fit_error + margin, later_error - margin, rounding),
+    highest_score: highest_ratio(fit_error, later_error, rounding, margin),
     lift,
   }
 }
@@ -151,12 +147,18 @@ pub fn run_placebo(donors: [[F64]], pretended: Size, earlier_count: Size, sizing
 }
 
 // After a perfect fit, a plain ratio would divide by zero, or rank the units by their rounding.
-fn error_ratio(fit_error: F64, later_error: F64, rounding: F64, least_error: F64) -> F64 {
-  claim if fit_error >= 0.0 and rounding >= 0.0 and least_error >= 0.0 and later_error.is_finite() {
-    not result.is_nan()
-  }
+fn error_ratio(fit_error: F64, later_error: F64, rounding: F64) -> F64 {
+  claim if fit_error >= 0.0 and rounding >= 0.0 and later_error.is_finite() { not result.is_nan() }
 
-  if later_error <= rounding { 0.0 } else { later_error / max(fit_error, least_error) }
+  if later_error <= rounding { 0.0 } else { later_error / max(fit_error, rounding) }
+}
+
+// This never divides by `rounding`, which grows with a unit's size. If it did, a tie between
+// perfect fits would go to the smaller unit.
+fn highest_ratio(fit_error: F64, later_error: F64, rounding: F64, margin: F64) -> F64 {
+  if later_error + margin <= rounding { return 0.0 }
+  if fit_error <= rounding { return F64.infinity() }
+  (later_error + margin) / (fit_error - margin)
 }
 
 // Each of the stand-in's outcomes may be out by `doubt`.
@@ -198,11 +200,11 @@ fn outcome_size(actual: [F64], donors: [[F64]], resizings: [Resizing], weights: 
   proved require blend.are_weights(weights), every resizing in resizings { resizing.is_sound() }
 
   claim identical(result, magnitude_of(actual, donors, resizings, weights))
-  claim result >= 0.0 and not identical(result, -0.0)
+  claim result >= lengths.largest_size(actual) and not identical(result, -0.0)
 
   var magnitude = lengths.peak(actual)
   for j, weight in weights {
-    invariant magnitude >= 0.0 and not identical(magnitude, -0.0)
+    invariant magnitude >= lengths.largest_size(actual) and not identical(magnitude, -0.0)
     invariant identical(magnitude, magnitude_of(actual, donors[..j], resizings[..j], weights[..j]))
 
     // This isn't the resized donor's peak, since shifting a donor down doesn't undo its rounding.
@@ -249,11 +251,11 @@ pub spec fn Trial.follows_from(
         and identical(@gaps[t], actual[t] - @stand_in[t])
     })
     and lengths.are_finite(@gaps)
+    and lengths.largest_size(actual) <= magnitude_of(actual, donors, @resizings, @weights)
     and identical(@fit_error, lengths.rms(@gaps[..earlier_count]))
     and @has_scores_of(
       lengths.rms(@gaps[earlier_count..]),
       magnitude_of(actual, donors, @resizings, @weights),
-      sizing,
     )
     and is_lift_of(
       @lift,
@@ -285,10 +287,10 @@ pub spec fn doubt_of(
   magnitude_of([], donors.map(donor => donor[start..]), resizings, weights) * 1e-14
 }
 
-spec fn Trial.has_scores_of(self, later_error: F64, magnitude: F64, sizing: Sizing) -> Bool {
+spec fn Trial.has_scores_of(self, later_error: F64, magnitude: F64) -> Bool {
   identical(@score, score_of(@fit_error, later_error, magnitude))
     and identical(@lowest_score, lowest_score_of(@fit_error, later_error, magnitude))
-    and identical(@highest_score, highest_score_of(@fit_error, later_error, magnitude, sizing))
+    and identical(@highest_score, highest_score_of(@fit_error, later_error, magnitude))
 }
 
 pub spec fn score_of(fit_error: F64, later_error: F64, magnitude: F64) -> F64 {
@@ -300,15 +302,14 @@ pub spec fn lowest_score_of(fit_error: F64, later_error: F64, magnitude: F64) ->
   score_of(fit_error + magnitude * 1e-14, later_error - magnitude * 1e-14, magnitude)
 }
 
-pub spec fn highest_score_of(
-  fit_error: F64,
-  later_error: F64,
-  magnitude: F64,
-  sizing: Sizing,
-) -> F64 {
-  (least, most) = (fit_error - magnitude * 1e-14, later_error + magnitude * 1e-14)
-  if sizing is not :shifted { return score_of(least, most, magnitude) }
-  if most <= magnitude * 1e-12 { 0.0 } else { most / max(least, 0.0) }
+pub spec fn highest_score_of(fit_error: F64, later_error: F64, magnitude: F64) -> F64 {
+  most = later_error + magnitude * 1e-14
+  if most <= magnitude * 1e-12 { return 0.0 }
+  if fit_error <= magnitude * 1e-12 {
+    F64.infinity()
+  } else {
+    most / (fit_error - magnitude * 1e-14)
+  }
 }
 
 // The size of the outcomes that go into a unit's gaps.

@@ -1,13 +1,12 @@
 // Why a score lies between its lowest and its highest.
 part of trials
 
-proof fn scores_are_in_order(fit_error: F64, later_error: F64, size: F64, sizing: Sizing) {
+proof fn scores_are_in_order(fit_error: F64, later_error: F64, size: F64) {
   require fit_error >= 0.0, fit_error.is_finite(), later_error >= 0.0, later_error.is_finite()
   require size >= 0.0, not identical(size, -0.0)
 
   claim lowest_score_of(fit_error, later_error, size) <= score_of(fit_error, later_error, size)
-  claim score_of(fit_error, later_error, size)
-    <= highest_score_of(fit_error, later_error, size, sizing)
+  claim score_of(fit_error, later_error, size) <= highest_score_of(fit_error, later_error, size)
 
   if size.is_finite() {
     spec margin = size * 1e-14
@@ -29,7 +28,7 @@ proof fn scores_are_in_order(fit_error: F64, later_error: F64, size: F64, sizing
         later_error,
         later_error + margin,
         max(fit_error, rounding),
-        max(fit_error - margin, if sizing is :shifted { 0.0 } else { rounding }),
+        if fit_error <= rounding { 0.0 } else { fit_error - margin },
       )
     }
   }
