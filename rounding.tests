@@ -61,3 +61,44 @@ test "a perfect placebo counts exactly when it has a gap, at any size" (seed: u6
   multiply(edit study.donors[4].outcomes[12..], 1.0 + gain)
   expect effect_of(analyze(study, any_fit, sizing)).rank.position == if gain == 0.0 { 1 } else { 2 }
 }
+
+fn lift_of(study: Study, sizing: Sizing) -> F64? {
+  effect_of(analyze(study, 5.0, sizing)).lift?.round_to(4)
+}
+
+test "there's no lift if a scaled stand-in sells nothing" {
+  var study = study_of(4, [
+    [99.0, 66.0, 220.0, 132.0, 50.0, 50.0],
+    [90.0, 60.0, 200.0, 120.0, 0.0, 0.0],
+    [24.0, 17.0, 16.0, 28.0, 20.0, 20.0],
+    [19.0, 20.0, 9.0, 5.0, 20.0, 20.0],
+  ])
+
+  expect lift_of(study, :scaled) is none
+
+  study.donors[0].outcomes[4..].fill(1.0)
+  expect lift_of(study, :scaled) == 44.4545
+
+  study.treated.outcomes = [9.9, 6.6, 22.0, 13.2, 0.0, 0.0]
+  study.donors[0].outcomes = [9.0, 6.0, 20.0, 12.0, 0.0, 0.0]
+  expect lift_of(study, :scaled) is none
+}
+
+test "nor if an imperfect stand-in is shifted to zero" {
+  var study = study_of(3, [
+    [974.0, 1086.0, 998.0, 50.0],
+    [981.0, 1089.0, 1003.0, 5.0],
+    [994.0, 1084.0, 1100.0, 994.0],
+    [1088.0, 1010.0, 988.0, 1100.0],
+  ])
+
+  expect lift_of(study, :shifted) is none
+
+  study.donors[0].outcomes[3] = 6.0
+  expect lift_of(study, :shifted) == 49.0
+}
+
+test "nor if donors as they are cancel each other" {
+  study = study_of(3, [[3.0, 4.0, 1.0, 1.0], [1.0, 1.0, 1.0, -1.0], [0.0, 2.0, 0.0, 2.0]])
+  expect lift_of(study, :as_they_are) is none
+}
