@@ -1,7 +1,7 @@
 // Rounding mustn't make a score or a lift, or put my unit ahead of a placebo.
 import random
 import ./samples { any_fit, effect_of, random_study, study_of }
-import ./standin { History, Sizing, Study, analyze }
+import ./standin { Effect, History, Placebo, Sizing, Study, analyze }
 
 type Digits = Int where 0 <= it <= 9
 
@@ -101,4 +101,109 @@ test "nor if an imperfect stand-in is shifted to zero" {
 test "nor if donors as they are cancel each other" {
   study = study_of(3, [[3.0, 4.0, 1.0, 1.0], [1.0, 1.0, 1.0, -1.0], [0.0, 2.0, 0.0, 2.0]])
   expect lift_of(study, :as_they_are) is none
+}
+
+// A study whose true stand-in is known, and is as hard for rounding as `Trouble` makes it.
+type Planted { study: Study, stand_in: List<F64>, sizing: Sizing }
+
+// The first two donors agree to `alike` digits before the change, and the last then grows by
+// `growth` digits. The fit misses by about 1/10^`fit` of the outcomes, or is perfect. Beyond
+// the limit here, both donors fit equally well within rounding, so no one blend is the true one.
+data Trouble { alike: Digits, growth: Digits, fit: Digits? }
+  where if fit is some(digits) { 2 * alike <= digits + 9 } else { true }
+
+const planted_earlier = 12
+
+// The earlier dates come in threes, and each donor's third outcome is the mean of the other two. So
+// no blend, resized or not, can take anything off a miss of 1, 1 and -2 times some amount.
+fn plant(seed: u64, trouble: Trouble, sizing: Sizing) -> Planted {
+  var rng = random.new(seed)
+  var rows = List.filled_by(3 + rng.below(4), _ => {
+    earlier = List
+      .filled_by(4, _ => (1.0 + rng.float(), 1.0 + rng.float()))
+      .flat_map(((a, b)) => [a, b, (a + b) / 2.0])
+    earlier + List.filled_by(3, _ => 1.0 + rng.float())
+  })
+
+  for t in 0..planted_earlier {
+    rows[1][t] = rows[0][t] + rows[1][t] * F64(0.1).powi(trouble.alike)
+  }
+
+  multiply(edit rows[rows.size - 1][planted_earlier..], F64(10.0).powi(trouble.growth))
+
+  // The donor that grows has no weight, and nor have some others.
+  var weights = rows.map(_ => F64(rng.below(3)))
+  weights[0] += 1.0
+  weights[rows.size - 1] = 0.0
+  stand_in = List.filled_by(rows[0].size, t => {
+    List.filled_by(rows.size, j => weights[j] * rows[j][t]).sum() / weights.sum()
+  })
+
+  var mine = copy stand_in
+  miss = if trouble.fit is some(digits) { 0.4 * F64(0.1).powi(digits) } else { 0.0 }
+  for t in 0..planted_earlier {
+    mine[t] += if t % 3 == 2 { -2.0 * miss } else { miss }
+  }
+
+  Planted { study: study_of(planted_earlier, [mine] + rows), stand_in, sizing }
+}
+
+// Gives each donor a size of its own, which the sizing should undo.
+fn Planted.uneven(self) -> Study {
+  var study = copy @study
+  for j, edit donor in study.donors {
+    for edit outcome in donor.outcomes {
+      outcome = match @sizing {
+        :as_they_are => outcome
+        :scaled => outcome * 1.7 * F64(j + 1)
+        :shifted => outcome + 1.7 * F64(j + 1)
+      }
+    }
+  }
+
+  study
+}
+
+// My effect, and the placebo that I'd have if I were a donor.
+fn Planted.results(self) -> (Effect, Placebo) {
+  study = @uneven()
+  pretended = Study {
+    ..study,
+    treated: History { ..study.donors[0], name: "other" },
+    donors: [study.treated] + study.donors,
+  }
+
+  effect = effect_of(analyze(study, any_fit, @sizing))
+  (effect, effect_of(analyze(pretended, any_fit, @sizing)).placebos[0])
+}
+
+// What README.md's limit comes to, roughly, as a fraction of the outcomes. It's worked out from how
+// the study was made, and not from the report.
+fn Trouble.reach_of_rounding(self) -> F64 {
+  (closeness, growth) = (F64(10.0).powi(@alike), F64(10.0).powi(@growth))
+  miss = if @fit is some(digits) { F64(0.1).powi(digits) } else { 0.0 }
+  1e-12 * (closeness + growth) * (1.0 + miss * closeness)
+}
+
+test "a later total of zero gives no lift, and a real one does" (seed: u64, trouble: Trouble) {
+  var planted = plant(seed, trouble, each(Sizing.all))
+  (is_each_zero, mean) = (each(true, false), planted.stand_in[planted_earlier..].sum() / 3.0)
+  for edit donor in planted.study.donors[..planted.study.donors.size - 1] {
+    for t in planted_earlier..planted.stand_in.size {
+      donor.outcomes[t] -= if is_each_zero { planted.stand_in[t] } else { mean }
+    }
+  }
+
+  var (effect, placebo) = planted.results()
+  expect effect.lift is none and placebo.lift is none
+
+  rise = 100.0 * trouble.reach_of_rounding()
+  for edit donor in planted.study.donors {
+    for edit outcome in donor.outcomes[planted_earlier..] { outcome += rise }
+  }
+
+  (effect, placebo) = planted.results()
+  for lift in [effect.lift, placebo.lift] {
+    expect lift is some(value) and ((1.0 + value) * rise / mean).is_near(1.0, 0.01)
+  }
 }
