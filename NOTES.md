@@ -15,6 +15,7 @@
 12. With four or more earlier dates, a donor whose earlier outcomes are all zero, apart perhaps from the last, is never scaled or shifted. The study is refused, whatever the tolerance. This outranks rules 4 and 9.
 13. A study in which two donors have equal outcomes on every date is refused, under every sizing and whatever the tolerance. This outranks rules 4 and 9 too. Neither it nor rule 12 looks at my unit, or at donors that were left out.
 14. A placebo that fits perfectly but for rounding, and then has gaps beyond rounding, always counts against my unit, under every sizing and whatever our sizes. Its `highest_score` is infinite.
+15. A stand-in whose later total is zero but for rounding gives no lift, under every sizing and after any fit, for my unit and for each placebo. README.md gives the limit.
 
 ## Other rules
 - **The rank can flatter my unit.** The tolerance doesn't filter the placebos, so it can't be tuned to get a better rank. But only a unit that fits well gets a rank at all, and a good fit raises its score. In simulations with 11 donors as they are, 12 earlier dates and no real effect, 10% of units ranked first, and 19% of those that passed a tolerance which refused three in five. 1/12 is 8%. A placebo also has one donor fewer, and so fits worse. With two donors, a change that did nothing ranked first 53% of the time, where 1/3 is reported.
@@ -27,6 +28,4 @@
 - A poor fit still reports its blend and its earlier gaps, but no projection and no placebos.
 - An infinite tolerance accepts any fit.
 - In a score, an error below 1e-12 of the outcomes' size is taken to be rounding. If the later error is that small, the score is 0 and the unit ranks last, so such a placebo doesn't count against a unit whose gaps are just above that. If only the earlier one is, the score divides by that threshold instead.
-- The outcomes' size is the unit's largest outcome, plus the weighted sum of the donors'. A donor's is multiplied by its factor, and the size of its offset is added, since shifting a donor down doesn't undo its rounding.
 - A larger error is taken to be uncertain by 1e-14 of the outcomes' size. `lowest_score` and `highest_score` are the score with both errors moved that far, against the unit and for it.
-- When donors are resized, a stand-in's later total counts as zero, and gives no lift, unless its mean is over 1e-14 of the size of the donors' later outcomes.

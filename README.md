@@ -83,7 +83,7 @@ Resizing needs more of a study, whatever the tolerance:
 | `fit_error` | The root mean square of those gaps. This is what `tolerance` limits, in the outcome's own units. |
 | `verdict` | `:poor_fit`, or `:estimate(effect)` if the fit is within the tolerance. |
 | `effect.later` | Like `earlier`, from the date of the change onward. `mean_gap` and `total_gap` sum it up. |
-| `effect.lift` | `total_gap` over the stand-in's later total, so 0.1 means 10% more. It lets you read large and small units side by side. It's none if that total isn't above zero, beyond what resizing loses to rounding, or the quotient isn't finite. |
+| `effect.lift` | `total_gap` over the stand-in's later total, so 0.1 means 10% more. It lets you read large and small units side by side. It's none if that total isn't above zero, beyond rounding, or the quotient isn't finite. |
 | `effect.score` | The root mean square of the later gaps, divided by `fit_error`. Gaps in either direction count. |
 | `effect.placebos` | The gaps, fit error, lift and score of each donor, with a stand-in made of the other donors. |
 | `effect.rank` | `position` out of `out_of`: how many units, yours included, scored at least as high as yours. `p_value()` divides them. So that rounding can't break a tie, it compares `effect.lowest_score` with each placebo's `highest_score`. That's infinite if a placebo fits perfectly but for rounding, and then has gaps beyond rounding, so such a placebo always counts. |
@@ -95,6 +95,13 @@ Resizing needs more of a study, whatever the tolerance:
 - **Leave out donors that the change touched,** such as a neighbor that lost customers to it.
 
 Each donor takes one more fit, and the fits run on all cores. On four cores, with a year of daily history, 1,000 donors take about a second, and 3,000 about ten. Resizing adds about a third, or more if it puts more donors in each blend.
+
+## What counts as rounding
+The limits go by two amounts, which each placebo has too:
+- **The outcomes' size** is the unit's largest outcome, plus the weighted sum of the donors' largest. A donor's is multiplied by its factor, and the size of its offset is added, since shifting a donor down doesn't undo its rounding.
+- **The drift** is how far the stand-in's later outcomes could move, as a root mean square, if the weights were fitted to earlier outcomes that were out by 1e-15 of their size. It's usually about that small itself. But it's about a million times larger if two donors in the blend agree to six digits before the change and then part, or if one grows a millionfold after it. A miss in the fit makes the first case larger still. Donors with no weight add nothing to it.
+
+**A stand-in's later total counts as zero,** and gives no lift, unless its mean is over the drift plus 1e-14 of a size. That size is the earlier outcomes' plus the donors' later outcomes'.
 
 ## What's proved
 `study_from` always ends, without a panic.
@@ -121,7 +128,6 @@ Each donor takes one more fit, and the fits run on all cores. On four cores, wit
 - **Perfect placebos.** A placebo counts against your unit if its `fit_error` is at most 1e-12 of its largest outcome and its `score` is above 0, whatever your own score is.
 
 **The lift, the scores and the rank are proved to follow their formulas. It isn't proved that they tell rounding from a real effect.** The formulas allow for rounding, as NOTES.md sets out. For example, after a perfect fit a score divides by 1e-12 of the outcomes' size, and not by `fit_error`. Those allowances are only tested, and REVIEWS.md has cases in which they fail:
-- A stand-in whose later total should be zero can still give a lift, which may be huge.
 - If two donors are nearly alike before the change, rounding alone can give you a score and a better rank.
 
 The proofs rely on Stet's own libraries, such as `math.exact_sum` for totals and means, and don't cover running out of memory. The claims are on the three public functions in standin.stet and in proved.stet, and figures.stet defines the figures.

@@ -1,6 +1,6 @@
 // What each figure in a report means, in terms of the study and the report's own blend. Only claims
-// use these. The only code of ours that they share with the analysis is `blend.fit`, so they don't
-// say that a blend is a good one.
+// use these. The only code of ours that they share with the analysis is `blend.fit` and
+// `drift.of_stand_in`, so they don't say that a blend is a good one, or that its drift is right.
 import ./blend
 import ./lengths
 import ./sizes { Sizing }
@@ -32,28 +32,31 @@ pub spec fn earlier_is_right(study: Study, sizing: Sizing, report: Report) -> Bo
 // The later periods are the rest of the dates, and the effect sums up their gaps.
 pub spec fn effect_is_right(study: Study, sizing: Sizing, report: Report, effect: Effect) -> Bool {
   weights = weights_of(report)
-  if weights.size != study.donors.size { return false }
-
   start = report.earlier.size
+  (actual, donors) = (study.treated.outcomes[..], outcomes_of(study.donors))
+  is_complete = weights.size == study.donors.size
+    and start + effect.later.size == study.dates.size
+    and actual.size == study.dates.size
+    and every donor in donors { donor.size == study.dates.size }
+  if not is_complete { return false }
+
   later_error = lengths.rms(gaps_of(effect.later))
-  donors = outcomes_of(study.donors)
   resizings = sizes.resizings_of(sizing, study.before_change(study.treated), donors)
-  size = trials.magnitude_of(study.treated.outcomes, donors, resizings, weights)
-  start + effect.later.size == study.dates.size
-    and (every donor in donors { donor.size == study.dates.size })
-    and (every t, period in effect.later {
-      period_is_right(study, sizing, weights, start + t, period)
-    })
+  rounding = trials.rounding_of(actual, donors, start, resizings, weights, report.fit_error)
+  (every t, period in effect.later { period_is_right(study, sizing, weights, start + t, period) })
     and effect.lowest_score <= effect.score
     and identical(effect.mean_gap, effect.total_gap / F64(effect.later.size))
     and trials.is_lift_of(
       effect.lift,
       gaps_of(effect.later),
       stand_ins_of(effect.later),
-      trials.doubt_of(sizing, donors, start, resizings, weights),
+      rounding.doubt,
     )
-    and identical(effect.score, trials.score_of(report.fit_error, later_error, size))
-    and identical(effect.lowest_score, trials.lowest_score_of(report.fit_error, later_error, size))
+    and identical(effect.score, trials.score_of(report.fit_error, later_error, rounding.size))
+    and identical(
+      effect.lowest_score,
+      trials.lowest_score_of(report.fit_error, later_error, rounding.size),
+    )
 }
 
 // The placebo is donor `j`, set against a blend that's fitted to the other donors' outcomes before
@@ -88,18 +91,13 @@ spec fn has_figures_of(
   resizings = sizes.resizings_of(sizing, study.before_change(unit), donors)
   resized = sizes.resized(sizing, study.before_change(unit), donors)
   stand_in = range_list(0, study.dates.size).map(t => blend.outcome_at(weights, resized, t))
-  size = trials.magnitude_of(unit.outcomes, donors, resizings, weights)
+  rounding = trials.rounding_of(unit.outcomes, donors, start, resizings, weights, placebo.fit_error)
   placebo.unit == unit.name
     and (every t, gap in placebo.gaps { identical(gap, unit.outcomes[t] - stand_in[t]) })
-    and trials.is_lift_of(
-      placebo.lift,
-      placebo.gaps[start..],
-      stand_in[start..],
-      trials.doubt_of(sizing, donors, start, resizings, weights),
-    )
+    and trials.is_lift_of(placebo.lift, placebo.gaps[start..], stand_in[start..], rounding.doubt)
     and identical(placebo.fit_error, lengths.rms(placebo.gaps[..start]))
-    and lengths.largest_size(unit.outcomes) <= size
-    and has_scores_of(placebo, lengths.rms(placebo.gaps[start..]), size)
+    and lengths.largest_size(unit.outcomes) <= rounding.size
+    and has_scores_of(placebo, lengths.rms(placebo.gaps[start..]), rounding.size)
 }
 
 spec fn has_scores_of(placebo: Placebo, later_error: F64, size: F64) -> Bool {

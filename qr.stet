@@ -103,7 +103,7 @@ fn Factors.project(self, vector: [F64]) -> (List<F64>, List<F64>) {
   (coordinates, rest)
 }
 
-simd fn subtract_multiple(edit values: [F64], factor: F64, other: [F64]) {
+pub simd fn subtract_multiple(edit values: [F64], factor: F64, other: [F64]) {
   require values.size == other.size
 
   for i in 0..values.size { values[i] -= factor * other[i] }

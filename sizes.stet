@@ -39,7 +39,7 @@ pub fn resize(resizings: [Resizing], donors: [[F64]]) -> List<List<F64>> {
   List.filled_by(donors.size, j => resizings[j].apply(donors[j]))
 }
 
-fn Resizing.apply(self, outcomes: [F64]) -> List<F64> {
+pub fn Resizing.apply(self, outcomes: [F64]) -> List<F64> {
   claim identical(result[..], applied(self, outcomes))
 
   outcomes.map(outcome => @factor * outcome + @offset)

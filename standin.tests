@@ -272,7 +272,13 @@ test "there's no lift unless the stand-in's total is above zero and the quotient
   expect effect.lift is none and effect.placebos[0].lift is none
 }
 
-test "a stand-in's total that's tiny beside its outcomes still gives a lift" {
-  study = study_of(1, [[9.0, 1e16, 3.0, -1e16], [5.0, 1e16, 1.0, -1e16], [1.0, 0.0, 0.0, 0.0]])
-  expect effect_of(analyze(study, any_fit)).lift == 2.0
+test "a stand-in's total gives a lift until its mean is down to 1e-14 of its outcomes" {
+  (huge, lift) = each((3e13, some(2.0)), (4e13, none), (1e16, none))
+  study = study_of(1, [[9.0, huge, 3.0, -huge], [5.0, huge, 1.0, -huge], [1.0, 0.0, 0.0, 0.0]])
+  expect effect_of(analyze(study, any_fit)).lift == lift
+}
+
+test "a later outcome that's left over from the caller's own rounding gives no lift" {
+  study = study_of(1, [[9.0, 3.0], [5.0, F64(0.1) + F64(0.2) - F64(0.3)], [1.0, 0.0]])
+  expect study.donors[0].outcomes[1] > 0.0 and effect_of(analyze(study, any_fit)).lift is none
 }

@@ -3,6 +3,7 @@ part proofs/trials
 
 import math
 import ./blend
+import ./drift
 import ./lengths
 import ./sizes { Resizing, Sizing }
 
@@ -26,6 +27,11 @@ pub data Trial {
   highest_score: F64,
   lift: F64?,
 }
+
+// What rounding may have done to a trial. `size` is that of the outcomes that go into its gaps.
+// `drift` is how far rounding in the weights may have moved the stand-in's later outcomes, and
+// `doubt` is how far rounding of any kind may have moved their mean.
+pub data Rounding { size: F64, drift: F64, doubt: F64 }
 
 pub fn Trial.covers(self, period_count: Size) -> Bool {
   @stand_in.size == period_count and @gaps.size == period_count
@@ -83,10 +89,10 @@ pub fn run(actual: [F64], donors: [[F64]], earlier_count: Size, sizing: Sizing) 
   later_error = lengths.root_mean_square(gaps[earlier_count..])
   proof lengths.rms_is_bounded(gaps[..earlier_count])
   proof lengths.rms_is_bounded(gaps[earlier_count..])
-  size = outcome_size(actual, donors, resizings, weights)
+  Rounding { size, doubt, .. } =
+    measure_rounding(actual, donors, earlier_count, resizings, weights, fit_error)
   proof scores_are_in_order(fit_error, later_error, size)
   (rounding, margin) = (size * rounding_level, size * error_margin)
-  doubt = resizing_doubt(sizing, donors, earlier_count, resizings, weights)
   lift = later_lift(gaps[earlier_count..], stand_in[earlier_count..], doubt)
   Trial {
     resizings,
@@ -161,7 +167,8 @@ fn highest_ratio(fit_error: F64, later_error: F64, rounding: F64, margin: F64) -
   (later_error + margin) / (fit_error - margin)
 }
 
-// Each of the stand-in's outcomes may be out by `doubt`.
+// The stand-in's mean may be out by `doubt`. Dividing by a total that's only rounding would make a
+// huge lift out of nothing.
 fn later_lift(gaps: [F64], stand_in: [F64], doubt: F64) -> F64? {
   proved require doubt >= 0.0
 
@@ -172,25 +179,36 @@ fn later_lift(gaps: [F64], stand_in: [F64], doubt: F64) -> F64? {
   if total > doubt * F64(stand_in.size) and quotient.is_finite() { quotient } else { none }
 }
 
-// Resizing can round a later total of zero to just above it, and make a huge lift out of nothing.
-// allow(slow-guard): as for `run`
-fn resizing_doubt(
-  sizing: Sizing,
+fn measure_rounding(
+  actual: [F64],
   donors: [[F64]],
   start: Size,
   resizings: [Resizing],
   weights: [F64],
-) -> F64 {
-  require weights.size == donors.size, resizings.size == donors.size
-  require every donor in donors { start <= donor.size }
+  fit_error: F64,
+) -> Rounding {
+  require not donors.is_empty(), weights.size == donors.size, resizings.size == donors.size
+  require start < actual.size
 
-  proved require every donor in donors { blend.are_outcomes(donor) }
+  proved require every donor in donors { donor.size == actual.size }
+  proved require blend.are_outcomes(actual), every donor in donors { blend.are_outcomes(donor) }
   proved require blend.are_weights(weights), every resizing in resizings { resizing.is_sound() }
 
-  claim identical(result, doubt_of(sizing, donors, start, resizings, weights)) and result >= 0.0
+  claim identical(result, rounding_of(actual, donors, start, resizings, weights, fit_error))
+  claim result.size >= lengths.largest_size(actual) and not identical(result.size, -0.0)
+  claim result.drift >= 0.0 and result.doubt >= 0.0
 
-  if sizing is :as_they_are { return 0.0 }
-  outcome_size([], donors.map(donor => donor[start..]), resizings, weights) * error_margin
+  earlier_size =
+    outcome_size(actual[..start], donors.map(donor => donor[..start]), resizings, weights)
+  later_size = outcome_size([], donors.map(donor => donor[start..]), resizings, weights)
+  later_drift = drift.of_stand_in(donors, start, resizings, weights, earlier_size, fit_error)
+
+  // A later outcome may be what's left of numbers as large as the earlier ones, as after an offset.
+  Rounding {
+    size: outcome_size(actual, donors, resizings, weights),
+    drift: later_drift,
+    doubt: (earlier_size + later_size) * error_margin + later_drift,
+  }
 }
 
 fn outcome_size(actual: [F64], donors: [[F64]], resizings: [Resizing], weights: [F64]) -> F64 {
@@ -251,17 +269,10 @@ pub spec fn Trial.follows_from(
         and identical(@gaps[t], actual[t] - @stand_in[t])
     })
     and lengths.are_finite(@gaps)
-    and lengths.largest_size(actual) <= magnitude_of(actual, donors, @resizings, @weights)
-    and identical(@fit_error, lengths.rms(@gaps[..earlier_count]))
-    and @has_scores_of(
-      lengths.rms(@gaps[earlier_count..]),
-      magnitude_of(actual, donors, @resizings, @weights),
-    )
-    and is_lift_of(
-      @lift,
-      @gaps[earlier_count..],
-      @stand_in[earlier_count..],
-      doubt_of(sizing, donors, earlier_count, @resizings, @weights),
+    and @has_figures_of(
+      actual,
+      earlier_count,
+      rounding_of(actual, donors, earlier_count, @resizings, @weights, @fit_error),
     )
 }
 
@@ -272,25 +283,60 @@ pub spec fn is_lift_of(given: F64?, gaps: [F64], stand_in: [F64], doubt: F64) ->
   if given is some(value) { has_lift and identical(value, gap / total) } else { not has_lift }
 }
 
-// How far resizing may have moved each of a stand-in's outcomes, from period `start` onward.
-pub spec fn doubt_of(
-  sizing: Sizing,
+// The later periods are those from `start` onward.
+pub spec fn rounding_of(
+  actual: [F64],
   donors: [[F64]],
   start: Int,
   resizings: [Resizing],
   weights: [F64],
-) -> F64 {
+  fit_error: F64,
+) -> Rounding {
   require weights.size == donors.size, resizings.size == donors.size
-  require every donor in donors { 0 <= start <= donor.size }
+  require 0 <= start <= actual.size, every donor in donors { donor.size == actual.size }
 
-  if sizing is :as_they_are { return 0.0 }
-  magnitude_of([], donors.map(donor => donor[start..]), resizings, weights) * 1e-14
+  earlier = magnitude_of(actual[..start], donors.map(donor => donor[..start]), resizings, weights)
+  later = magnitude_of([], donors.map(donor => donor[start..]), resizings, weights)
+  later_drift = drift_of(donors, start, resizings, weights, earlier, fit_error)
+  Rounding {
+    size: magnitude_of(actual, donors, resizings, weights),
+    drift: later_drift,
+    doubt: (earlier + later) * 1e-14 + later_drift,
+  }
 }
 
-spec fn Trial.has_scores_of(self, later_error: F64, magnitude: F64) -> Bool {
-  identical(@score, score_of(@fit_error, later_error, magnitude))
-    and identical(@lowest_score, lowest_score_of(@fit_error, later_error, magnitude))
-    and identical(@highest_score, highest_score_of(@fit_error, later_error, magnitude))
+// What `of_stand_in` makes of these. That it's the right amount is only tested.
+spec fn drift_of(
+  donors: [[F64]],
+  start: Int,
+  resizings: [Resizing],
+  weights: [F64],
+  size: F64,
+  fit_error: F64,
+) -> F64 {
+  opaque
+
+  can_take = 0 < donors.size <= Size.max_items()
+    and weights.size == donors.size
+    and resizings.size == donors.size
+    and 0 <= start < donors[0].size <= Size.max_items()
+    and every donor in donors { donor.size == donors[0].size }
+  if can_take {
+    drift.of_stand_in(donors, start, resizings, weights, size, fit_error)
+  } else {
+    0.0
+  }
+}
+
+spec fn Trial.has_figures_of(self, actual: [F64], start: Int, rounding: Rounding) -> Bool {
+  require 0 <= start <= @gaps.size, @stand_in.size == @gaps.size
+
+  later_error = lengths.rms(@gaps[start..])
+  lengths.largest_size(actual) <= rounding.size
+    and identical(@score, score_of(@fit_error, later_error, rounding.size))
+    and identical(@lowest_score, lowest_score_of(@fit_error, later_error, rounding.size))
+    and identical(@highest_score, highest_score_of(@fit_error, later_error, rounding.size))
+    and is_lift_of(@lift, @gaps[start..], @stand_in[start..], rounding.doubt)
 }
 
 pub spec fn score_of(fit_error: F64, later_error: F64, magnitude: F64) -> F64 {
