@@ -207,3 +207,35 @@ test "a later total of zero gives no lift, and a real one does" (seed: u64, trou
     expect lift is some(value) and ((1.0 + value) * rise / mean).is_near(1.0, 0.01)
   }
 }
+
+// Mine is exactly 1.1 times the first donor.
+fn beside_donors_that_are_alike() -> Study {
+  study_of(4, [
+    [1980000.0, 2200000.0, 1100000.0, 880000.0, 1210000.0, 2090000.0],
+    [1800000.0, 2000000.0, 1000000.0, 800000.0, 1100000.0, 1900000.0],
+    [1800000.0, 2000001.0, 999999.0, 800000.0, 2200000.0, 3800000.0],
+    [2000000.0, 900000.0, 2900000.0, 1100000.0, 1600000.0, 1800000.0],
+  ])
+}
+
+test "there's no effect beside donors that are nearly alike" {
+  effect = effect_of(analyze(beside_donors_that_are_alike(), 1.0, :scaled))
+  expect effect.score == 0.0 and "{effect.rank}" == "4/4" and effect.lift == 0.0
+}
+
+test "nor beside a donor that grows sharply, until there's a real one" {
+  var study = study_of(4, [
+    [88000.0, 264000.0, 121000.0, 330000.0, 132000.0, 77000.0],
+    [80000.0, 240000.0, 110000.0, 300000.0, 120000.0, 70000.0],
+    [70000.0, 240000.0, 90000.0, 170000.0, 80000.0, 90000.0],
+    [300000.0, 100000.0, 50000.0, 50000.0, 140000.0, 200000.0],
+    [1.0, 2.0, 1.0, 5.0, 100000.0, 100000.0],
+  ])
+
+  var effect = effect_of(analyze(study, 1.0, :scaled))
+  expect effect.score == 0.0 and "{effect.rank}" == "5/5" and effect.lift == 0.0
+
+  for edit outcome in study.treated.outcomes[4..] { outcome += 1000.0 }
+  effect = effect_of(analyze(study, 1.0, :scaled))
+  expect effect.mean_gap.is_near(1000.0, 1e-4) and "{effect.rank}" == "1/5"
+}
