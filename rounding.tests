@@ -239,3 +239,21 @@ test "nor beside a donor that grows sharply, until there's a real one" {
   effect = effect_of(analyze(study, 1.0, :scaled))
   expect effect.mean_gap.is_near(1000.0, 1e-4) and "{effect.rank}" == "1/5"
 }
+
+test "rounding gives no score or lift, and a real effect does" (seed: u64, trouble: Trouble) {
+  var planted = plant(seed, trouble, each(Sizing.all))
+  var (effect, placebo) = planted.results()
+  expect effect.score == 0.0 and effect.rank.position == effect.rank.out_of
+  expect placebo.score == 0.0
+  expect (effect.lift else 0.0) == 0.0 and (placebo.lift else 0.0) == 0.0
+
+  // Nor does it make a placebo count, unless it might be a gap of a millionth.
+  expect placebo.highest_score == 0.0 or trouble.reach_of_rounding() > 1e-3
+
+  gain = 100.0 * trouble.reach_of_rounding()
+  for edit outcome in planted.study.treated.outcomes[planted_earlier..] { outcome += gain }
+  (effect, placebo) = planted.results()
+  expect effect.mean_gap.is_near(gain, gain * 0.01) and effect.lift is some(lift) and lift > 0.0
+  expect effect.lowest_score > 0.98 * effect.score and placebo.score > 0.0
+  expect trouble.fit is not none or placebo.highest_score == F64.infinity()
+}
