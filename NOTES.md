@@ -5,10 +5,10 @@
 2. Nothing that happened on or after the date of the change affects a weight, a factor or an offset. So a missing row from then onward never takes a donor out of the blend.
 3. No other blend of the resized donors tracks the earlier history better, beyond rounding.
 4. I'm given no effect if the earlier fit misses my tolerance, and I'm always given one if it doesn't, unless the study is refused. The tolerance limits the root mean square of the earlier gaps, in my unit's own units. It's compared with the fit error as that's reported, and an error that equals it passes. So rounding can refuse a fit that would exactly equal any tolerance.
-5. The rank is an exact count of the units that look at least as unusual as mine, out of mine and every donor in the study, however it fits. A tie never flatters my unit, unless the placebo's later gaps are below 1e-12 of its outcomes, and so are rounding.
+5. The rank is an exact count of the units that look at least as unusual as mine, out of mine and every donor in the study, however it fits. A tie never flatters my unit, unless the placebo's later gaps are rounding, by rule 8.
 6. No missing outcome is ever filled in. Data with a repeat or a bad number in it is refused, even in a donor that would be left out. So is data with a hole, unless I ask for donors to be left out and the hole is in one that is.
 7. No placebo's blend or sizing uses my unit, since that would leak the real effect into the placebos.
-8. Gaps below 1e-12 of the outcomes are rounding, as for a cent in ten billion, even where it's a shifted donor's level that makes them so. What resizing loses to rounding never passes for an effect, or breaks a tie in my favor between gaps above that limit, even when donors are a billion times my unit's size.
+8. Rounding alone never gives me a score or a lift, or breaks a tie in my favor, even when donors are a billion times my unit's size. Gaps below 1e-12 of the outcomes are rounding, as for a cent in ten billion, even where it's a shifted donor's level that makes them so. So are later gaps that rounding in the weights could have made. An effect well beyond both still gets its score and rank. README.md gives the limits.
 9. A donor's size doesn't matter, unless it gets the study refused. Multiplying its whole history by a positive number when scaling, or adding a constant when shifting, leaves my fit error as it was, beyond rounding. Where each best blend is unique, the same goes for my weights, gaps and rank. The limit is rule 8's: a shifted donor's level can put gaps below 1e-12 of the outcomes, which can move a score and my rank. So a placebo at 1e9 whose later gaps are below 0.002 scores 0, and doesn't count against a small unit with the same gaps and a blend of small donors.
 10. A donor is left out only if I ask, and only if it lacks a date before the change. I'm told of each one, in order of name, with the first date that it lacks and how many it lacks. The study's dates are those that any row has, and my unit is never left out.
 11. A report is the same, to the last bit, as if I had removed the left-out donors' rows myself. So they have no weight and no placebo, and aren't counted in the rank.
@@ -27,5 +27,5 @@
 - Should the solver ever go wrong, so that its amounts can't be scaled into weights, `analyze` panics. It never falls back to a worse blend.
 - A poor fit still reports its blend and its earlier gaps, but no projection and no placebos.
 - An infinite tolerance accepts any fit.
-- In a score, an error below 1e-12 of the outcomes' size is taken to be rounding. If the later error is that small, the score is 0 and the unit ranks last, so such a placebo doesn't count against a unit whose gaps are just above that. If only the earlier one is, the score divides by that threshold instead.
-- A larger error is taken to be uncertain by 1e-14 of the outcomes' size. `lowest_score` and `highest_score` are the score with both errors moved that far, against the unit and for it.
+- A placebo whose later gaps are rounding doesn't count against a unit whose gaps are just above that.
+- An error is taken to be uncertain by 1e-14 of the outcomes' size. `lowest_score` and `highest_score` are the score with both errors moved that far, against the unit and for it.

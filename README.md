@@ -101,7 +101,13 @@ The limits go by two amounts, which each placebo has too:
 - **The outcomes' size** is the unit's largest outcome, plus the weighted sum of the donors' largest. A donor's is multiplied by its factor, and the size of its offset is added, since shifting a donor down doesn't undo its rounding.
 - **The drift** is how far the stand-in's later outcomes could move, as a root mean square, if the weights were fitted to earlier outcomes that were out by 1e-15 of their size. It's usually about that small itself. But it's about a million times larger if two donors in the blend agree to six digits before the change and then part, or if one grows a millionfold after it. A miss in the fit makes the first case larger still. Donors with no weight add nothing to it.
 
-**A stand-in's later total counts as zero,** and gives no lift, unless its mean is over the drift plus 1e-14 of a size. That size is the earlier outcomes' plus the donors' later outcomes'.
+**A stand-in's later total counts as zero,** and gives no lift, unless its mean is over the drift plus 1e-14 of a size. That size is the earlier outcomes' plus the donors' later outcomes'. The lift is exactly 0 if `mean_gap` is within the same limit.
+
+**Later gaps count as rounding** if their root mean square is at most 1e-12 of the outcomes' size, or at most the drift. The score is then 0, and your unit ranks last, though the gaps are still reported. A real effect that small is lost too. A placebo gets the benefit of the doubt above 1e-6 of its outcomes' size, so gaps that large can count against you whatever its drift.
+
+**A fit is perfect** if `fit_error` is at most 1e-12 of the outcomes' size. The score then divides by that threshold instead.
+
+The drift doesn't cover a choice between blends that fit equally well within rounding, as when two donors are the same before the change once they're resized. You get one of those blends, and its gaps can earn a score where another's wouldn't.
 
 ## What's proved
 `study_from` always ends, without a panic.
@@ -120,15 +126,14 @@ The limits go by two amounts, which each placebo has too:
 - **Weights.** Each donor has one, under its own name. None is negative, and they add up to one, within 1e-15 for each donor.
 - **Resizing.** Each donor's factor and offset come from the earlier means as the table says, in floating point. Both are finite, and the factor is above zero.
 - **Later data.** Two studies with the same outcomes before the change, the same order of donors and the same sizing get the same weights, factors, offsets, earlier gaps and `fit_error`, to the last bit, whatever comes after. At the same tolerance, both get an estimate or neither does. That's if neither is refused, and later outcomes do count in whether two donors are copies.
-- **Figures.** Each stand-in is the weighted sum of the resized donors' outcomes on its date, and each gap is the actual outcome less that, and is finite. `fit_error`, `total_gap`, `mean_gap`, the lift and the scores are worked out from those gaps as the table says, in floating point, apart from the allowances for rounding below. The effect's lift is finite, and never has the opposite sign to `total_gap`.
+- **Figures.** Each stand-in is the weighted sum of the resized donors' outcomes on its date, and each gap is the actual outcome less that, and is finite. `fit_error`, `total_gap`, `mean_gap`, the lift and the scores are worked out from those gaps as the table says, in floating point, apart from the allowances for rounding above. The effect's lift is finite, and never has the opposite sign to `total_gap`.
 - **Tolerance.** There's an estimate exactly when `fit_error` is within the tolerance. With n earlier dates, no gap behind an estimate is more than √n times the tolerance, beyond rounding, and a poor fit always has a gap that's over it.
 - **The fit error's accuracy.** Its square is the mean squared gap, to within 1e-8 of the largest gap's square. That proof stops at a million earlier dates, and needs the largest gap to be between 1e-20 and 1e20.
 - **Placebos.** Each donor has one, under its own name. Its blend is resized and fitted in the same way, from the other donors' outcomes before the change, and its figures follow from that blend. Neither your unit's outcomes nor the tolerance can change a placebo.
 - **Rank.** It's out of all the donors and your unit. Its position counts your unit, and exactly those placebos whose `highest_score` beats your `lowest_score` or ties it to nine digits. That includes every placebo whose reported `score` beats or ties yours. No score is NaN.
 - **Perfect placebos.** A placebo counts against your unit if its `fit_error` is at most 1e-12 of its largest outcome and its `score` is above 0, whatever your own score is.
 
-**The lift, the scores and the rank are proved to follow their formulas. It isn't proved that they tell rounding from a real effect.** The formulas allow for rounding, as NOTES.md sets out. For example, after a perfect fit a score divides by 1e-12 of the outcomes' size, and not by `fit_error`. Those allowances are only tested, and REVIEWS.md has cases in which they fail:
-- If two donors are nearly alike before the change, rounding alone can give you a score and a better rank.
+**The lift, the scores and the rank are proved to follow their formulas. It isn't proved that they tell rounding from a real effect.** The formulas use the limits under "What counts as rounding", and the claims would allow any drift that isn't negative.
 
 The proofs rely on Stet's own libraries, such as `math.exact_sum` for totals and means, and don't cover running out of memory. The claims are on the three public functions in standin.stet and in proved.stet, and figures.stet defines the figures.
 
@@ -140,7 +145,8 @@ The solver gives an amount of each donor, which is then scaled into a weight. A 
 - That the solver's amounts pass the check above.
 - The accuracy of `fit_error` beyond the limits of its proof, and that `total_gap` doesn't overflow.
 - That the allowance for rounding is wide enough to keep every tie, and narrow enough that a lead of a thousandth counts. Both are tested with outcomes of up to a billion times the gaps.
-- That a donor's size doesn't matter when it's resized, and that what resizing loses to rounding makes no effect or lift and breaks no tie. These are tested with donors of up to a billion times your unit's size. The cases above are known exceptions, and NOTES.md says where a shifted donor's level does matter.
+- That a donor's size doesn't matter when it's resized, and that what resizing loses to rounding makes no effect or lift and breaks no tie. These are tested with donors of up to a billion times your unit's size. NOTES.md says where a shifted donor's level does matter.
+- That rounding alone gives no score or lift, to your unit or a placebo, and that an effect or a total well beyond it does. Tests plant a blend, with a perfect or an imperfect fit, among donors that agree to as many as nine digits or grow up to a billionfold.
 - That a gap which is only rounding ranks last, and that a change which did nothing ranks first about as often as chance would have it, with nine donors as they are and any fit accepted.
 - That data with little or no noise takes no longer.
 - That a refusal names the right problem, unit and date, and how a rank prints and becomes a `p_value()`.

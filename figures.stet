@@ -6,7 +6,7 @@ import ./lengths
 import ./sizes { Sizing }
 import ./standin { Effect, Period, Placebo, Report, Share }
 import ./studies { History, Study }
-import ./trials { Trial }
+import ./trials { Rounding, Trial }
 
 // Share `j` is that donor's, with the factor and offset that its earlier outcomes give it.
 pub spec fn share_is_right(study: Study, sizing: Sizing, j: Int, share: Share) -> Bool {
@@ -52,10 +52,10 @@ pub spec fn effect_is_right(study: Study, sizing: Sizing, report: Report, effect
       stand_ins_of(effect.later),
       rounding.doubt,
     )
-    and identical(effect.score, trials.score_of(report.fit_error, later_error, rounding.size))
+    and identical(effect.score, trials.score_of(report.fit_error, later_error, rounding))
     and identical(
       effect.lowest_score,
-      trials.lowest_score_of(report.fit_error, later_error, rounding.size),
+      trials.lowest_score_of(report.fit_error, later_error, rounding),
     )
 }
 
@@ -97,14 +97,14 @@ spec fn has_figures_of(
     and trials.is_lift_of(placebo.lift, placebo.gaps[start..], stand_in[start..], rounding.doubt)
     and identical(placebo.fit_error, lengths.rms(placebo.gaps[..start]))
     and lengths.largest_size(unit.outcomes) <= rounding.size
-    and has_scores_of(placebo, lengths.rms(placebo.gaps[start..]), rounding.size)
+    and has_scores_of(placebo, lengths.rms(placebo.gaps[start..]), rounding)
 }
 
-spec fn has_scores_of(placebo: Placebo, later_error: F64, size: F64) -> Bool {
-  identical(placebo.score, trials.score_of(placebo.fit_error, later_error, size))
+spec fn has_scores_of(placebo: Placebo, later_error: F64, rounding: Rounding) -> Bool {
+  identical(placebo.score, trials.score_of(placebo.fit_error, later_error, rounding))
     and identical(
       placebo.highest_score,
-      trials.highest_score_of(placebo.fit_error, later_error, size),
+      trials.highest_score_of(placebo.fit_error, later_error, rounding),
     )
     and placebo.score <= placebo.highest_score
 }

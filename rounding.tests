@@ -1,6 +1,6 @@
 // Rounding mustn't make a score or a lift, or put my unit ahead of a placebo.
 import random
-import ./samples { any_fit, effect_of, random_study, study_of }
+import ./samples { any_fit, effect_of, random_study, study_of, unit }
 import ./standin { Effect, History, Placebo, Sizing, Study, analyze }
 
 type Digits = Int where 0 <= it <= 9
@@ -167,10 +167,13 @@ fn Planted.uneven(self) -> Study {
 // My effect, and the placebo that I'd have if I were a donor.
 fn Planted.results(self) -> (Effect, Placebo) {
   study = @uneven()
+
+  // Each outcome moves by its last bit, since an exact copy of a donor would be refused.
+  mine = unit("mine", study.treated.outcomes.map(outcome => outcome.nextafter(F64.infinity())))
   pretended = Study {
     ..study,
     treated: History { ..study.donors[0], name: "other" },
-    donors: [study.treated] + study.donors,
+    donors: [mine] + study.donors,
   }
 
   effect = effect_of(analyze(study, any_fit, @sizing))
@@ -247,13 +250,41 @@ test "rounding gives no score or lift, and a real effect does" (seed: u64, troub
   expect placebo.score == 0.0
   expect (effect.lift else 0.0) == 0.0 and (placebo.lift else 0.0) == 0.0
 
-  // Nor does it make a placebo count, unless it might be a gap of a millionth.
-  expect placebo.highest_score == 0.0 or trouble.reach_of_rounding() > 1e-3
+  // Nor does it make a placebo count, unless it makes a gap of over a millionth.
+  expect placebo.highest_score == 0.0
+    or placebo.gaps[planted_earlier..].any(gap => gap.abs() > 1e-6)
 
   gain = 100.0 * trouble.reach_of_rounding()
   for edit outcome in planted.study.treated.outcomes[planted_earlier..] { outcome += gain }
   (effect, placebo) = planted.results()
-  expect effect.mean_gap.is_near(gain, gain * 0.01) and effect.lift is some(lift) and lift > 0.0
+  expect effect.mean_gap.is_near(gain, gain * 0.01)
+  expect (effect.lift is some(lift) and lift > 0.0) or gain > 1.0  // The stand-in is near 1.
   expect effect.lowest_score > 0.98 * effect.score and placebo.score > 0.0
   expect trouble.fit is not none or placebo.highest_score == F64.infinity()
+}
+
+test "beside donors that are nearly alike, a gap of one in a million still gets its score" {
+  (gain, rank) = each((1.0, "3/4"), (100.0, "1/4"))  // Those two donors score 2e6 each.
+  var study = beside_donors_that_are_alike()
+  for edit outcome in study.treated.outcomes[4..] { outcome += gain }
+  effect = effect_of(analyze(study, 1.0, :scaled))
+  expect (effect.score / gain).is_near(1.0 / 4.4e-6, 1000.0) and "{effect.rank}" == rank
+}
+
+test "a perfect placebo's gap counts, even if only rounding chose between its donors" {
+  // Once they're scaled, the last three are the same before the change, and then part.
+  size = F64(each(1..40)) / 10.0
+  study = perfect_fit_beside([
+    [0.7 * size, 0.1 * size, 0.3 * size, 0.9 * size, 0.2 * size],
+    [2.1, 0.3, 0.9, 2.7, 1.5],
+    [4.9, 0.7, 2.1, 6.3, 6.3],
+  ])
+
+  expect rank_of(study, :scaled) == "4/6"
+}
+
+test "a donor that has no weight takes nothing from my score, however far it goes" {
+  study = perfect_fit_beside([[90.0, 10.0, 70.0, 30.0, 1e80]])
+  effect = effect_of(analyze(study, 1.0))
+  expect effect.score > 1e10 and effect.lift?.round_to(9) == F64(5.0 / 19.0).round_to(9)
 }

@@ -62,7 +62,8 @@ pub data Effect {
   total_gap: F64,
 
   // `total_gap` over the stand-in's later total, so 0.1 means 10% more. There's none if that total
-  // isn't above zero beyond rounding, or the quotient isn't finite.
+  // isn't above zero beyond rounding, or the quotient isn't finite. It's 0 if `total_gap` is only
+  // rounding.
   lift: F64?,
   score: F64,  // The root mean square of the later gaps, over that of the earlier ones.
   lowest_score: F64,  // The least that `score` might have been, but for rounding.

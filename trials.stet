@@ -13,6 +13,11 @@ const rounding_level = 1e-12
 // How far rounding may have moved a larger error, as a fraction of the same outcomes.
 const error_margin = 1e-14
 
+// A placebo's later error above this fraction of them counts against the treated unit, even if it
+// might be drift. Donors that are the same before the change can make the drift as large as any
+// gap.
+const max_excused_gap = 1e-6
+
 // `stand_in` and `gaps` cover every period, and `fit_error` only those before the change. `score`
 // is how many times larger the error is after the change than before it. But for rounding, it
 // might have been anything from `lowest_score` to `highest_score`.
@@ -89,20 +94,18 @@ pub fn run(actual: [F64], donors: [[F64]], earlier_count: Size, sizing: Sizing) 
   later_error = lengths.root_mean_square(gaps[earlier_count..])
   proof lengths.rms_is_bounded(gaps[..earlier_count])
   proof lengths.rms_is_bounded(gaps[earlier_count..])
-  Rounding { size, doubt, .. } =
-    measure_rounding(actual, donors, earlier_count, resizings, weights, fit_error)
-  proof scores_are_in_order(fit_error, later_error, size)
-  (rounding, margin) = (size * rounding_level, size * error_margin)
-  lift = later_lift(gaps[earlier_count..], stand_in[earlier_count..], doubt)
+  rounding = measure_rounding(actual, donors, earlier_count, resizings, weights, fit_error)
+  proof scores_are_in_order(fit_error, later_error, rounding)
+  lift = later_lift(gaps[earlier_count..], stand_in[earlier_count..], rounding.doubt)
   Trial {
     resizings,
     weights,
     stand_in,
     gaps,
     fit_error,
-    score: error_ratio(fit_error, later_error, rounding),
-    lowest_score: error_ratio(fit_error + margin, later_error - margin, rounding),
-    highest_score: highest_ratio(fit_error, later_error, rounding, margin),
+    score: score(fit_error, later_error, rounding),
+    lowest_score: lowest_score(fit_error, later_error, rounding),
+    highest_score: highest_score(fit_error, later_error, rounding),
     lift,
   }
 }
@@ -153,18 +156,32 @@ pub fn run_placebo(donors: [[F64]], pretended: Size, earlier_count: Size, sizing
 }
 
 // After a perfect fit, a plain ratio would divide by zero, or rank the units by their rounding.
-fn error_ratio(fit_error: F64, later_error: F64, rounding: F64) -> F64 {
-  claim if fit_error >= 0.0 and rounding >= 0.0 and later_error.is_finite() { not result.is_nan() }
+fn score(fit_error: F64, later_error: F64, rounding: Rounding) -> F64 {
+  claim identical(result, score_of(fit_error, later_error, rounding))
 
-  if later_error <= rounding { 0.0 } else { later_error / max(fit_error, rounding) }
+  threshold = rounding.size * rounding_level
+  if later_error <= threshold or later_error <= rounding.drift { return 0.0 }
+  later_error / max(fit_error, threshold)
 }
 
-// This never divides by `rounding`, which grows with a unit's size. If it did, a tie between
+fn lowest_score(fit_error: F64, later_error: F64, rounding: Rounding) -> F64 {
+  claim identical(result, lowest_score_of(fit_error, later_error, rounding))
+
+  margin = rounding.size * error_margin
+  score(fit_error + margin, later_error - margin, rounding)
+}
+
+// This never divides by the threshold, which grows with a unit's size. If it did, a tie between
 // perfect fits would go to the smaller unit.
-fn highest_ratio(fit_error: F64, later_error: F64, rounding: F64, margin: F64) -> F64 {
-  if later_error + margin <= rounding { return 0.0 }
-  if fit_error <= rounding { return F64.infinity() }
-  (later_error + margin) / (fit_error - margin)
+fn highest_score(fit_error: F64, later_error: F64, rounding: Rounding) -> F64 {
+  claim identical(result, highest_score_of(fit_error, later_error, rounding))
+
+  (threshold, margin) = (rounding.size * rounding_level, rounding.size * error_margin)
+  most = later_error + margin
+  is_drift = most <= rounding.drift and most <= rounding.size * max_excused_gap
+  if most <= threshold or is_drift { return 0.0 }
+  if fit_error <= threshold { return F64.infinity() }
+  most / (fit_error - margin)
 }
 
 // The stand-in's mean may be out by `doubt`. Dividing by a total that's only rounding would make a
@@ -174,9 +191,10 @@ fn later_lift(gaps: [F64], stand_in: [F64], doubt: F64) -> F64? {
 
   claim is_lift_of(result, gaps, stand_in, doubt)
 
-  total = math.exact_sum(stand_in)
-  quotient = math.exact_sum(gaps) / total
-  if total > doubt * F64(stand_in.size) and quotient.is_finite() { quotient } else { none }
+  (gap, total) = (math.exact_sum(gaps), math.exact_sum(stand_in))
+  limit = doubt * F64(stand_in.size)
+  if not (total > limit and (gap / total).is_finite()) { return none }
+  if gap.abs() <= limit { 0.0 } else { gap / total }
 }
 
 fn measure_rounding(
@@ -276,11 +294,13 @@ pub spec fn Trial.follows_from(
     )
 }
 
-// The gaps' total over the stand-in's, if that's surely above zero and the quotient is finite.
+// The gaps' total over the stand-in's, if that's surely above zero and the quotient is finite. It's
+// 0 if the gaps' total might be.
 pub spec fn is_lift_of(given: F64?, gaps: [F64], stand_in: [F64], doubt: F64) -> Bool {
   (gap, total) = (sizes.total_of(gaps), sizes.total_of(stand_in))
   has_lift = total > 0.0 and total > doubt * F64(stand_in.size) and (gap / total).is_finite()
-  if given is some(value) { has_lift and identical(value, gap / total) } else { not has_lift }
+  lift = if gap.abs() <= doubt * F64(stand_in.size) { 0.0 } else { gap / total }
+  if given is some(value) { has_lift and identical(value, lift) } else { not has_lift }
 }
 
 // The later periods are those from `start` onward.
@@ -333,29 +353,27 @@ spec fn Trial.has_figures_of(self, actual: [F64], start: Int, rounding: Rounding
 
   later_error = lengths.rms(@gaps[start..])
   lengths.largest_size(actual) <= rounding.size
-    and identical(@score, score_of(@fit_error, later_error, rounding.size))
-    and identical(@lowest_score, lowest_score_of(@fit_error, later_error, rounding.size))
-    and identical(@highest_score, highest_score_of(@fit_error, later_error, rounding.size))
+    and identical(@score, score_of(@fit_error, later_error, rounding))
+    and identical(@lowest_score, lowest_score_of(@fit_error, later_error, rounding))
+    and identical(@highest_score, highest_score_of(@fit_error, later_error, rounding))
     and is_lift_of(@lift, @gaps[start..], @stand_in[start..], rounding.doubt)
 }
 
-pub spec fn score_of(fit_error: F64, later_error: F64, magnitude: F64) -> F64 {
-  if later_error <= magnitude * 1e-12 { return 0.0 }
-  later_error / max(fit_error, magnitude * 1e-12)
+pub spec fn score_of(fit_error: F64, later_error: F64, rounding: Rounding) -> F64 {
+  if later_error <= rounding.size * 1e-12 or later_error <= rounding.drift { return 0.0 }
+  later_error / max(fit_error, rounding.size * 1e-12)
 }
 
-pub spec fn lowest_score_of(fit_error: F64, later_error: F64, magnitude: F64) -> F64 {
-  score_of(fit_error + magnitude * 1e-14, later_error - magnitude * 1e-14, magnitude)
+pub spec fn lowest_score_of(fit_error: F64, later_error: F64, rounding: Rounding) -> F64 {
+  score_of(fit_error + rounding.size * 1e-14, later_error - rounding.size * 1e-14, rounding)
 }
 
-pub spec fn highest_score_of(fit_error: F64, later_error: F64, magnitude: F64) -> F64 {
-  most = later_error + magnitude * 1e-14
-  if most <= magnitude * 1e-12 { return 0.0 }
-  if fit_error <= magnitude * 1e-12 {
-    F64.infinity()
-  } else {
-    most / (fit_error - magnitude * 1e-14)
-  }
+pub spec fn highest_score_of(fit_error: F64, later_error: F64, rounding: Rounding) -> F64 {
+  most = later_error + rounding.size * 1e-14
+  if most <= rounding.size * 1e-12 { return 0.0 }
+  if most <= rounding.drift and most <= rounding.size * 1e-6 { return 0.0 }
+  if fit_error <= rounding.size * 1e-12 { return F64.infinity() }
+  most / (fit_error - rounding.size * 1e-14)
 }
 
 // The size of the outcomes that go into a unit's gaps.

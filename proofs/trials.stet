@@ -1,36 +1,39 @@
 // Why a score lies between its lowest and its highest.
 part of trials
 
-proof fn scores_are_in_order(fit_error: F64, later_error: F64, size: F64) {
+proof fn scores_are_in_order(fit_error: F64, later_error: F64, rounding: Rounding) {
   require fit_error >= 0.0, fit_error.is_finite(), later_error >= 0.0, later_error.is_finite()
-  require size >= 0.0, not identical(size, -0.0)
+  require rounding.size >= 0.0, not identical(rounding.size, -0.0), rounding.drift >= 0.0
 
-  claim lowest_score_of(fit_error, later_error, size) <= score_of(fit_error, later_error, size)
-  claim score_of(fit_error, later_error, size) <= highest_score_of(fit_error, later_error, size)
+  spec usual = score_of(fit_error, later_error, rounding)
+  claim lowest_score_of(fit_error, later_error, rounding) <= usual
+  claim usual <= highest_score_of(fit_error, later_error, rounding)
 
-  if size.is_finite() {
-    spec margin = size * 1e-14
-    spec rounding = size * 1e-12
-    prove 0.0 <= margin and margin.is_finite() and 0.0 <= rounding and rounding.is_finite()
+  if rounding.size.is_finite() {
+    spec margin = rounding.size * 1e-14
+    spec threshold = rounding.size * 1e-12
+    prove 0.0 <= margin <= threshold and threshold.is_finite()
     prove later_error - margin <= later_error <= later_error + margin
     prove fit_error - margin <= fit_error <= fit_error + margin
-    if later_error - margin > rounding {
+    if later_error - margin > threshold {
       quotients_keep_order(
         later_error - margin,
         later_error,
-        max(fit_error + margin, rounding),
-        max(fit_error, rounding),
+        max(fit_error + margin, threshold),
+        max(fit_error, threshold),
       )
     }
 
-    if later_error > rounding {
+    if later_error > threshold {
       quotients_keep_order(
         later_error,
         later_error + margin,
-        max(fit_error, rounding),
-        if fit_error <= rounding { 0.0 } else { fit_error - margin },
+        max(fit_error, threshold),
+        if fit_error <= threshold { 0.0 } else { fit_error - margin },
       )
     }
+
+    if fit_error > threshold { prove (later_error + margin) / (fit_error - margin) >= 0.0 }
   }
 }
 
