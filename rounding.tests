@@ -288,3 +288,17 @@ test "a donor that has no weight takes nothing from my score, however far it goe
   effect = effect_of(analyze(study, 1.0))
   expect effect.score > 1e10 and effect.lift?.round_to(9) == F64(5.0 / 19.0).round_to(9)
 }
+
+test "rounding doesn't break a tie between imperfect fits, beside donors that are nearly alike" {
+  // The last three are the first three, with the first two dates swapped for the next two.
+  study = study_of(4, [
+    [900001.0, 899999.0, 2920000.0, 2880000.0, 1560000.0],
+    [900000.0, 900000.0, 2900000.0, 2900000.0, 1000000.0],
+    [900002.0, 899998.0, 2900000.0, 2900000.0, 2000000.0],
+    [2900000.0, 2900000.0, 900000.0, 900000.0, 1000000.0],
+    [2900000.0, 2900000.0, 900002.0, 899998.0, 2000000.0],
+    [2920000.0, 2880000.0, 900001.0, 899999.0, 1560000.0],
+  ])
+
+  expect "{effect_of(analyze(study, 20000.0, each(Sizing.all))).rank}" == "6/6"
+}
