@@ -112,6 +112,10 @@ type Planted { study: Study, stand_in: List<F64>, sizing: Sizing }
 data Trouble { alike: Digits, growth: Digits, fit: Digits? }
   where if fit is some(digits) { 2 * alike <= digits + 9 } else { true }
 
+fn Trouble.miss(self) -> F64 {
+  if @fit is some(digits) { 0.4 * F64(0.1).powi(digits) } else { 0.0 }
+}
+
 const planted_earlier = 12
 
 // The earlier dates come in threes, and each donor's third outcome is the mean of the other two. So
@@ -140,7 +144,7 @@ fn plant(seed: u64, trouble: Trouble, sizing: Sizing) -> Planted {
   })
 
   var mine = copy stand_in
-  miss = if trouble.fit is some(digits) { 0.4 * F64(0.1).powi(digits) } else { 0.0 }
+  miss = trouble.miss()
   for t in 0..planted_earlier {
     mine[t] += if t % 3 == 2 { -2.0 * miss } else { miss }
   }
@@ -184,8 +188,7 @@ fn Planted.results(self) -> (Effect, Placebo) {
 // the study was made, and not from the report.
 fn Trouble.reach_of_rounding(self) -> F64 {
   (closeness, growth) = (F64(10.0).powi(@alike), F64(10.0).powi(@growth))
-  miss = if @fit is some(digits) { F64(0.1).powi(digits) } else { 0.0 }
-  1e-12 * (closeness + growth) * (1.0 + miss * closeness)
+  1e-12 * (closeness + growth) * (1.0 + 2.5 * @miss() * closeness)
 }
 
 test "a later total of zero gives no lift, and a real one does" (seed: u64, trouble: Trouble) {
@@ -301,4 +304,14 @@ test "rounding doesn't break a tie between imperfect fits, beside donors that ar
   ])
 
   expect "{effect_of(analyze(study, 20000.0, each(Sizing.all))).rank}" == "6/6"
+}
+
+test "the true score is between my lowest and a placebo's highest" (seed: u64, trouble: Trouble) {
+  var planted = plant(seed, trouble, each(Sizing.all))
+  gain = 100.0 * trouble.reach_of_rounding()
+  for edit outcome in planted.study.treated.outcomes[planted_earlier..] { outcome += gain }
+
+  true_score = gain / (trouble.miss() * F64(2.0).sqrt())
+  (effect, placebo) = planted.results()
+  expect effect.lowest_score <= true_score <= placebo.highest_score
 }
