@@ -28,4 +28,4 @@
 - A poor fit still reports its blend and its earlier gaps, but no projection and no placebos.
 - An infinite tolerance accepts any fit.
 - A placebo whose later gaps are rounding doesn't count against a unit whose gaps are just above that.
-- An error is taken to be uncertain by 1e-14 of the outcomes' size. `lowest_score` and `highest_score` are the score with both errors moved that far, against the unit and for it.
+- An error is taken to be uncertain by 1e-14 of the outcomes' size, and a later one by the drift as well. `lowest_score` and `highest_score` are the score with both errors moved that far, against the unit and for it. So a unit whose later gaps are within twice the drift ranks last, even if it has a score.

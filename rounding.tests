@@ -188,7 +188,9 @@ fn Planted.results(self) -> (Effect, Placebo) {
 // the study was made, and not from the report.
 fn Trouble.reach_of_rounding(self) -> F64 {
   (closeness, growth) = (F64(10.0).powi(@alike), F64(10.0).powi(@growth))
-  1e-12 * (closeness + growth) * (1.0 + 2.5 * @miss() * closeness)
+
+  // The other donors can be close by chance too, and a miss makes that count twice over.
+  1e-12 * (closeness + growth) * (1.0 + 100.0 * @miss() * closeness)
 }
 
 test "a later total of zero gives no lift, and a real one does" (seed: u64, trouble: Trouble) {

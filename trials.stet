@@ -168,7 +168,7 @@ fn lowest_score(fit_error: F64, later_error: F64, rounding: Rounding) -> F64 {
   claim identical(result, lowest_score_of(fit_error, later_error, rounding))
 
   margin = rounding.size * error_margin
-  score(fit_error + margin, later_error - margin, rounding)
+  score(fit_error + margin, later_error - margin - rounding.drift, rounding)
 }
 
 // This never divides by the threshold, which grows with a unit's size. If it did, a tie between
@@ -181,7 +181,7 @@ fn highest_score(fit_error: F64, later_error: F64, rounding: Rounding) -> F64 {
   is_drift = most <= rounding.drift and most <= rounding.size * max_excused_gap
   if most <= threshold or is_drift { return 0.0 }
   if fit_error <= threshold { return F64.infinity() }
-  most / (fit_error - margin)
+  (most + rounding.drift) / (fit_error - margin)
 }
 
 // The stand-in's mean may be out by `doubt`. Dividing by a total that's only rounding would make a
@@ -365,7 +365,8 @@ pub spec fn score_of(fit_error: F64, later_error: F64, rounding: Rounding) -> F6
 }
 
 pub spec fn lowest_score_of(fit_error: F64, later_error: F64, rounding: Rounding) -> F64 {
-  score_of(fit_error + rounding.size * 1e-14, later_error - rounding.size * 1e-14, rounding)
+  least = later_error - rounding.size * 1e-14 - rounding.drift
+  score_of(fit_error + rounding.size * 1e-14, least, rounding)
 }
 
 pub spec fn highest_score_of(fit_error: F64, later_error: F64, rounding: Rounding) -> F64 {
@@ -373,7 +374,7 @@ pub spec fn highest_score_of(fit_error: F64, later_error: F64, rounding: Roundin
   if most <= rounding.size * 1e-12 { return 0.0 }
   if most <= rounding.drift and most <= rounding.size * 1e-6 { return 0.0 }
   if fit_error <= rounding.size * 1e-12 { return F64.infinity() }
-  most / (fit_error - rounding.size * 1e-14)
+  (most + rounding.drift) / (fit_error - rounding.size * 1e-14)
 }
 
 // The size of the outcomes that go into a unit's gaps.

@@ -13,11 +13,13 @@ proof fn scores_are_in_order(fit_error: F64, later_error: F64, rounding: Roundin
     spec margin = rounding.size * 1e-14
     spec threshold = rounding.size * 1e-12
     prove 0.0 <= margin <= threshold and threshold.is_finite()
-    prove later_error - margin <= later_error <= later_error + margin
+    spec least = later_error - margin - rounding.drift
+    spec most = later_error + margin + rounding.drift
+    prove least <= later_error - margin <= later_error <= later_error + margin <= most
     prove fit_error - margin <= fit_error <= fit_error + margin
-    if later_error - margin > threshold {
+    if least > threshold {
       quotients_keep_order(
-        later_error - margin,
+        least,
         later_error,
         max(fit_error + margin, threshold),
         max(fit_error, threshold),
@@ -27,13 +29,13 @@ proof fn scores_are_in_order(fit_error: F64, later_error: F64, rounding: Roundin
     if later_error > threshold {
       quotients_keep_order(
         later_error,
-        later_error + margin,
+        most,
         max(fit_error, threshold),
         if fit_error <= threshold { 0.0 } else { fit_error - margin },
       )
     }
 
-    if fit_error > threshold { prove (later_error + margin) / (fit_error - margin) >= 0.0 }
+    if fit_error > threshold { prove most / (fit_error - margin) >= 0.0 }
   }
 }
 
