@@ -1,4 +1,5 @@
 // Rounding mustn't make a score or a lift, or put my unit ahead of a placebo.
+import math
 import random
 import ./samples { any_fit, effect_of, random_study, study_of, unit }
 import ./standin { Effect, History, Placebo, Sizing, Study, analyze }
@@ -316,4 +317,20 @@ test "the true score is between my lowest and a placebo's highest" (seed: u64, t
   true_score = gain / (trouble.miss() * F64(2.0).sqrt())
   (effect, placebo) = planted.results()
   expect effect.lowest_score <= true_score <= placebo.highest_score
+}
+
+type Dates = Int where 2 <= it <= 5
+
+// With so few dates, many blends fit perfectly, and rounding has a say in which one is chosen.
+test "real gaps keep their score and lift when many blends fit" (seed: u64, earlier: Dates) {
+  var rng = random.new(seed)
+  study = study_of(earlier, List.filled_by(30, _ => {
+    level = 15.0 + 985.0 * rng.float()
+    List.filled_by(earlier + 3, _ => level + rng.normal())
+  }))
+
+  effect = effect_of(analyze(study, any_fit, each(Sizing.all)))
+  expect effect.score > 0.0 and effect.placebos.all(placebo => placebo.score > 0.0)
+  expect effect.lift == effect.total_gap / math.exact_sum(effect.later.map(it => it.stand_in))
+  expect effect.rank.position > effect.placebos.count(placebo => placebo.fit_error < 1e-11)
 }
