@@ -1,5 +1,8 @@
 # Notes
 
+## Open questions about the spec
+- **When several blends fit equally well, should I get the one with the fewest donors?** Say that my unit is exactly 1.1 times A on every date, and that with few dates, a blend of other donors fits it perfectly too. Rounding in the resizing can then choose that blend over A, and its later gaps earn a score. Preferring A would change today's weights and gaps, which the ticket says to keep. So for now such gaps count as real, and that's the limit of rules 8 and 15.
+
 ## Rules that must always hold
 1. No donor has a negative weight, and the weights add up to one, within rounding.
 2. Nothing that happened on or after the date of the change affects a weight, a factor or an offset. So a missing row from then onward never takes a donor out of the blend.

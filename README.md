@@ -107,7 +107,7 @@ The limits go by two amounts, which each placebo has too:
 
 **A fit is perfect** if `fit_error` is at most 1e-12 of the outcomes' size. The score then divides by that threshold instead.
 
-The drift doesn't cover a choice between blends that fit equally well within rounding, as when two donors are the same before the change once they're resized. You get one of those blends, and its gaps can earn a score where another's wouldn't.
+The drift doesn't cover a choice between blends that fit equally well within rounding, as when there are few dates and many donors, or two resized donors agree before the change to within 1e-14 of the outcomes' size. After an imperfect fit, agreeing to about seven digits can be enough. You get one of those blends, and its gaps can earn a score where another's wouldn't.
 
 ## What's proved
 `study_from` always ends, without a panic.
@@ -146,7 +146,7 @@ The solver gives an amount of each donor, which is then scaled into a weight. A 
 - The accuracy of `fit_error` beyond the limits of its proof, and that `total_gap` doesn't overflow.
 - That the allowance for rounding is wide enough to keep every tie, and narrow enough that a lead of a thousandth counts. Both are tested with outcomes of up to a billion times the gaps, and the first also beside donors that are nearly alike or grow sharply.
 - That a donor's size doesn't matter when it's resized, and that what resizing loses to rounding makes no effect or lift and breaks no tie. These are tested with donors of up to a billion times your unit's size. NOTES.md says where a shifted donor's level does matter.
-- That rounding alone gives no score or lift, to your unit or a placebo, and that an effect or a total well beyond it does. Tests plant a blend, with a perfect or an imperfect fit, among donors that agree to as many as nine digits or grow up to a billionfold.
+- That rounding alone gives no score or lift, to your unit or a placebo, and that an effect or a total well beyond it does. Tests plant a blend, with a perfect or an imperfect fit, among donors that agree to as many as nine digits or grow up to a billionfold. Others check that real gaps keep their score when many blends fit.
 - That a gap which is only rounding ranks last, and that a change which did nothing ranks first about as often as chance would have it, with nine donors as they are and any fit accepted.
 - That data with little or no noise takes no longer.
 - That a refusal names the right problem, unit and date, and how a rank prints and becomes a `p_value()`.

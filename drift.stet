@@ -15,6 +15,10 @@ import ./sizes { Resizing }
 // ten times the most that generated studies have needed.
 const noise = 1e-15
 
+// If moving a whole weight changes the earlier outcomes by less than this, the blends on the way
+// are all equally good. None of them is the true one, so choosing one isn't drift.
+const min_separation = 1e-14
+
 // What moving some weight between donors does to the stand-in's `earlier` outcomes, to the
 // `weights`, and to its `later` outcomes. The length of `earlier` is the root mean square of that
 // change, as a fraction of the outcomes' size. `later` is in the unit's own units.
@@ -42,10 +46,6 @@ pub fn of_stand_in(
   heaviest = weights.find_max_by(weight => weight) else never
   base = resizings[heaviest].apply(donors[heaviest])
 
-  // Two blends whose earlier outcomes are this close can fit equally well, within rounding.
-  // Counting it in each move's length keeps a weight from moving by more than its whole range.
-  blur = (noise * (noise + fit_error / size)).sqrt()
-
   var moves = List<Move>(), drifts = List<F64>()
   for j, weight in weights {
     invariant every i, move in moves { move.has_sizes(start, i + 1, base.size - start) }
@@ -58,7 +58,7 @@ pub fn of_stand_in(
     change = lengths.difference(resizing.apply(donors[j]), base)
     var move = Move {
       earlier: change[..start].map(value => value / reach / F64(start).sqrt()),
-      weights: List.filled_by(moves.size + 1, i => if i == moves.size { blur } else { 0.0 }),
+      weights: List.filled_by(moves.size + 1, i => if i == moves.size { 1.0 } else { 0.0 }),
       later: change[start..].map(value => value * (size / reach)),
     }
 
@@ -68,11 +68,13 @@ pub fn of_stand_in(
       move.take_out(other)
     }
 
-    move.normalize()
+    length = math.dot(move.earlier, move.earlier).sqrt()
+    if length <= min_separation * lengths.length(move.weights) { continue }
+    move.scale(1.0 / length)
 
     // Rounding shifts the outcomes. After an imperfect fit it also tilts the donors toward the
     // miss.
-    step = noise + blur * lengths.length(move.weights)
+    step = noise * (1.0 + fit_error / size * lengths.length(move.weights))
     drifts.push(step * lengths.root_mean_square(move.later))
     moves.push(move)
   }
@@ -82,25 +84,22 @@ pub fn of_stand_in(
   if drift.is_nan() { F64.infinity() } else { drift }
 }
 
-// Takes out the part of this move that's along `other`, which has a length of 1.
+// Takes out the part of this move whose earlier outcomes are along `other`'s, which have length 1.
 fn Move.take_out(edit self, other: Move) {
   require @earlier.size == other.earlier.size, @later.size == other.later.size
   require @weights.size >= other.weights.size
 
   claim @has_sizes(old @earlier.size, old @weights.size, old @later.size)
 
-  shared = other.weights.size
-  along = math.dot(@earlier, other.earlier) + math.dot(@weights[..shared], other.weights)
+  along = math.dot(@earlier, other.earlier)
   qr.subtract_multiple(edit @earlier, along, other.earlier)
-  qr.subtract_multiple(edit @weights[..shared], along, other.weights)
+  qr.subtract_multiple(edit @weights[..other.weights.size], along, other.weights)
   qr.subtract_multiple(edit @later, along, other.later)
 }
 
-// Gives the move a length of 1. Its later outcomes don't count toward that.
-fn Move.normalize(edit self) {
+fn Move.scale(edit self, factor: F64) {
   claim @has_sizes(old @earlier.size, old @weights.size, old @later.size)
 
-  factor = 1.0 / (math.dot(@earlier, @earlier) + math.dot(@weights, @weights)).sqrt()
   for edit value in @earlier { value *= factor }
   for edit value in @weights { value *= factor }
   for edit value in @later { value *= factor }

@@ -13,9 +13,8 @@ const rounding_level = 1e-12
 // How far rounding may have moved a larger error, as a fraction of the same outcomes.
 const error_margin = 1e-14
 
-// A placebo's later error above this fraction of them counts against the treated unit, even if it
-// might be drift. Donors that are the same before the change can make the drift as large as any
-// gap.
+// A placebo's later error above this fraction of them can count against the treated unit even if it
+// might be drift, so that no drift, however large, hides a real gap.
 const max_excused_gap = 1e-6
 
 // `stand_in` and `gaps` cover every period, and `fit_error` only those before the change. `score`
