@@ -202,7 +202,6 @@ pub proof fn the_lift_agrees_with_the_gap(study: Study, tolerance: F64, sizing: 
       and effect.lift is some(lift) {
     spec total = sizes.total_of(figures.stand_ins_of(effect.later))
     prove identical(effect.total_gap, sizes.total_of(figures.gaps_of(effect.later)))
-    prove total > 0.0 and (effect.total_gap / total).is_finite()
     prove lift == 0.0 or identical(lift, effect.total_gap / total)
     quotient_keeps_its_sign(effect.total_gap, total)
   }

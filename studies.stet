@@ -222,8 +222,6 @@ fn first_with_copy(donors: [History]) -> Size? {
       (key_of(donors[i].outcomes) == key_of(donors[j].outcomes))
         == (donors[i].outcomes == donors[j].outcomes)
     }
-  } by {
-    keys_match(donors[i].outcomes, donors[j].outcomes)
   }
 
   first
@@ -232,12 +230,6 @@ fn first_with_copy(donors: [History]) -> Size? {
 // A float can't be a key. Zero and minus zero are the only equal outcomes whose bits differ.
 fn key_of(outcomes: [F64]) -> List<u64> {
   outcomes.map(outcome => if outcome == 0.0 { 0 } else { outcome.bits() })
-}
-
-proof fn keys_match(a: [F64], b: [F64]) {
-  require blend.are_outcomes(a), blend.are_outcomes(b), a.size <= 1 << 48, b.size <= 1 << 48
-
-  claim (key_of(a) == key_of(b)) == (a == b)
 }
 
 pub spec fn Study.allows(self, sizing: Sizing) -> Bool {
