@@ -1,4 +1,5 @@
 # Reviews
+Each review describes the code as it was then. The six bugs below have since been fixed, and rounding.tests has a case for each kind.
 
 ## 2027-01-09, at 0c6c77c
 Three bugs, all where a blend fits the earlier history perfectly. None is in the new code for leaving donors out. They were seen through a built caller that isn't committed.
