@@ -1,23 +1,6 @@
 // Small studies of units of different sizes, whose figures can be worked out by hand.
-import ./samples { any_fit, day, effect_of, study_of }
+import ./samples { any_fit, day, effect_of, smaller_stores, study_of }
 import ./standin { Period, Report, Study, analyze }
-
-// Mine and the donors A, B and C, with the change on the fifth date.
-fn named_study(rows: [List<F64>]) -> Study {
-  var study = study_of(4, rows)
-  study.treated.name = "Mine"
-  for j, name in ["A", "B", "C"] { study.donors[j].name = name }
-  study
-}
-
-fn stores() -> Study {
-  named_study([
-    [78.0, 102.0, 102.0, 118.0, 115.0, 138.0],
-    [8.0, 12.0, 8.0, 12.0, 10.0, 12.0],
-    [16.0, 16.0, 24.0, 24.0, 20.0, 28.0],
-    [60.0, 45.0, 45.0, 50.0, 50.0, 55.0],
-  ])
-}
 
 fn rounded(values: [F64]) -> List<F64> { values.map(value => value.round_to(9)) }
 
@@ -36,7 +19,7 @@ fn is_about(lift: F64?, expected: F64) -> Bool {
 }
 
 test "scaled donors match a unit that's larger than all of them, whatever one's own size" {
-  var study = stores()
+  var study = smaller_stores()
   (size, b_factor) = each((1.0, 5.0), (1000.0, 0.005))
   for edit outcome in study.donors[1].outcomes { outcome *= size }
 
@@ -55,34 +38,35 @@ test "scaled donors match a unit that's larger than all of them, whatever one's 
   expect (b.fit_error / size).round_to(3) == 4.844 and is_about(b.lift, 19.0 / 161.0)
   expect rounded(c.gaps) == [20.0, -5.0, -5.0, -10.0, 0.0, -10.0] and is_about(c.lift, -2.0 / 23.0)
 
-  usual_b = effect_of(analyze(stores(), 3.0, :scaled)).placebos[1]
+  usual_b = effect_of(analyze(smaller_stores(), 3.0, :scaled)).placebos[1]
   expect rounded(b.gaps.map(gap => gap / size)) == rounded(usual_b.gaps)
 }
 
 test "a poor fit still gives its weights and factors" {
-  report = analyze(stores(), 1.9, :scaled)
-  expect report.verdict is :poor_fit and report.blend == analyze(stores(), 3.0, :scaled).blend
+  report = analyze(smaller_stores(), 1.9, :scaled)
+  expect report.verdict is :poor_fit
+    and report.blend == analyze(smaller_stores(), 3.0, :scaled).blend
 }
 
 test "donors are left as they are unless the caller chooses otherwise" {
-  report = analyze(stores(), 3.0)
-  expect report == analyze(stores(), 3.0, :as_they_are)
+  report = analyze(smaller_stores(), 3.0)
+  expect report == analyze(smaller_stores(), 3.0, :as_they_are)
   expect report.verdict is :poor_fit and report.fit_error.round_to(3) == 53.493
   expect weights(report) == [0.0, 0.0, 1.0]
   expect resizings(report) == [(1.0, 0.0), (1.0, 0.0), (1.0, 0.0)]
 
-  effect = effect_of(analyze(stores(), 100.0))
+  effect = effect_of(analyze(smaller_stores(), 100.0))
   expect gaps(effect.later) == [65.0, 83.0] and is_about(effect.lift, 148.0 / 105.0)
 }
 
 test "later outcomes may be zero or negative, and don't move the scaled blend" {
-  var study = stores()
+  var study = smaller_stores()
   for t, outcome in [-5.0, 0.0] {
     study.treated.outcomes[4 + t] = outcome
     for edit donor in study.donors { donor.outcomes[4 + t] = outcome }
   }
 
-  (report, usual) = (analyze(study, 3.0, :scaled), analyze(stores(), 3.0, :scaled))
+  (report, usual) = (analyze(study, 3.0, :scaled), analyze(smaller_stores(), 3.0, :scaled))
   expect report.blend == usual.blend and report.fit_error == usual.fit_error
 
   effect = effect_of(report)
@@ -91,39 +75,39 @@ test "later outcomes may be zero or negative, and don't move the scaled blend" {
 }
 
 test "scaling refuses a negative earlier outcome, whatever the tolerance" {
-  var study = stores()
+  var study = smaller_stores()
   study.donors[0].outcomes[1] = -1.0
   expect analyze(study, each(0.0, any_fit), :scaled) fails :negative_outcome("A", day(1))
   expect analyze(study, 3.0, :shifted) succeeds
 }
 
 test "scaling refuses a unit whose earlier outcomes are all zero" {
-  var study = stores()
+  var study = smaller_stores()
   study.donors[2].outcomes[..4].fill(0.0)
   expect analyze(study, 3.0, :scaled) fails :all_zero("C")
   expect analyze(study, 3.0, :shifted) fails :almost_no_history("C")
 
-  study = stores()
+  study = smaller_stores()
   study.treated.outcomes[..4].fill(0.0)
   expect analyze(study, 3.0, :scaled) fails :all_zero("Mine")
   expect analyze(study, 3.0, :shifted) succeeds
 }
 
 test "one earlier date is enough only for donors as they are" {
-  study = Study { ..stores(), change: day(1) }
+  study = Study { ..smaller_stores(), change: day(1) }
   expect analyze(study, 3.0, each(:scaled, :shifted)) fails :too_few_dates_to_resize
   expect analyze(study, 3.0, :as_they_are) succeeds
 }
 
 test "a bad tolerance or a bad study is refused before anything about resizing" {
-  var study = Study { ..stores(), change: day(1) }
+  var study = Study { ..smaller_stores(), change: day(1) }
   expect analyze(study, -1.0, :scaled) fails :bad_tolerance
   study.donors[2].outcomes[5] = 1e291
   expect analyze(study, 3.0, :scaled) fails :bad_outcome("C", _)
 }
 
 test "shifted donors match a unit at another level" {
-  study = named_study([
+  study = study_of(4, [
     [-13.0, 1.0, -7.0, 3.0, 6.0, 10.0],
     [92.0, 108.0, 92.0, 108.0, 100.0, 104.0],
     [42.0, 42.0, 58.0, 58.0, 54.0, 50.0],
@@ -144,7 +128,7 @@ test "shifted donors match a unit at another level" {
 
 test "what shifting a huge donor loses to rounding isn't an effect" {
   mine: List<F64> = [1.1, 1.3, 1.2, 1.6, 1.5, 1.4]
-  study = named_study([
+  study = study_of(4, [
     mine,
     mine.map(outcome => outcome + 2e9),
     [5.0, 9.0, 4.0, 7.0, 8.0, 3.0],

@@ -1,5 +1,5 @@
 // Studies that are made from rows in which some donors lack dates.
-import ./samples { day, effect_of }
+import ./samples { day, effect_of, rows_of, smaller_stores }
 import ./standin { LeftOut, Observation, Report, analyze, study_from, study_leaving_out_donors }
 
 fn rows_from(first_day: Int, unit: Str, outcomes: [F64]) -> List<Observation> {
@@ -8,17 +8,14 @@ fn rows_from(first_day: Int, unit: Str, outcomes: [F64]) -> List<Observation> {
   })
 }
 
-// The change is on day 4, and D opened on day 2.
-fn stores() -> List<Observation> {
-  rows_from(0, "Mine", [78.0, 102.0, 102.0, 118.0, 115.0, 138.0])
-    + rows_from(0, "A", [8.0, 12.0, 8.0, 12.0, 10.0, 12.0])
-    + rows_from(0, "B", [16.0, 16.0, 24.0, 24.0, 20.0, 28.0])
-    + rows_from(0, "C", [60.0, 45.0, 45.0, 50.0, 50.0, 55.0])
-    + rows_from(2, "D", [51.0, 59.0, 40.0, 45.0])
+// D opened on day 2.
+fn with_late_store() -> List<Observation> {
+  rows_of(smaller_stores()) + rows_from(2, "D", [51.0, 59.0, 40.0, 45.0])
 }
 
-fn stores_without(holes: [(Str, Int)]) -> List<Observation> {
-  stores().filter(row => not holes.any(hole => row.unit == hole.0 and row.date == day(hole.1)))
+fn with_holes(holes: [(Str, Int)]) -> List<Observation> {
+  with_late_store()
+    .filter(row => not holes.any(hole => row.unit == hole.0 and row.date == day(hole.1)))
 }
 
 fn lacks(donor: Str, first_day: Int, missing_count: Size) -> LeftOut {
@@ -40,25 +37,25 @@ fn weights(report: Report) -> List<(Text, F64)> {
 }
 
 test "a new store is left out, but only if the caller asks" {
-  (report, left_out) = run(stores())
+  (report, left_out) = run(with_late_store())
   expect left_out == [lacks("D", 0, 2)]
   expect weights(report) == [("A", 0.5), ("B", 0.5), ("C", 0.0)]
 
   effect = effect_of(report)
   expect report.fit_error.round_to(9) == 2.0 and effect.lift?.round_to(9) == 0.1
   expect effect.placebos.map(it => it.unit) == ["A", "B", "C"] and "{effect.rank}" == "1/4"
-  expect study_from(stores(), "Mine", day(4)) fails :missing_outcome("D", day(0))
+  expect study_from(with_late_store(), "Mine", day(4)) fails :missing_outcome("D", day(0))
 }
 
 test "with nothing missing, no donor is left out, and the report is the same" {
-  rows = stores().filter(row => row.unit != "D")
+  rows = with_late_store().filter(row => row.unit != "D")
   (report, left_out) = run(rows)
-  expect left_out.is_empty() and report == run(stores()).0
+  expect left_out.is_empty() and report == run(with_late_store()).0
   expect report == analyze(study_from(rows, "Mine", day(4)), 3.0, :scaled)
 }
 
 test "donors that are left out are listed by name, whatever the order of the rows" {
-  (report, left_out) = run(stores_without([("C", 2)]).reversed())
+  (report, left_out) = run(with_holes([("C", 2)]).reversed())
   expect left_out == [lacks("C", 2, 1), lacks("D", 0, 2)]
   expect weights(report) == [("A", 0.5), ("B", 0.5)]
 
@@ -71,56 +68,59 @@ test "donors that are left out are listed by name, whatever the order of the row
 
 test "there's no report if fewer than two donors remain" {
   holes: List<(Str, Int)> = [("C", 2), ("B", 1), ("A", 3)]
-  expect refusal(stores_without(holes[..each(2, 3)]))
-    == "placebos need at least two untouched units"
+  expect refusal(with_holes(holes[..each(2, 3)])) == "placebos need at least two untouched units"
 }
 
 test "my unit is never left out" {
-  expect refusal(stores_without([("Mine", 1)])) == "Mine has no outcome on 2026-03-02"
-  expect refusal(stores_without([("Mine", 5), ("Mine", 4)])) == "Mine has no outcome on 2026-03-05"
-  expect refusal(stores().filter(row => row.unit != "Mine")) == "no unit is named Mine"
+  expect refusal(with_holes([("Mine", 1)])) == "Mine has no outcome on 2026-03-02"
+  expect refusal(with_holes([("Mine", 5), ("Mine", 4)])) == "Mine has no outcome on 2026-03-05"
+  expect refusal(with_late_store().filter(row => row.unit != "Mine")) == "no unit is named Mine"
   expect refusal([]) == "no unit is named Mine"
 }
 
 test "a date that only a left-out donor has is still one of the study's" {
-  expect refusal(stores() + rows_from(-1, "D", [50.0])) == "Mine has no outcome on 2026-02-28"
+  expect refusal(with_late_store() + rows_from(-1, "D", [50.0]))
+    == "Mine has no outcome on 2026-02-28"
 }
 
 test "a repeat or a bad number is refused, even in a donor that would be left out" {
-  expect refusal(stores() + rows_from(2, "D", [51.0]))
+  expect refusal(with_late_store() + rows_from(2, "D", [51.0]))
     == "D has more than one outcome on 2026-03-03"
 
   bad = each(F64.nan(), 1e300, -F64.infinity())
-  expect refusal(stores_without([("D", 2)]) + rows_from(2, "D", [bad]))
+  expect refusal(with_holes([("D", 2)]) + rows_from(2, "D", [bad]))
     == "the outcome of D on 2026-03-03 isn't a number within ±1e290"
 }
 
 test "a donor that's left out needn't be fit to scale" {
-  rows = stores_without([("D", 2)]) + rows_from(2, "D", [each(-1.0, 1e290)])
-  expect run(rows) == run(stores())
+  rows = with_holes([("D", 2)]) + rows_from(2, "D", [each(-1.0, 1e290)])
+  expect run(rows) == run(with_late_store())
 }
 
 test "a donor that only lacks dates from the change onward is refused, and not left out" {
-  expect refusal(stores_without([("B", 5), ("B", 4)]))
+  expect refusal(with_holes([("B", 5), ("B", 4)]))
     == "B has no outcome on 2026-03-05, and can't be left out for a date on or after the change"
-  expect run(stores_without([("C", 5)])) fails :missing_only_later("C", day(5))
+  expect run(with_holes([("C", 5)])) fails :missing_only_later("C", day(5))
 }
 
 test "a donor that lacks an earlier date is left out, and its later ones are counted too" {
-  expect run(stores_without([("C", 3), ("C", 5)])).1 == [lacks("C", 3, 2), lacks("D", 0, 2)]
+  expect run(with_holes([("C", 3), ("C", 5)])).1 == [lacks("C", 3, 2), lacks("D", 0, 2)]
 
-  (report, left_out) = run(stores() + rows_from(5, "E", [9.0]))
-  expect left_out == [lacks("D", 0, 2), lacks("E", 0, 5)] and report == run(stores()).0
+  (report, left_out) = run(with_late_store() + rows_from(5, "E", [9.0]))
+  expect left_out == [lacks("D", 0, 2), lacks("E", 0, 5)] and report == run(with_late_store()).0
 }
 
 test "a donor that has just opened is only refused if it isn't left out" {
   opened = rows_from(1, "New", [0.0, 0.0, 10.0, 100.0, 100.0])
-  expect run(stores() + opened).0 == run(stores()).0
-  expect run(stores() + opened + rows_from(0, "New", [0.0])) fails :almost_no_history("New")
+  expect run(with_late_store() + opened).0 == run(with_late_store()).0
+  expect run(with_late_store() + opened + rows_from(0, "New", [0.0])) fails :almost_no_history(
+    "New"
+  )
 }
 
 test "donors that are copies are only refused if they aren't left out" {
-  expect run(stores() + rows_from(2, "D2", [51.0, 59.0, 40.0, 45.0])).0 == run(stores()).0
-  expect refusal(stores() + rows_from(0, "A2", [8.0, 12.0, 8.0, 12.0, 10.0, 12.0]))
+  expect run(with_late_store() + rows_from(2, "D2", [51.0, 59.0, 40.0, 45.0])).0
+    == run(with_late_store()).0
+  expect refusal(with_late_store() + rows_from(0, "A2", smaller_stores().donors[0].outcomes))
     == "A and A2 are copies, with equal outcomes on every date"
 }

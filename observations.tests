@@ -1,12 +1,6 @@
 import random
-import ./samples { any_fit, day, random_study }
+import ./samples { any_fit, day, donor_name, random_study, rows_of }
 import ./standin { Sizing, analyze }
-
-fn rows_of(study: Study) -> List<Observation> {
-  ([study.treated] + study.donors).flat_map(unit => List.filled_by(study.dates.size, t => {
-    Observation { unit: unit.name, date: study.dates[t], outcome: unit.outcomes[t] }
-  }))
-}
 
 fn sample_rows() -> List<Observation> { rows_of(random_study(1, 2, 2, 1)) }
 
@@ -19,23 +13,23 @@ test "rows in any order give the same study" (seed: u64) {
   study = random_study(seed, 4, 5, 2)
   var rows = rows_of(study), rng = random.new(seed)
   rng.shuffle(edit rows)
-  expect to_study(rows, "treated", study.change) == study
+  expect to_study(rows, "Mine", study.change) == study
 }
 
 test "any row that's missing is named" {
   var rows = sample_rows()
   lost = rows.remove(each(0..9))
-  expect refusal(rows, "treated") == "{lost.unit} has no outcome on {lost.date}"
+  expect refusal(rows, "Mine") == "{lost.unit} has no outcome on {lost.date}"
 }
 
 test "a row that's repeated is refused, even if the two agree" {
   rows = sample_rows()
-  expect refusal(rows + [rows[4]], "treated") == "donor 0 has more than one outcome on 2026-03-02"
+  expect refusal(rows + [rows[4]], "Mine") == "A has more than one outcome on 2026-03-02"
 }
 
 test "the treated unit has to be among the rows" {
-  expect refusal(sample_rows(), "Treated") == "no unit is named Treated"
-  expect refusal([], "treated") == "no unit is named treated"
+  expect refusal(sample_rows(), "mine") == "no unit is named mine"
+  expect refusal([], "Mine") == "no unit is named Mine"
 }
 
 // With so few units and dates, generated rows often repeat, and sometimes leave no hole.
@@ -67,12 +61,12 @@ type Day = Int where 0 <= it < 7
 
 fn rows_with_holes(study: Study, holes: [(Donor, Day)]) -> List<Observation> {
   rows_of(study).filter(row => {
-    not holes.any(hole => row.unit == "donor {hole.0}" and row.date == day(hole.1))
+    not holes.any(hole => row.unit == donor_name(hole.0) and row.date == day(hole.1))
   })
 }
 
 fn refusal_leaving_out(rows: [Observation], change: Date) -> InputError? {
-  _ = to_study_leaving_out(rows, "treated", change) catch e { return e }
+  _ = to_study_leaving_out(rows, "Mine", change) catch e { return e }
   none
 }
 
@@ -99,18 +93,18 @@ test "leaving donors out is the same as removing them by hand" (seed: u64, holes
     }
   }
 
-  expect to_study_leaving_out(rows, "treated", whole.change) == (by_hand, expected)
+  expect to_study_leaving_out(rows, "Mine", whole.change) == (by_hand, expected)
 }
 
 test "a row that's lost after the change never moves the blend" (seed: u64) {
   whole = random_study(seed, 5, 4, 3)
   sizing = each(Sizing.all)
-  (usual, _) = to_study_leaving_out(rows_with_holes(whole, [(1, 2)]), "treated", whole.change)
+  (usual, _) = to_study_leaving_out(rows_with_holes(whole, [(1, 2)]), "Mine", whole.change)
 
   (donor, date) = (each(0..5), each(4..7))
   rows = rows_with_holes(whole, [(1, 2), (donor, date)])
-  (study, _) = to_study_leaving_out(rows, "treated", whole.change) catch e {
-    expect donor != 1 and e == :missing_only_later("donor {donor}", day(date))
+  (study, _) = to_study_leaving_out(rows, "Mine", whole.change) catch e {
+    expect donor != 1 and e == :missing_only_later(donor_name(donor), day(date))
     return
   }
 

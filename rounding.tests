@@ -1,7 +1,7 @@
 // Rounding mustn't make a score or a lift, or put my unit ahead of a placebo.
 import math
 import random
-import ./samples { any_fit, effect_of, random_study, study_of, unit }
+import ./samples { any_fit, effect_of, random_study, study_of }
 import ./standin { Effect, History, Placebo, Sizing, Study, analyze }
 
 type Digits = Int where 0 <= it <= 9
@@ -174,11 +174,11 @@ fn Planted.results(self) -> (Effect, Placebo) {
   study = @uneven()
 
   // Each outcome moves by its last bit, since an exact copy of a donor would be refused.
-  mine = unit("mine", study.treated.outcomes.map(outcome => outcome.nextafter(F64.infinity())))
+  outcomes = study.treated.outcomes.map(outcome => outcome.nextafter(F64.infinity()))
   pretended = Study {
     ..study,
     treated: History { ..study.donors[0], name: "other" },
-    donors: [mine] + study.donors,
+    donors: [History { name: "Mine", outcomes }] + study.donors,
   }
 
   effect = effect_of(analyze(study, any_fit, @sizing))

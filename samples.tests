@@ -1,8 +1,7 @@
 // Studies for the other tests to use.
 import random
 import time { Date }
-import ./standin { Effect, Report }
-import ./studies { History, Study }
+import ./standin { Effect, History, Observation, Report, Study }
 
 pub const any_fit = F64.infinity()
 
@@ -16,17 +15,50 @@ pub fn day(number: Int) -> Date {
   Date.of(2026, 3, 1)?.plus_days(number) else panic("the day is in range")
 }
 
-// The first row is the treated unit's, and the change is on day `earlier_count`.
-pub fn study_of(earlier_count: Size, rows: [List<F64>]) -> Study {
+// The units are named Mine, A, B and so on, and the change is on day `earlier_count`.
+pub fn study_of(earlier_count: Size, units: [List<F64>]) -> Study {
   Study {
-    dates: List.filled_by(rows[0].size, t => day(t)),
+    dates: List.filled_by(units[0].size, t => day(t)),
     change: day(earlier_count),
-    treated: History { name: "treated", outcomes: rows[0] },
-    donors: List.filled_by(rows.size - 1, j => History {
-      name: "donor {j}",
-      outcomes: rows[j + 1],
+    treated: History { name: "Mine", outcomes: units[0] },
+    donors: List.filled_by(units.size - 1, j => {
+      History { name: donor_name(j), outcomes: units[j + 1] }
     }),
   }
+}
+
+// After Z come AA, BB and so on.
+pub fn donor_name(j: Size) -> Text { "{Char('A' + u8(j % 26))}".repeat(j / 26 + 1) }
+
+pub fn with_donor(take study: Study, name: Str, outcomes: [F64]) -> Study {
+  study.donors.push(History { name, outcomes: copy outcomes })
+  study
+}
+
+pub fn rows_of(study: Study) -> List<Observation> {
+  ([study.treated] + study.donors).flat_map(unit => List.filled_by(study.dates.size, t => {
+    Observation { unit: unit.name, date: study.dates[t], outcome: unit.outcomes[t] }
+  }))
+}
+
+// Mine is about half A and half B, and gains 1 on each later date.
+pub fn similar_stores() -> Study {
+  study_of(4, [
+    [99.0, 101.0, 97.0, 103.0, 102.0, 100.0],
+    [102.0, 100.0, 98.0, 100.0, 104.0, 96.0],
+    [98.0, 104.0, 98.0, 100.0, 98.0, 102.0],
+  ])
+}
+
+// Mine is larger than every donor. Once they're scaled, it's about half A and half B, and gains
+// 10%.
+pub fn smaller_stores() -> Study {
+  study_of(4, [
+    [78.0, 102.0, 102.0, 118.0, 115.0, 138.0],
+    [8.0, 12.0, 8.0, 12.0, 10.0, 12.0],
+    [16.0, 16.0, 24.0, 24.0, 20.0, 28.0],
+    [60.0, 45.0, 45.0, 50.0, 50.0, 55.0],
+  ])
 }
 
 // Units that share two trends, each in its own proportions and with its own noise. The treated unit
@@ -39,15 +71,3 @@ pub fn random_study(seed: u64, donor_count: Size, earlier_count: Size, later_cou
     trends.map(trend => 100.0 + a * trend.0 + b * trend.1 + rng.normal())
   }))
 }
-
-// The first unit is the treated one, and the change is on day `earlier_count`.
-pub fn study_of_units(earlier_count: Size, units: [History]) -> Study {
-  Study {
-    dates: List.filled_by(units[0].outcomes.size, t => day(t)),
-    change: day(earlier_count),
-    treated: units[0],
-    donors: copy units[1..],
-  }
-}
-
-pub fn unit(name: Str, outcomes: [F64]) -> History { History { name, outcomes: copy outcomes } }

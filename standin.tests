@@ -11,7 +11,7 @@ test "a known blend and a known effect are found" {
 
   report = analyze(study, 1e-9)
   expect report.blend.map(share => "{share.donor}: {share.weight.to_fixed(9)}")
-    == ["donor 0: 0.750000000", "donor 1: 0.000000000", "donor 2: 0.250000000"]
+    == ["A: 0.750000000", "B: 0.000000000", "C: 0.250000000"]
   expect report.earlier.map(period => period.date) == [day(0), day(1), day(2)]
 
   effect = effect_of(report)
@@ -60,12 +60,11 @@ test "rewriting what happened after the change leaves the blend and the fit alon
 }
 
 test "each placebo is scored by how much worse its stand-in does after the change" {
-  // Each unit's best stand-in is its neighbor toward donor 1, whose own is half of each other
-  // donor.
+  // Each unit's best stand-in is its neighbor toward B, whose own is half A and half C.
   study = study_of(2, [[32.0, 32.0, 50.0], [0.0, 0.0, 0.0], [11.0, 9.0, 3.0], [20.0, 20.0, 2.0]])
   effect = effect_of(analyze(study, any_fit))
   expect effect.score == 4.0 and "{effect.rank}" == "1/4"
-  expect effect.placebos.map(it => it.unit) == ["donor 0", "donor 1", "donor 2"]
+  expect effect.placebos.map(it => it.unit) == ["A", "B", "C"]
   expect effect.placebos.map(it => it.gaps.map(gap => gap.round_to(9)))
     == [[-11.0, -9.0, -3.0], [1.0, -1.0, 2.0], [9.0, 11.0, -1.0]]
   expect effect.placebos.map(it => (it.fit_error.round_to(3), it.score.round_to(3)))

@@ -32,20 +32,20 @@ test "one donor isn't enough" {
 
 test "a unit can't be listed twice" {
   var study = sample()
-  study.donors[1].name = each("treated", "donor 0")
+  study.donors[1].name = each("Mine", "A")
   expect refusal(study) == :repeated_unit(study.donors[1].name)
 }
 
 test "a history that's too short or too long is refused" {
-  expect study_of(1, [[1.0, 2.0], [1.0, 2.0], [1.0]]).validate() fails :wrong_length("donor 1")
-  expect Study { ..sample(), dates: [day(0), day(2)] }.validate() fails :wrong_length("treated")
+  expect study_of(1, [[1.0, 2.0], [1.0, 2.0], [1.0]]).validate() fails :wrong_length("B")
+  expect Study { ..sample(), dates: [day(0), day(2)] }.validate() fails :wrong_length("Mine")
 }
 
 test "a bad number is refused, with its unit and date" {
   var study = sample()
   study.donors[0].outcomes[2] = each(F64.nan(), F64.infinity(), -2e290)
   error = refusal(study) else panic("it's refused")
-  expect "{error}" == "the outcome of donor 0 on 2026-03-03 isn't a number within ±1e290"
+  expect "{error}" == "the outcome of A on 2026-03-03 isn't a number within ±1e290"
 }
 
 fn sizing_refusal(sizing: Sizing, earlier_count: Size, rows: [List<F64>]) -> Text {
@@ -65,7 +65,7 @@ test "scaling refuses any unit that's negative or all zero, but only before the 
   expect sizing_refusal(:scaled, 2, rows) == "accepted"
 
   rows[0][2] = 1e91  // The range is checked last.
-  (row, name) = each((0, "treated"), (1, "donor 0"), (2, "donor 1"))
+  (row, name) = each((0, "Mine"), (1, "A"), (2, "B"))
   rows[row] = [5.0, -1e-300, 1.0]
   expect sizing_refusal(:scaled, 2, rows)
     == "{name} can't be scaled, as it's negative on 2026-03-02"
@@ -79,7 +79,7 @@ test "scaling refuses any unit that's out of range" {
   var rows: List<List<F64>> = [[1e90, 1e90, -1e90], [0.0, 2e-90, 1e-300], [2.0, 3.0, 4.0]]
   expect sizing_refusal(:scaled, 2, rows) == "accepted"
 
-  (row, name) = each((0, "treated"), (1, "donor 0"), (2, "donor 1"))
+  (row, name) = each((0, "Mine"), (1, "A"), (2, "B"))
   rows[row] = each([1.0, 1.1e90, 1.0], [1.0, 1.0, -1.1e90], [0.0, 1.9e-90, 1.0], [0.0, 5e-324, 1.0])
   expect sizing_refusal(:scaled, 2, rows)
     == "the outcomes of {name} are too large or too small to resize"
@@ -90,7 +90,7 @@ test "shifting refuses only a unit that's too large" {
   var rows: List<List<F64>> = [[-1e90, -1e90, 1e90], [0.0, 0.0, 0.0], [1e-300, 0.0, 4.0]]
   expect sizing_refusal(:shifted, 2, rows) == "accepted"
 
-  (row, name) = each((0, "treated"), (1, "donor 0"), (2, "donor 1"))
+  (row, name) = each((0, "Mine"), (1, "A"), (2, "B"))
   rows[row][each(0..3)] = each(1.1e90, -1.1e90)
   expect sizing_refusal(:shifted, 2, rows)
     == "the outcomes of {name} are too large or too small to resize"
