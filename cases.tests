@@ -1,22 +1,13 @@
 // Small studies of units of different sizes, whose figures can be worked out by hand.
-import ./samples { any_fit, day, effect_of, smaller_stores, study_of }
+import ./readings { effect_of, gaps_of, rounded, weights_of }
+import ./samples { any_fit, day, smaller_stores, study_of }
 import ./standin { Period, Report, Study, analyze }
-
-fn rounded(values: [F64]) -> List<F64> { values.map(value => value.round_to(9)) }
-
-fn weights(report: Report) -> List<F64> { rounded(report.blend.map(share => share.weight)) }
 
 fn resizings(report: Report) -> List<(F64, F64)> {
   report.blend.map(share => (share.factor, share.offset))
 }
 
-fn gaps(periods: [Period]) -> List<F64> { rounded(periods.map(period => period.gap)) }
-
 fn stand_ins(periods: [Period]) -> List<F64> { rounded(periods.map(period => period.stand_in)) }
-
-fn is_about(lift: F64?, expected: F64) -> Bool {
-  lift is some(value) and value.is_near(expected, 1e-12)
-}
 
 test "scaled donors match a unit that's larger than all of them, whatever one's own size" {
   var study = smaller_stores()
@@ -25,18 +16,20 @@ test "scaled donors match a unit that's larger than all of them, whatever one's 
 
   report = analyze(study, 3.0, :scaled)
   expect resizings(report) == [(10.0, 0.0), (b_factor, 0.0), (2.0, 0.0)]
-  expect weights(report) == [0.5, 0.5, 0.0]
-  expect gaps(report.earlier) == [-2.0, 2.0, 2.0, -2.0] and report.fit_error.round_to(9) == 2.0
+  expect rounded(weights_of(report)) == [0.5, 0.5, 0.0]
+  expect rounded(gaps_of(report.earlier)) == [-2.0, 2.0, 2.0, -2.0]
+    and report.fit_error.round_to(9) == 2.0
 
   effect = effect_of(report)
-  expect stand_ins(effect.later) == [100.0, 130.0] and gaps(effect.later) == [15.0, 8.0]
-  expect is_about(effect.lift, 0.1) and effect.score.round_to(3) == 6.01
+  expect stand_ins(effect.later) == [100.0, 130.0] and rounded(gaps_of(effect.later)) == [15.0, 8.0]
+  expect effect.lift?.is_near(0.1, 1e-12) == true and effect.score.round_to(3) == 6.01
   expect "{effect.rank}" == "1/4"
 
   [a, b, c] = effect.placebos else panic("each donor has one")
-  expect a.fit_error.round_to(3) == 2.422 and is_about(a.lift, -1.0 / 56.0)
-  expect (b.fit_error / size).round_to(3) == 4.844 and is_about(b.lift, 19.0 / 161.0)
-  expect rounded(c.gaps) == [20.0, -5.0, -5.0, -10.0, 0.0, -10.0] and is_about(c.lift, -2.0 / 23.0)
+  expect a.fit_error.round_to(3) == 2.422 and a.lift?.is_near(-1.0 / 56.0, 1e-12) == true
+  expect (b.fit_error / size).round_to(3) == 4.844 and b.lift?.is_near(19.0 / 161.0, 1e-12) == true
+  expect rounded(c.gaps) == [20.0, -5.0, -5.0, -10.0, 0.0, -10.0]
+    and c.lift?.is_near(-2.0 / 23.0, 1e-12) == true
 
   usual_b = effect_of(analyze(smaller_stores(), 3.0, :scaled)).placebos[1]
   expect rounded(b.gaps.map(gap => gap / size)) == rounded(usual_b.gaps)
@@ -52,11 +45,12 @@ test "donors are left as they are unless the caller chooses otherwise" {
   report = analyze(smaller_stores(), 3.0)
   expect report == analyze(smaller_stores(), 3.0, :as_they_are)
   expect report.verdict is :poor_fit and report.fit_error.round_to(3) == 53.493
-  expect weights(report) == [0.0, 0.0, 1.0]
+  expect rounded(weights_of(report)) == [0.0, 0.0, 1.0]
   expect resizings(report) == [(1.0, 0.0), (1.0, 0.0), (1.0, 0.0)]
 
   effect = effect_of(analyze(smaller_stores(), 100.0))
-  expect gaps(effect.later) == [65.0, 83.0] and is_about(effect.lift, 148.0 / 105.0)
+  expect rounded(gaps_of(effect.later)) == [65.0, 83.0]
+    and effect.lift?.is_near(148.0 / 105.0, 1e-12) == true
 }
 
 test "later outcomes may be zero or negative, and don't move the scaled blend" {
@@ -70,7 +64,7 @@ test "later outcomes may be zero or negative, and don't move the scaled blend" {
   expect report.blend == usual.blend and report.fit_error == usual.fit_error
 
   effect = effect_of(report)
-  expect stand_ins(effect.later) == [-37.5, 0.0] and gaps(effect.later) == [32.5, 0.0]
+  expect stand_ins(effect.later) == [-37.5, 0.0] and rounded(gaps_of(effect.later)) == [32.5, 0.0]
   expect effect.lift is none and effect.placebos.all(placebo => placebo.lift is none)
 }
 
@@ -116,14 +110,15 @@ test "shifted donors match a unit at another level" {
 
   report = analyze(study, 2.0, :shifted)
   expect resizings(report) == [(1.0, -104.0), (1.0, -54.0), (1.0, -4.0)]
-  expect weights(report) == [0.75, 0.25, 0.0] and report.fit_error.round_to(9) == 1.0
+  expect rounded(weights_of(report)) == [0.75, 0.25, 0.0] and report.fit_error.round_to(9) == 1.0
 
   effect = effect_of(report)
-  expect stand_ins(effect.later) == [-3.0, -1.0] and gaps(effect.later) == [9.0, 11.0]
+  expect stand_ins(effect.later) == [-3.0, -1.0] and rounded(gaps_of(effect.later)) == [9.0, 11.0]
   expect effect.lift is none and "{effect.rank}" == "1/4"
 
   c = effect.placebos[2]
-  expect rounded(c.gaps) == [18.0, -5.0, -5.0, -8.0, -2.0, 18.0] and is_about(c.lift, 4.0)
+  expect rounded(c.gaps) == [18.0, -5.0, -5.0, -8.0, -2.0, 18.0]
+    and c.lift?.is_near(4.0, 1e-12) == true
 }
 
 test "what shifting a huge donor loses to rounding isn't an effect" {

@@ -1,6 +1,7 @@
 // Donors that are refused, because a report with them in it would show an effect that isn't there.
 import random
-import ./samples { any_fit, effect_of, random_study, similar_stores, study_of, with_donor }
+import ./readings { effect_of, refusal, rounded, weights_of }
+import ./samples { any_fit, random_study, similar_stores, study_of, with_donor }
 import ./standin { Sizing, Study, analyze }
 
 fn with_new_store(earlier: [F64]) -> Study {
@@ -12,28 +13,24 @@ fn lift_and_rank(study: Study, sizing: Sizing) -> (F64?, Text) {
   (effect.lift?.round_to(9), "{effect.rank}")
 }
 
-fn refusal(study: Study, sizing: Sizing, tolerance: F64 = 2.0) -> Text {
-  _ = analyze(study, tolerance, sizing) catch e { return "{e}" }
-  "accepted"
-}
-
 test "the usual stores give a small lift under every sizing" {
   sizing = each(Sizing.all)
-  expect analyze(similar_stores(), 2.0, sizing).blend.map(it => it.weight.round_to(9)) == [0.5, 0.5]
+  expect rounded(weights_of(analyze(similar_stores(), 2.0, sizing))) == [0.5, 0.5]
   expect lift_and_rank(similar_stores(), sizing) == (0.01, "3/3")
 }
 
 test "a store that has just opened can't be resized, whatever the tolerance" {
   study = with_new_store([0.0, 0.0, 0.0, 10.0])
   expect lift_and_rank(study, :as_they_are) == (0.01, "3/4")
-  expect refusal(study, each(:scaled, :shifted), each(0.0, 2.0, any_fit))
+  expect refusal(() => analyze(study, each(0.0, 2.0, any_fit), each(:scaled, :shifted)))
     == "New can't be resized, as it has almost no history before the change"
 }
 
 test "nor can one that only opens with the change" {
   study = with_new_store([0.0, 0.0, 0.0, 0.0])
-  expect refusal(study, :scaled) == "New can't be scaled, as it's always zero before the change"
-  expect refusal(study, :shifted)
+  expect refusal(() => analyze(study, 2.0, :scaled))
+    == "New can't be scaled, as it's always zero before the change"
+  expect refusal(() => analyze(study, 2.0, :shifted))
     == "New can't be resized, as it has almost no history before the change"
 }
 
@@ -62,8 +59,8 @@ test "the first donor that has just opened is the one that's named" (seed: u64, 
     if earlier >= 4 and closed_count == earlier - 1 { just_opened.push(donor.name) }
   }
 
-  expect refusal(study, :as_they_are) == "accepted"
-  expect refusal(study, each(:scaled, :shifted))
+  expect refusal(() => analyze(study, 2.0, :as_they_are)) == "accepted"
+  expect refusal(() => analyze(study, 2.0, each(:scaled, :shifted)))
     == if just_opened.first() is some(name) {
       "{name} can't be resized, as it has almost no history before the change"
     } else {
@@ -88,27 +85,28 @@ fn with_dormant(names: [Str]) -> Study {
 
 test "copies are refused under every sizing, whatever the tolerance" {
   study = with_copy(with_copy(similar_stores(), 0), 1)
-  expect refusal(study, each(Sizing.all), each(0.0, 2.0, any_fit))
+  expect refusal(() => analyze(study, each(0.0, 2.0, any_fit), each(Sizing.all)))
     == "A and A2 are copies, with equal outcomes on every date"
 }
 
 test "a donor that equals my unit is accepted" {
   study = with_donor(similar_stores(), "Twin", similar_stores().treated.outcomes)
-  expect refusal(study, each(Sizing.all)) == "accepted"
+  expect refusal(() => analyze(study, 2.0, each(Sizing.all))) == "accepted"
 }
 
 test "a donor that differs on one date is accepted" {
   var study = with_copy(similar_stores(), 0)
   study.donors[2].outcomes[5] = 97.0
-  expect refusal(study, each(Sizing.all)) == "accepted"
+  expect refusal(() => analyze(study, 2.0, each(Sizing.all))) == "accepted"
   expect lift_and_rank(study, :as_they_are).1 == "4/4"
 }
 
 test "dormant stores take one refusal, which comes before that for having no history" {
   study = with_dormant(["X", "Y", "Z"])
-  expect refusal(study, each(:as_they_are, :shifted))
+  expect refusal(() => analyze(study, 2.0, each(:as_they_are, :shifted)))
     == "X, Y and Z are copies, with equal outcomes on every date"
-  expect refusal(study, :scaled) == "X can't be scaled, as it's always zero before the change"
+  expect refusal(() => analyze(study, 2.0, :scaled))
+    == "X can't be scaled, as it's always zero before the change"
 }
 
 test "one dormant store is accepted as it is" {
@@ -116,7 +114,7 @@ test "one dormant store is accepted as it is" {
 }
 
 test "a study in which every unit is all zero is refused for its copies" {
-  expect refusal(study_of(4, List.filled(3, List.filled(6, 0.0))), :as_they_are, 0.0)
+  expect refusal(() => analyze(study_of(4, List.filled(3, List.filled(6, 0.0))), 0.0, :as_they_are))
     == "A and B are copies, with equal outcomes on every date"
 }
 
@@ -130,11 +128,11 @@ test "the first donor that has a copy is named, with all its copies" (seed: u64,
   // The refusal has to go by the study's order, and not by name.
   for j, edit donor in study.donors { donor.name = "S{8 - j}" }
   groups = study.donors.map(donor => study.donors.filter(other => other.outcomes == donor.outcomes))
-  sizing = each(Sizing.all)
+  answer = refusal(() => analyze(study, 2.0, each(Sizing.all)))
   if groups.first_where(group => group.size > 1) is some(copies) {
-    named = refusal(study, sizing).replace(",", "").words().filter(word => word.starts_with("S"))
+    named = answer.replace(",", "").words().filter(word => word.starts_with("S"))
     expect named.join(" ") == copies.map(donor => donor.name).join(" ")
   } else {
-    expect refusal(study, sizing) == "accepted"
+    expect answer == "accepted"
   }
 }

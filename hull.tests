@@ -1,4 +1,5 @@
 import random
+import ./readings { are_near }
 
 fn weights_for(target: [F64], points: [List<F64>]) -> List<F64> {
   amounts = nearest_mix(target, points.map(point => point[..]))
@@ -7,29 +8,25 @@ fn weights_for(target: [F64], points: [List<F64>]) -> List<F64> {
   amounts.map(amount => amount / total)
 }
 
-fn are_near(a: [F64], b: [F64]) -> Bool {
-  a.size == b.size and every i in 0..a.size { (a[i] - b[i]).abs() <= 1e-12 }
-}
-
 test "a target among the points is met exactly" {
   weights = weights_for([2.0, 3.0], [[0.0, 0.0], [10.0, 0.0], [0.0, 10.0]])
-  expect are_near(weights, [0.5, 0.2, 0.3])
+  expect are_near(weights, [0.5, 0.2, 0.3], 1e-12)
 }
 
 test "a target outside the points gets the nearest edge or corner" {
   points: List<List<F64>> = [[0.0, 0.0], [10.0, 0.0], [0.0, 10.0]]
-  expect are_near(weights_for([9.0, 5.0], points), [0.0, 0.7, 0.3])
+  expect are_near(weights_for([9.0, 5.0], points), [0.0, 0.7, 0.3], 1e-12)
   expect weights_for([30.0, -1.0], points) == [0.0, 1.0, 0.0]
 }
 
 test "the nearest point is dropped if two others do better" {
   weights = weights_for([0.0, 0.0], [[0.0, 2.0], [-3.0, 1.0], [9.0, 1.0]])
-  expect are_near(weights, [0.0, 0.75, 0.25])
+  expect are_near(weights, [0.0, 0.75, 0.25], 1e-12)
 }
 
 test "of two equal points, the first is used" {
   expect weights_for([1.0], [[5.0], [1.0], [1.0]]) == [0.0, 1.0, 0.0]
-  expect are_near(weights_for([1.0], [[0.0], [0.0], [4.0], [4.0]]), [0.75, 0.0, 0.25, 0.0])
+  expect are_near(weights_for([1.0], [[0.0], [0.0], [4.0], [4.0]]), [0.75, 0.0, 0.25, 0.0], 1e-12)
 }
 
 test "a copy of an earlier point never gets a weight" (seed: u64, count: Count) {
@@ -49,13 +46,13 @@ test "the unit of measure doesn't matter" {
   unit = each(1e-300, 1e-20, 1e20, 1e280)
   weights =
     weights_for([2.0 * unit, 3.0 * unit], [[0.0, 0.0], [10.0 * unit, 0.0], [0.0, 10.0 * unit]])
-  expect are_near(weights, [0.5, 0.2, 0.3])
+  expect are_near(weights, [0.5, 0.2, 0.3], 1e-12)
 }
 
 test "a huge point doesn't spoil the fit, and can still be part of it" {
   huge = each(1e200, 1e307)
   weights = weights_for([1.0, 5.0], [[0.0, 0.0], [4.0, 0.0], [0.0, huge]])
-  expect are_near([weights[0], weights[1], weights[2] * huge], [0.75, 0.25, 5.0])
+  expect are_near([weights[0], weights[1], weights[2] * huge], [0.75, 0.25, 5.0], 1e-12)
 }
 
 // The distance is convex, so a mix is the nearest exactly when moving toward no point improves it.
@@ -231,7 +228,7 @@ test "a mix of a hundred points is found, among as many that aren't in it" {
   var rng = random.new(1)
   points = List.filled_by(200, _ => List.filled_by(240, _ => rng.normal()))
   planted = List.filled(100, 0.0) + random_weights(edit rng, 100, 0)
-  expect are_near(weights_for(mix(planted, points), points), planted)
+  expect are_near(weights_for(mix(planted, points), points), planted, 1e-12)
 }
 
 // A fit panics if the total is outside 0.25 to 2, so this asks for room to spare.

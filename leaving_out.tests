@@ -1,5 +1,6 @@
 // Studies that are made from rows in which some donors lack dates.
-import ./samples { day, effect_of, rows_of, smaller_stores }
+import ./readings { effect_of, refusal, rounded, weights_of }
+import ./samples { day, rows_of, smaller_stores }
 import ./standin { LeftOut, Observation, Report, analyze, study_from, study_leaving_out_donors }
 
 fn rows_from(first_day: Int, unit: Str, outcomes: [F64]) -> List<Observation> {
@@ -27,19 +28,11 @@ fn run(rows: [Observation]) -> (Report, List<LeftOut>) {
   (analyze(study, 3.0, :scaled), left_out)
 }
 
-fn refusal(rows: [Observation]) -> Text {
-  _ = run(rows) catch e { return "{e}" }
-  "accepted"
-}
-
-fn weights(report: Report) -> List<(Text, F64)> {
-  report.blend.map(share => (share.donor, share.weight.round_to(9)))
-}
-
 test "a new store is left out, but only if the caller asks" {
   (report, left_out) = run(with_late_store())
   expect left_out == [lacks("D", 0, 2)]
-  expect weights(report) == [("A", 0.5), ("B", 0.5), ("C", 0.0)]
+  expect report.blend.map(share => share.donor) == ["A", "B", "C"]
+  expect rounded(weights_of(report)) == [0.5, 0.5, 0.0]
 
   effect = effect_of(report)
   expect report.fit_error.round_to(9) == 2.0 and effect.lift?.round_to(9) == 0.1
@@ -57,38 +50,42 @@ test "with nothing missing, no donor is left out, and the report is the same" {
 test "donors that are left out are listed by name, whatever the order of the rows" {
   (report, left_out) = run(with_holes([("C", 2)]).reversed())
   expect left_out == [lacks("C", 2, 1), lacks("D", 0, 2)]
-  expect weights(report) == [("A", 0.5), ("B", 0.5)]
+  expect report.blend.map(share => share.donor) == ["A", "B"]
+  expect rounded(weights_of(report)) == [0.5, 0.5]
 
   effect = effect_of(report)
   expect report.fit_error.round_to(9) == 2.0 and effect.lift?.round_to(9) == 0.1
-  expect effect.placebos.map(it => it.gaps.map(gap => gap.round_to(9)))
+  expect effect.placebos.map(it => rounded(it.gaps))
     == [[0.0, 4.0, -4.0, 0.0, 0.0, -2.0], [0.0, -8.0, 8.0, 0.0, 0.0, 4.0]]
   expect "{effect.rank}" == "1/3"
 }
 
 test "there's no report if fewer than two donors remain" {
   holes: List<(Str, Int)> = [("C", 2), ("B", 1), ("A", 3)]
-  expect refusal(with_holes(holes[..each(2, 3)])) == "placebos need at least two untouched units"
+  expect refusal(() => run(with_holes(holes[..each(2, 3)])))
+    == "placebos need at least two untouched units"
 }
 
 test "my unit is never left out" {
-  expect refusal(with_holes([("Mine", 1)])) == "Mine has no outcome on 2026-03-02"
-  expect refusal(with_holes([("Mine", 5), ("Mine", 4)])) == "Mine has no outcome on 2026-03-05"
-  expect refusal(with_late_store().filter(row => row.unit != "Mine")) == "no unit is named Mine"
-  expect refusal([]) == "no unit is named Mine"
+  expect refusal(() => run(with_holes([("Mine", 1)]))) == "Mine has no outcome on 2026-03-02"
+  expect refusal(() => run(with_holes([("Mine", 5), ("Mine", 4)])))
+    == "Mine has no outcome on 2026-03-05"
+  expect refusal(() => run(with_late_store().filter(row => row.unit != "Mine")))
+    == "no unit is named Mine"
+  expect refusal(() => run([])) == "no unit is named Mine"
 }
 
 test "a date that only a left-out donor has is still one of the study's" {
-  expect refusal(with_late_store() + rows_from(-1, "D", [50.0]))
+  expect refusal(() => run(with_late_store() + rows_from(-1, "D", [50.0])))
     == "Mine has no outcome on 2026-02-28"
 }
 
 test "a repeat or a bad number is refused, even in a donor that would be left out" {
-  expect refusal(with_late_store() + rows_from(2, "D", [51.0]))
+  expect refusal(() => run(with_late_store() + rows_from(2, "D", [51.0])))
     == "D has more than one outcome on 2026-03-03"
 
   bad = each(F64.nan(), 1e300, -F64.infinity())
-  expect refusal(with_holes([("D", 2)]) + rows_from(2, "D", [bad]))
+  expect refusal(() => run(with_holes([("D", 2)]) + rows_from(2, "D", [bad])))
     == "the outcome of D on 2026-03-03 isn't a number within ±1e290"
 }
 
@@ -98,7 +95,7 @@ test "a donor that's left out needn't be fit to scale" {
 }
 
 test "a donor that only lacks dates from the change onward is refused, and not left out" {
-  expect refusal(with_holes([("B", 5), ("B", 4)]))
+  expect refusal(() => run(with_holes([("B", 5), ("B", 4)])))
     == "B has no outcome on 2026-03-05, and can't be left out for a date on or after the change"
   expect run(with_holes([("C", 5)])) fails :missing_only_later("C", day(5))
 }
@@ -121,6 +118,7 @@ test "a donor that has just opened is only refused if it isn't left out" {
 test "donors that are copies are only refused if they aren't left out" {
   expect run(with_late_store() + rows_from(2, "D2", [51.0, 59.0, 40.0, 45.0])).0
     == run(with_late_store()).0
-  expect refusal(with_late_store() + rows_from(0, "A2", smaller_stores().donors[0].outcomes))
-    == "A and A2 are copies, with equal outcomes on every date"
+  expect refusal(
+    () => run(with_late_store() + rows_from(0, "A2", smaller_stores().donors[0].outcomes))
+  ) == "A and A2 are copies, with equal outcomes on every date"
 }

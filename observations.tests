@@ -1,13 +1,9 @@
 import random
+import ./readings { refusal }
 import ./samples { any_fit, day, donor_name, random_study, rows_of }
 import ./standin { Sizing, analyze }
 
 fn sample_rows() -> List<Observation> { rows_of(random_study(1, 2, 2, 1)) }
-
-fn refusal(rows: [Observation], treated: Str) -> Text {
-  _ = to_study(rows, treated, day(2)) catch e { return "{e}" }
-  "accepted"
-}
 
 test "rows in any order give the same study" (seed: u64) {
   study = random_study(seed, 4, 5, 2)
@@ -19,17 +15,19 @@ test "rows in any order give the same study" (seed: u64) {
 test "any row that's missing is named" {
   var rows = sample_rows()
   lost = rows.remove(each(0..9))
-  expect refusal(rows, "Mine") == "{lost.unit} has no outcome on {lost.date}"
+  expect refusal(() => to_study(rows, "Mine", day(2)))
+    == "{lost.unit} has no outcome on {lost.date}"
 }
 
 test "a row that's repeated is refused, even if the two agree" {
   rows = sample_rows()
-  expect refusal(rows + [rows[4]], "Mine") == "A has more than one outcome on 2026-03-02"
+  expect refusal(() => to_study(rows + [rows[4]], "Mine", day(2)))
+    == "A has more than one outcome on 2026-03-02"
 }
 
 test "the treated unit has to be among the rows" {
-  expect refusal(sample_rows(), "mine") == "no unit is named mine"
-  expect refusal([], "Mine") == "no unit is named Mine"
+  expect refusal(() => to_study(sample_rows(), "mine", day(2))) == "no unit is named mine"
+  expect refusal(() => to_study([], "Mine", day(2))) == "no unit is named Mine"
 }
 
 // With so few units and dates, generated rows often repeat, and sometimes leave no hole.
@@ -65,11 +63,6 @@ fn rows_with_holes(study: Study, holes: [(Donor, Day)]) -> List<Observation> {
   })
 }
 
-fn refusal_leaving_out(rows: [Observation], change: Date) -> InputError? {
-  _ = to_study_leaving_out(rows, "Mine", change) catch e { return e }
-  none
-}
-
 test "leaving donors out is the same as removing them by hand" (seed: u64, holes: [(Donor, Day)]) {
   whole = random_study(seed, 5, 4, 3)
   var rows = rows_with_holes(whole, holes), rng = random.new(seed)
@@ -85,8 +78,8 @@ test "leaving donors out is the same as removing them by hand" (seed: u64, holes
     }
 
     if first_missing >= whole.change {
-      expect refusal_leaving_out(rows, whole.change)
-        == :missing_only_later(donor.name, first_missing)
+      expect refusal(() => to_study_leaving_out(rows, "Mine", whole.change))
+        == "{InputError.missing_only_later(donor.name, first_missing)}"
       rows.retain(row => row.unit != donor.name)
     } else if rows.any(row => row.unit == donor.name) {
       expected.push(LeftOut { donor: donor.name, first_missing, missing_count: lacked.size })

@@ -1,4 +1,5 @@
 import random
+import ./readings { are_near }
 
 fn factors_of(height: Size, columns: [List<F64>]) -> Factors {
   var factors = Factors.new(height)
@@ -6,14 +7,10 @@ fn factors_of(height: Size, columns: [List<F64>]) -> Factors {
   factors
 }
 
-fn are_near(a: [F64], b: [F64]) -> Bool {
-  a.size == b.size and every i in 0..a.size { (a[i] - b[i]).abs() <= 1e-10 }
-}
-
 test "it finds the closest mix of the columns, and what's left over" {
   solution = factors_of(3, [[1.0, 0.0, 0.0], [0.6, 0.8, 0.0]]).solve([4.0, 4.0, 7.0])
-  expect are_near(solution.amounts, [1.0, 5.0])
-  expect are_near(solution.residual, [0.0, 0.0, 7.0])
+  expect are_near(solution.amounts, [1.0, 5.0], 1e-10)
+  expect are_near(solution.residual, [0.0, 0.0, 7.0], 1e-10)
 }
 
 test "a column that the others can make is refused" {
@@ -34,6 +31,7 @@ test "removing a column is the same as never having added it" (seed: u64) {
     _ = columns.remove(position)
     updated = factors.solve(target)
     fresh = factors_of(9, columns).solve(target)
-    expect are_near(updated.amounts, fresh.amounts) and are_near(updated.residual, fresh.residual)
+    expect are_near(updated.amounts, fresh.amounts, 1e-10)
+      and are_near(updated.residual, fresh.residual, 1e-10)
   }
 }

@@ -1,7 +1,8 @@
 // What has to hold of any study whose donors are scaled or shifted.
 import random
-import ./samples { any_fit, effect_of, random_study, study_of }
-import ./standin { History, Report, Sizing, Study, analyze }
+import ./readings { all_gaps, are_near, effect_of, weights_of }
+import ./samples { any_fit, random_study, study_of }
+import ./standin { History, Sizing, Study, analyze }
 
 type Count = Int where 1 <= it <= 8
 type Digits = Int where 0 <= it <= 9
@@ -22,16 +23,6 @@ fn uneven_study(seed: u64, donor_count: Size, sizing: Sizing, size: F64) -> Stud
   study
 }
 
-fn all_gaps(report: Report) -> List<F64> {
-  (report.earlier + effect_of(report).later).map(period => period.gap)
-}
-
-fn weights(report: Report) -> List<F64> { report.blend.map(share => share.weight) }
-
-fn are_near(a: [F64], b: [F64], tolerance: F64) -> Bool {
-  a.size == b.size and List.filled_by(a.size, i => a[i] - b[i]).all(it => it.abs() <= tolerance)
-}
-
 test "the blend is the one that resizing by hand would give" (seed: u64, extra: Count) {
   sizing = either_sizing()
   study = uneven_study(seed, extra + 1, sizing, 1000.0)
@@ -47,7 +38,7 @@ test "the blend is the one that resizing by hand would give" (seed: u64, extra: 
   }
 
   expected = analyze(by_hand, any_fit)
-  expect are_near(weights(report), weights(expected), 1e-9)
+  expect are_near(weights_of(report), weights_of(expected), 1e-9)
   expect are_near(all_gaps(report), all_gaps(expected), 1e-9)
 }
 
@@ -84,7 +75,8 @@ test "the donors' sizes don't matter" (seed: u64, extra: Count, digits: Digits) 
 
   rounding = 1e-10 + if sizing is :shifted { size * 1e-14 } else { 0.0 }
   expect a.fit_error.is_near(b.fit_error, rounding)
-  expect are_near(weights(a), weights(b), rounding) and are_near(all_gaps(a), all_gaps(b), rounding)
+  expect are_near(weights_of(a), weights_of(b), rounding)
+    and are_near(all_gaps(a), all_gaps(b), rounding)
   expect effect_of(a).rank == effect_of(b).rank
 }
 

@@ -1,7 +1,8 @@
 // Rounding mustn't make a score or a lift, or put my unit ahead of a placebo.
 import math
 import random
-import ./samples { any_fit, effect_of, random_study, study_of }
+import ./readings { effect_of }
+import ./samples { any_fit, random_study, study_of }
 import ./standin { Effect, History, Placebo, Sizing, Study, analyze }
 
 type Digits = Int where 0 <= it <= 9

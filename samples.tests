@@ -1,14 +1,9 @@
 // Studies for the other tests to use.
 import random
 import time { Date }
-import ./standin { Effect, History, Observation, Report, Study }
+import ./standin { History, Observation, Study }
 
 pub const any_fit = F64.infinity()
-
-pub fn effect_of(report: Report) -> Effect {
-  :estimate(effect) = report.verdict else panic("the fit is good enough")
-  effect
-}
 
 // Day 0 is the first of March, 2026.
 pub fn day(number: Int) -> Date {

@@ -1,5 +1,6 @@
 import random
-import ./samples { any_fit, day, effect_of, random_study, study_of }
+import ./readings { all_gaps, effect_of, gaps_of, rounded, weights_of }
+import ./samples { any_fit, day, random_study, study_of }
 
 test "a known blend and a known effect are found" {
   study = study_of(3, [
@@ -26,8 +27,8 @@ test "a fit that equals the tolerance passes, and one that's a hair over it does
 
   report = analyze(study, F64(2.0).nextafter(0.0))
   expect report.verdict is :poor_fit and report.fit_error == 2.0
-  expect report.blend.map(share => share.weight) == [1.0, 0.0]
-  expect report.earlier.map(period => period.gap) == [2.0, 2.0]
+  expect weights_of(report) == [1.0, 0.0]
+  expect gaps_of(report.earlier) == [2.0, 2.0]
 }
 
 test "misses in opposite directions don't cancel out" {
@@ -65,7 +66,7 @@ test "each placebo is scored by how much worse its stand-in does after the chang
   effect = effect_of(analyze(study, any_fit))
   expect effect.score == 4.0 and "{effect.rank}" == "1/4"
   expect effect.placebos.map(it => it.unit) == ["A", "B", "C"]
-  expect effect.placebos.map(it => it.gaps.map(gap => gap.round_to(9)))
+  expect effect.placebos.map(it => rounded(it.gaps))
     == [[-11.0, -9.0, -3.0], [1.0, -1.0, 2.0], [9.0, 11.0, -1.0]]
   expect effect.placebos.map(it => (it.fit_error.round_to(3), it.score.round_to(3)))
     == [(10.05, 0.299), (1.0, 2.0), (10.05, 0.1)]
@@ -150,8 +151,6 @@ fn plain_root_mean_square(values: [F64]) -> F64 {
   (values.sum(value => value * value) / F64(values.size)).sqrt()
 }
 
-fn is_close(a: F64, b: F64) -> Bool { (a - b).abs() <= 1e-9 * max(1.0, b.abs()) }
-
 type Count = Int where 1 <= it <= 12
 type Digits = Int where 0 <= it <= 9
 
@@ -165,15 +164,15 @@ test "every figure follows from the data and the blend" (seed: u64, extra: Count
     for j, donor in study.donors { stand_in += report.blend[j].weight * donor.outcomes[t] }
     gaps.push(study.treated.outcomes[t] - stand_in)
     expect period.date == study.dates[t] and period.actual == study.treated.outcomes[t]
-    expect is_close(period.stand_in, stand_in) and is_close(period.gap, gaps[t])
+    expect period.stand_in.is_near(stand_in, 1e-9) and period.gap.is_near(gaps[t], 1e-9)
   }
 
   expect gaps.size == study.dates.size
-  expect is_close(report.fit_error, plain_root_mean_square(gaps[..earlier]))
-  expect is_close(effect.total_gap, gaps[earlier..].sum())
-  expect is_close(effect.mean_gap, gaps[earlier..].sum() / 3.0)
+  expect report.fit_error.is_near(plain_root_mean_square(gaps[..earlier]), 1e-9)
+  expect effect.total_gap.is_near(gaps[earlier..].sum(), 1e-9)
+  expect effect.mean_gap.is_near(gaps[earlier..].sum() / 3.0, 1e-9)
   if report.fit_error > 1e-3 {  // A perfect fit's score has a test of its own.
-    expect is_close(effect.score, plain_root_mean_square(gaps[earlier..]) / report.fit_error)
+    expect effect.score.is_near(plain_root_mean_square(gaps[earlier..]) / report.fit_error, 1e-9)
   }
 }
 
@@ -208,7 +207,7 @@ test "a placebo is the same analysis, with a donor in the treated unit's place" 
     report = analyze(pretended, any_fit)
     effect = effect_of(report)
     expect placebo.fit_error == report.fit_error and placebo.score == effect.score
-    expect placebo.gaps == (report.earlier + effect.later).map(period => period.gap)
+    expect placebo.gaps == all_gaps(report)
   }
 }
 

@@ -1,12 +1,8 @@
+import ./readings { refusal }
 import ./samples { day, study_of }
 
 fn sample() -> Study {
   study_of(2, [[1.0, 2.0, 3.0], [0.0, 1.0, 2.0], [2.0, 3.0, 4.0]])
-}
-
-fn refusal(study: Study) -> InputError? {
-  study.validate() catch e { return e }
-  none
 }
 
 test "the date of the change counts as after it, and needn't be one of the dates" {
@@ -17,7 +13,8 @@ test "the date of the change counts as after it, and needn't be one of the dates
 
 test "dates that repeat or go backward are refused" {
   last = day(each(0, 1))
-  expect refusal(Study { ..sample(), dates: [day(0), day(1), last] }) == :date_out_of_order(last)
+  study = Study { ..sample(), dates: [day(0), day(1), last] }
+  expect study.validate() fails :date_out_of_order(last)
 }
 
 test "there have to be dates on both sides of the change" {
@@ -32,8 +29,9 @@ test "one donor isn't enough" {
 
 test "a unit can't be listed twice" {
   var study = sample()
-  study.donors[1].name = each("Mine", "A")
-  expect refusal(study) == :repeated_unit(study.donors[1].name)
+  name = each("Mine", "A")
+  study.donors[1].name = name
+  expect refusal(() => study.validate()) == "more than one unit is named {name}"
 }
 
 test "a history that's too short or too long is refused" {
@@ -44,54 +42,49 @@ test "a history that's too short or too long is refused" {
 test "a bad number is refused, with its unit and date" {
   var study = sample()
   study.donors[0].outcomes[2] = each(F64.nan(), F64.infinity(), -2e290)
-  error = refusal(study) else panic("it's refused")
-  expect "{error}" == "the outcome of A on 2026-03-03 isn't a number within ±1e290"
-}
-
-fn sizing_refusal(sizing: Sizing, earlier_count: Size, rows: [List<F64>]) -> Text {
-  study_of(earlier_count, rows).validate_sizing(sizing) catch e { return "{e}" }
-  "accepted"
+  expect refusal(() => study.validate())
+    == "the outcome of A on 2026-03-03 isn't a number within ±1e290"
 }
 
 test "resizing needs two earlier dates, and says so before anything about a unit" {
   rows: List<List<F64>> = [[-1.0, 2.0], [0.0, 1.0], [1e290, 3.0]]
-  expect sizing_refusal(each(:scaled, :shifted), 1, rows)
+  expect refusal(() => study_of(1, rows).validate_sizing(each(:scaled, :shifted)))
     == "resizing needs at least two dates before the change"
-  expect sizing_refusal(:as_they_are, 1, rows) == "accepted"
+  expect refusal(() => study_of(1, rows).validate_sizing(:as_they_are)) == "accepted"
 }
 
 test "scaling refuses any unit that's negative or all zero, but only before the change" {
   var rows: List<List<F64>> = [[1.0, -0.0, -3.0], [0.0, 1.0, 0.0], [2.0, 3.0, -4.0]]
-  expect sizing_refusal(:scaled, 2, rows) == "accepted"
+  expect refusal(() => study_of(2, rows).validate_sizing(:scaled)) == "accepted"
 
   rows[0][2] = 1e91  // The range is checked last.
   (row, name) = each((0, "Mine"), (1, "A"), (2, "B"))
   rows[row] = [5.0, -1e-300, 1.0]
-  expect sizing_refusal(:scaled, 2, rows)
+  expect refusal(() => study_of(2, rows).validate_sizing(:scaled))
     == "{name} can't be scaled, as it's negative on 2026-03-02"
 
   rows[row] = [0.0, -0.0, 1.0]
-  expect sizing_refusal(:scaled, 2, rows)
+  expect refusal(() => study_of(2, rows).validate_sizing(:scaled))
     == "{name} can't be scaled, as it's always zero before the change"
 }
 
 test "scaling refuses any unit that's out of range" {
   var rows: List<List<F64>> = [[1e90, 1e90, -1e90], [0.0, 2e-90, 1e-300], [2.0, 3.0, 4.0]]
-  expect sizing_refusal(:scaled, 2, rows) == "accepted"
+  expect refusal(() => study_of(2, rows).validate_sizing(:scaled)) == "accepted"
 
   (row, name) = each((0, "Mine"), (1, "A"), (2, "B"))
   rows[row] = each([1.0, 1.1e90, 1.0], [1.0, 1.0, -1.1e90], [0.0, 1.9e-90, 1.0], [0.0, 5e-324, 1.0])
-  expect sizing_refusal(:scaled, 2, rows)
+  expect refusal(() => study_of(2, rows).validate_sizing(:scaled))
     == "the outcomes of {name} are too large or too small to resize"
-  expect sizing_refusal(:as_they_are, 2, rows) == "accepted"
+  expect refusal(() => study_of(2, rows).validate_sizing(:as_they_are)) == "accepted"
 }
 
 test "shifting refuses only a unit that's too large" {
   var rows: List<List<F64>> = [[-1e90, -1e90, 1e90], [0.0, 0.0, 0.0], [1e-300, 0.0, 4.0]]
-  expect sizing_refusal(:shifted, 2, rows) == "accepted"
+  expect refusal(() => study_of(2, rows).validate_sizing(:shifted)) == "accepted"
 
   (row, name) = each((0, "Mine"), (1, "A"), (2, "B"))
   rows[row][each(0..3)] = each(1.1e90, -1.1e90)
-  expect sizing_refusal(:shifted, 2, rows)
+  expect refusal(() => study_of(2, rows).validate_sizing(:shifted))
     == "the outcomes of {name} are too large or too small to resize"
 }
