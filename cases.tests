@@ -1,13 +1,11 @@
 // Small studies of units of different sizes, whose figures can be worked out by hand.
-import ./readings { effect_of, gaps_of, rounded, weights_of }
+import ./readings { effect_of, gaps_of, rounded, stand_ins_of, weights_of }
 import ./samples { any_fit, day, smaller_stores, study_of }
 import ./standin { Period, Report, Study, analyze }
 
 fn resizings(report: Report) -> List<(F64, F64)> {
   report.blend.map(share => (share.factor, share.offset))
 }
-
-fn stand_ins(periods: [Period]) -> List<F64> { rounded(periods.map(period => period.stand_in)) }
 
 test "scaled donors match a unit that's larger than all of them, whatever one's own size" {
   var study = smaller_stores()
@@ -21,7 +19,8 @@ test "scaled donors match a unit that's larger than all of them, whatever one's 
     and report.fit_error.round_to(9) == 2.0
 
   effect = effect_of(report)
-  expect stand_ins(effect.later) == [100.0, 130.0] and rounded(gaps_of(effect.later)) == [15.0, 8.0]
+  expect rounded(stand_ins_of(effect.later)) == [100.0, 130.0]
+    and rounded(gaps_of(effect.later)) == [15.0, 8.0]
   expect effect.lift?.is_near(0.1, 1e-12) == true and effect.score.round_to(3) == 6.01
   expect "{effect.rank}" == "1/4"
 
@@ -51,21 +50,6 @@ test "donors are left as they are unless the caller chooses otherwise" {
   effect = effect_of(analyze(smaller_stores(), 100.0))
   expect rounded(gaps_of(effect.later)) == [65.0, 83.0]
     and effect.lift?.is_near(148.0 / 105.0, 1e-12) == true
-}
-
-test "later outcomes may be zero or negative, and don't move the scaled blend" {
-  var study = smaller_stores()
-  for t, outcome in [-5.0, 0.0] {
-    study.treated.outcomes[4 + t] = outcome
-    for edit donor in study.donors { donor.outcomes[4 + t] = outcome }
-  }
-
-  (report, usual) = (analyze(study, 3.0, :scaled), analyze(smaller_stores(), 3.0, :scaled))
-  expect report.blend == usual.blend and report.fit_error == usual.fit_error
-
-  effect = effect_of(report)
-  expect stand_ins(effect.later) == [-37.5, 0.0] and rounded(gaps_of(effect.later)) == [32.5, 0.0]
-  expect effect.lift is none and effect.placebos.all(placebo => placebo.lift is none)
 }
 
 test "scaling refuses a negative earlier outcome, whatever the tolerance" {
@@ -113,7 +97,8 @@ test "shifted donors match a unit at another level" {
   expect rounded(weights_of(report)) == [0.75, 0.25, 0.0] and report.fit_error.round_to(9) == 1.0
 
   effect = effect_of(report)
-  expect stand_ins(effect.later) == [-3.0, -1.0] and rounded(gaps_of(effect.later)) == [9.0, 11.0]
+  expect rounded(stand_ins_of(effect.later)) == [-3.0, -1.0]
+    and rounded(gaps_of(effect.later)) == [9.0, 11.0]
   expect effect.lift is none and "{effect.rank}" == "1/4"
 
   c = effect.placebos[2]

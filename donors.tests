@@ -47,9 +47,8 @@ test "so is one that has just opened, if there are only three earlier dates" {
   expect analyze(study, 3.0, each(Sizing.all)).verdict is :estimate(_)
 }
 
-type Count = Int where 2 <= it <= 7
-
-test "the first donor that has just opened is the one that's named" (seed: u64, earlier: Count) {
+test "the first donor that has just opened is the one that's named" (seed: u64) {
+  earlier = each(2..8)
   var study = random_study(seed, 4, earlier, 2), rng = random.new(seed)
   study.treated.outcomes[..rng.below(earlier)].fill(0.0)
   var just_opened = List<Text>()
@@ -119,9 +118,9 @@ test "a study in which every unit is all zero is refused for its copies" {
 }
 
 // With so few possible histories, many of the units are equal. Zeros of either sign are equal too.
-test "the first donor that has a copy is named, with all its copies" (seed: u64, count: Count) {
+test "the first donor that has a copy is named, with all its copies" (seed: u64) {
   var rng = random.new(seed)
-  var study = study_of(2, List.filled_by(count + 1, _ => {
+  var study = study_of(2, List.filled_by(each(3..9), _ => {
     [F64(1 + rng.below(2)), [0.0, -0.0, 1.0][rng.below(3)], F64(rng.below(2))]
   }))
 

@@ -88,9 +88,9 @@ test "no mix is nearer, among scattered points" (seed: u64, size: Count, count: 
   expect_nearest(rows[0], rows[1..])
 }
 
-type Digits = Int where 0 <= it <= 17
+type Places = Int where 0 <= it <= 17
 
-test "no mix is nearer, among points almost in a plane" (seed: u64, count: Count, digits: Digits) {
+test "no mix is nearer, among points almost in a plane" (seed: u64, count: Count, digits: Places) {
   var rng = random.new(seed)
   rows = List.filled_by(count + 1, _ => {
     (level, trend) = (rng.normal(), rng.normal())
@@ -131,12 +131,12 @@ fn mix(weights: [F64], points: [List<F64>]) -> List<F64> {
 }
 
 // Returns weights whose sizes differ by up to this many digits.
-fn random_weights(edit rng: random.Rng, count: Size, digits: Digits) -> List<F64> {
+fn random_weights(edit rng: random.Rng, count: Size, digits: Places) -> List<F64> {
   amounts = List.filled_by(count, _ => (rng.float() + 0.1) * F64(0.1).powi(rng.below(digits + 1)))
   amounts.map(amount => amount / amounts.sum())
 }
 
-test "a planted mix is matched, however small its parts" (seed: u64, count: Count, digits: Digits) {
+test "a planted mix is matched, however small its parts" (seed: u64, count: Count, digits: Places) {
   var rng = random.new(seed)
   points = List.filled_by(count, _ => List.filled_by(12, _ => rng.normal()))
   planted = random_weights(edit rng, count, digits)

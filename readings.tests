@@ -10,6 +10,8 @@ pub fn weights_of(report: Report) -> List<F64> { report.blend.map(share => share
 
 pub fn gaps_of(periods: [Period]) -> List<F64> { periods.map(period => period.gap) }
 
+pub fn stand_ins_of(periods: [Period]) -> List<F64> { periods.map(period => period.stand_in) }
+
 pub fn all_gaps(report: Report) -> List<F64> { gaps_of(report.earlier + effect_of(report).later) }
 
 // Returns the words of the refusal, or "accepted".

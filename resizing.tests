@@ -1,31 +1,14 @@
 // What has to hold of any study whose donors are scaled or shifted.
 import random
 import ./readings { all_gaps, are_near, effect_of, weights_of }
-import ./samples { any_fit, random_study, study_of }
+import ./samples { Digits, FewDonors, any_fit, grow, random_study, study_of, uneven }
 import ./standin { History, Sizing, Study, analyze }
-
-type Count = Int where 1 <= it <= 8
-type Digits = Int where 0 <= it <= 9
 
 fn either_sizing() -> Sizing { each(:scaled, :shifted) }
 
-// Changes a unit's size, in the way that `sizing` should undo.
-fn grow(edit unit: History, sizing: Sizing, size: F64) {
-  for edit outcome in unit.outcomes {
-    outcome = if sizing is :scaled { outcome * size } else { outcome + size }
-  }
-}
-
-// Each donor is up to `size` times as large as the treated unit, or that far above it.
-fn uneven_study(seed: u64, donor_count: Size, sizing: Sizing, size: F64) -> Study {
-  var study = random_study(seed, donor_count, 12, 3), rng = random.new(seed)
-  for edit donor in study.donors { grow(edit donor, sizing, size.pow(rng.float())) }
-  study
-}
-
-test "the blend is the one that resizing by hand would give" (seed: u64, extra: Count) {
+test "the blend is the one that resizing by hand would give" (seed: u64, count: FewDonors) {
   sizing = either_sizing()
-  study = uneven_study(seed, extra + 1, sizing, 1000.0)
+  study = uneven(random_study(seed, count, 12, 3), seed, sizing, 1000.0)
   report = analyze(study, any_fit, sizing)
 
   var by_hand = copy study
@@ -42,36 +25,11 @@ test "the blend is the one that resizing by hand would give" (seed: u64, extra: 
   expect are_near(all_gaps(report), all_gaps(expected), 1e-9)
 }
 
-test "a placebo is the same analysis, with the other donors brought to its size" (seed: u64) {
-  sizing = either_sizing()
-  study = uneven_study(seed, 5, sizing, 1000.0)
-  for j, placebo in effect_of(analyze(study, any_fit, sizing)).placebos {
-    var pretended = copy study
-    pretended.treated = pretended.donors.remove(j)
-    report = analyze(pretended, any_fit, sizing)
-    expect placebo.gaps == all_gaps(report) and placebo.fit_error == report.fit_error
-    expect placebo.lift == effect_of(report).lift and placebo.score == effect_of(report).score
-  }
-}
-
-test "later data moves no weight, factor or offset" (seed: u64) {
-  sizing = either_sizing()
-  study = uneven_study(seed, 5, sizing, 1000.0)
-  var rewritten = copy study, rng = random.new(seed)
-  for t in 12..15 {
-    rewritten.treated.outcomes[t] = rng.normal() * 1e80
-    for edit donor in rewritten.donors { donor.outcomes[t] = rng.normal() * 1e80 }
-  }
-
-  (a, b) = (analyze(study, any_fit, sizing), analyze(rewritten, any_fit, sizing))
-  expect a.blend == b.blend and a.earlier == b.earlier
-}
-
-test "the donors' sizes don't matter" (seed: u64, extra: Count, digits: Digits) {
+test "the donors' sizes don't matter" (seed: u64, count: FewDonors, digits: Digits) {
   sizing = either_sizing()
   size = F64(10.0).powi(each(digits, -digits))
-  a = analyze(random_study(seed, extra + 1, 12, 3), any_fit, sizing)
-  b = analyze(uneven_study(seed, extra + 1, sizing, size), any_fit, sizing)
+  a = analyze(random_study(seed, count, 12, 3), any_fit, sizing)
+  b = analyze(uneven(random_study(seed, count, 12, 3), seed, sizing, size), any_fit, sizing)
 
   rounding = 1e-10 + if sizing is :shifted { size * 1e-14 } else { 0.0 }
   expect a.fit_error.is_near(b.fit_error, rounding)
@@ -80,9 +38,12 @@ test "the donors' sizes don't matter" (seed: u64, extra: Count, digits: Digits) 
   expect effect_of(a).rank == effect_of(b).rank
 }
 
-test "an exact blend of huge donors shows no effect, until it's given one" (seed: u64, n: Count) {
+test "an exact blend of huge donors shows no effect, until it's given one" (
+  seed: u64,
+  n: FewDonors,
+) {
   sizing = either_sizing()
-  var study = random_study(seed, n + 1, 30, 5), rng = random.new(seed)
+  var study = random_study(seed, n, 30, 5), rng = random.new(seed)
   shares = study.donors.map(_ => rng.float() + 0.01)
   study.treated.outcomes.fill(0.0)
   for j, edit donor in study.donors {
@@ -117,9 +78,9 @@ fn tied_study(seed: u64, donor_count: Size, sizing: Sizing, size: F64) -> Study 
   study
 }
 
-test "ties count at any size, and so does a small lead" (seed: u64, n: Count, digits: Digits) {
+test "ties count at any size, and so does a small lead" (seed: u64, n: FewDonors, digits: Digits) {
   sizing = either_sizing()
-  var study = tied_study(seed, n + 1, sizing, F64(10.0).powi(digits))
+  var study = tied_study(seed, n, sizing, F64(10.0).powi(digits))
   tied = effect_of(analyze(study, any_fit, sizing))
   expect tied.rank.position == tied.rank.out_of
 

@@ -2,10 +2,8 @@
 import math
 import random
 import ./readings { effect_of }
-import ./samples { any_fit, random_study, study_of }
+import ./samples { Digits, any_fit, grow, random_study, study_of }
 import ./standin { Effect, History, Placebo, Sizing, Study, analyze }
-
-type Digits = Int where 0 <= it <= 9
 
 fn rank_of(study: Study, sizing: Sizing) -> Text { "{effect_of(analyze(study, 1.0, sizing)).rank}" }
 
@@ -157,16 +155,7 @@ fn plant(seed: u64, trouble: Trouble, sizing: Sizing) -> Planted {
 // Gives each donor a size of its own, which the sizing should undo.
 fn Planted.uneven(self) -> Study {
   var study = copy @study
-  for j, edit donor in study.donors {
-    for edit outcome in donor.outcomes {
-      outcome = match @sizing {
-        :as_they_are => outcome
-        :scaled => outcome * 1.7 * F64(j + 1)
-        :shifted => outcome + 1.7 * F64(j + 1)
-      }
-    }
-  }
-
+  for j, edit donor in study.donors { grow(edit donor, @sizing, 1.7 * F64(j + 1)) }
   study
 }
 
@@ -320,10 +309,10 @@ test "the true score is between my lowest and a placebo's highest" (seed: u64, t
   expect effect.lowest_score <= true_score <= placebo.highest_score
 }
 
-type Dates = Int where 2 <= it <= 5
+type FewDates = Int where 2 <= it <= 5
 
 // With so few dates, many blends fit perfectly, and rounding has a say in which one is chosen.
-test "real gaps keep their score and lift when many blends fit" (seed: u64, earlier: Dates) {
+test "real gaps keep their score and lift when many blends fit" (seed: u64, earlier: FewDates) {
   var rng = random.new(seed)
   study = study_of(earlier, List.filled_by(30, _ => {
     level = 15.0 + 985.0 * rng.float()

@@ -1,9 +1,15 @@
 // Studies for the other tests to use.
 import random
 import time { Date }
-import ./standin { History, Observation, Study }
+import ./standin { History, Observation, Sizing, Study }
 
 pub const any_fit = F64.infinity()
+
+pub type Digits = Int where 0 <= it <= 9
+pub type DonorCount = Int where 2 <= it <= 13
+
+// With a dozen earlier dates, so few donors have just one best blend.
+pub type FewDonors = Int where 2 <= it <= 9
 
 // Day 0 is the first of March, 2026.
 pub fn day(number: Int) -> Date {
@@ -65,4 +71,22 @@ pub fn random_study(seed: u64, donor_count: Size, earlier_count: Size, later_cou
     (a, b) = (rng.float() * 10.0, rng.float() * 10.0)
     trends.map(trend => 100.0 + a * trend.0 + b * trend.1 + rng.normal())
   }))
+}
+
+// Changes a unit's size, in the way that `sizing` should undo.
+pub fn grow(edit unit: History, sizing: Sizing, size: F64) {
+  for edit outcome in unit.outcomes {
+    outcome = match sizing {
+      :as_they_are => outcome
+      :scaled => outcome * size
+      :shifted => outcome + size
+    }
+  }
+}
+
+// Grows each donor by an amount of its own, between 1 and `size`.
+pub fn uneven(take study: Study, seed: u64, sizing: Sizing, size: F64) -> Study {
+  var rng = random.new(seed)
+  for edit donor in study.donors { grow(edit donor, sizing, size.pow(rng.float())) }
+  study
 }

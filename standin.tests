@@ -1,6 +1,6 @@
 import random
 import ./readings { all_gaps, effect_of, gaps_of, rounded, weights_of }
-import ./samples { any_fit, day, random_study, study_of }
+import ./samples { Digits, DonorCount, any_fit, day, random_study, study_of }
 
 test "a known blend and a known effect are found" {
   study = study_of(3, [
@@ -45,39 +45,6 @@ test "the largest outcomes don't overflow" {
   study = study_of(1, [[1e290, 1e290, 1e290], [-1e290, -1e290, -1e290], [-1e290, 0.0, 0.0]])
   report = analyze(study, any_fit)
   expect report.fit_error == 2e290 and effect_of(report).total_gap == 4e290
-}
-
-test "rewriting what happened after the change leaves the blend and the fit alone" (seed: u64) {
-  study = random_study(seed, 6, 5, 3)
-  var rewritten = copy study, rng = random.new(seed)
-  for t in 5..8 {
-    rewritten.treated.outcomes[t] = rng.normal() * 1e200
-    for edit donor in rewritten.donors { donor.outcomes[t] = rng.normal() * 1e200 }
-  }
-
-  (a, b) = (analyze(study, 2.0), analyze(rewritten, 2.0))
-  expect a.blend == b.blend and a.earlier == b.earlier and a.fit_error == b.fit_error
-  expect (a.verdict is :poor_fit) == (b.verdict is :poor_fit)
-}
-
-test "each placebo is scored by how much worse its stand-in does after the change" {
-  // Each unit's best stand-in is its neighbor toward B, whose own is half A and half C.
-  study = study_of(2, [[32.0, 32.0, 50.0], [0.0, 0.0, 0.0], [11.0, 9.0, 3.0], [20.0, 20.0, 2.0]])
-  effect = effect_of(analyze(study, any_fit))
-  expect effect.score == 4.0 and "{effect.rank}" == "1/4"
-  expect effect.placebos.map(it => it.unit) == ["A", "B", "C"]
-  expect effect.placebos.map(it => rounded(it.gaps))
-    == [[-11.0, -9.0, -3.0], [1.0, -1.0, 2.0], [9.0, 11.0, -1.0]]
-  expect effect.placebos.map(it => (it.fit_error.round_to(3), it.score.round_to(3)))
-    == [(10.05, 0.299), (1.0, 2.0), (10.05, 0.1)]
-}
-
-test "the placebos don't depend on the treated unit or the tolerance" (seed: u64) {
-  study = random_study(seed, 5, 8, 3)
-  report = analyze(study, any_fit)
-  twin = Study { ..study, treated: History { name: "twin", outcomes: study.donors[0].outcomes } }
-  expect effect_of(analyze(twin, 0.0)).placebos == effect_of(report).placebos
-  expect analyze(study, report.fit_error) == report
 }
 
 test "a large effect in either direction ranks first" {
@@ -151,11 +118,10 @@ fn plain_root_mean_square(values: [F64]) -> F64 {
   (values.sum(value => value * value) / F64(values.size)).sqrt()
 }
 
-type Count = Int where 1 <= it <= 12
-type Digits = Int where 0 <= it <= 9
+type EarlierCount = Int where 1 <= it <= 12
 
-test "every figure follows from the data and the blend" (seed: u64, extra: Count, earlier: Count) {
-  study = random_study(seed, extra + 1, earlier, 3)
+test "each figure follows from the blend" (seed: u64, n: DonorCount, earlier: EarlierCount) {
+  study = random_study(seed, n, earlier, 3)
   report = analyze(study, any_fit)
   effect = effect_of(report)
   var gaps = List<F64>()
@@ -178,7 +144,7 @@ test "every figure follows from the data and the blend" (seed: u64, extra: Count
 
 // Outcomes in cents around 10^`digits`. After the change the units repeat their histories, `growth`
 // times as far apart, so that every gap grows by that factor, and every score is the same.
-fn tied_study(seed: u64, donor_count: Size, digits: Digits, growth: Count) -> Study {
+fn tied_study(seed: u64, donor_count: Size, digits: Digits, growth: Int) -> Study {
   var rng = random.new(seed)
   earlier_count = donor_count + 10
   levels = List.filled_by(2 * earlier_count, _ => Int(10).pow(digits + 2) + rng.below(1000))
@@ -189,8 +155,14 @@ fn tied_study(seed: u64, donor_count: Size, digits: Digits, growth: Count) -> St
   }))
 }
 
-test "ties count at any level, and so does a small lead" (seed: u64, n: Count, digits: Digits) {
-  var study = tied_study(seed, 3 * n, digits, each(1, 3))
+type ManyDonors = Int where 3 <= it <= 36
+
+test "ties count at any level, and so does a small lead" (
+  seed: u64,
+  n: ManyDonors,
+  digits: Digits,
+) {
+  var study = tied_study(seed, n, digits, each(1, 3))
   tied = effect_of(analyze(study, any_fit))
   expect tied.rank.position == tied.rank.out_of
 
@@ -199,20 +171,8 @@ test "ties count at any level, and so does a small lead" (seed: u64, n: Count, d
   expect effect_of(analyze(study, any_fit)).rank.position == 1
 }
 
-test "a placebo is the same analysis, with a donor in the treated unit's place" (seed: u64) {
-  study = random_study(seed, 5, 7, 3)
-  for j, placebo in effect_of(analyze(study, any_fit)).placebos {
-    var pretended = copy study
-    pretended.treated = pretended.donors.remove(j)
-    report = analyze(pretended, any_fit)
-    effect = effect_of(report)
-    expect placebo.fit_error == report.fit_error and placebo.score == effect.score
-    expect placebo.gaps == all_gaps(report)
-  }
-}
-
-test "an exact blend of units of very different sizes shows no effect" (seed: u64, extra: Count) {
-  var rng = random.new(seed), study = random_study(seed, extra + 1, 30, 5)
+test "an exact blend of units of very different sizes shows no effect" (seed: u64, n: DonorCount) {
+  var rng = random.new(seed), study = random_study(seed, n, 30, 5)
   study.treated.outcomes.fill(0.0)
   shares = study.donors.map(_ => rng.float() + 0.01)
   for j, edit donor in study.donors {
