@@ -61,33 +61,6 @@ test "an exact blend of huge donors shows no effect, until it's given one" (
   expect effect_of(analyze(study, any_fit, sizing)).score > 1.0
 }
 
-// Every unit repeats its history after the change, a level higher, so every score is 1. Scaled
-// units stay at their level. The outcomes start between 1 and 2.
-fn tied_study(seed: u64, donor_count: Size, sizing: Sizing, size: F64) -> Study {
-  var rng = random.new(seed)
-  rise = if sizing is :scaled { 0.0 } else { rng.float() }
-  var study = study_of(20, List.filled_by(donor_count + 1, _ => {
-    earlier = List.filled_by(20, _ => 1.0 + rng.float())
-    earlier + earlier.map(outcome => outcome + rise)
-  }))
-
-  for edit donor in study.donors {
-    if rng.below(4) > 0 { grow(edit donor, sizing, size * (1.0 + rng.float())) }
-  }
-
-  study
-}
-
-test "ties count at any size, and so does a small lead" (seed: u64, n: FewDonors, digits: Digits) {
-  sizing = either_sizing()
-  var study = tied_study(seed, n, sizing, F64(10.0).powi(digits))
-  tied = effect_of(analyze(study, any_fit, sizing))
-  expect tied.rank.position == tied.rank.out_of
-
-  for t, period in tied.later { study.treated.outcomes[20 + t] += period.gap * 0.01 }
-  expect effect_of(analyze(study, any_fit, sizing)).rank.position == 1
-}
-
 test "units at both ends of the range give finite figures" {
   huge: List<F64> = [1e90, 5e89, 1e90, -1e90]
   tiny: List<F64> = [1e-90, 3e-90, 1e90, 1e-300]
@@ -98,22 +71,6 @@ test "units at both ends of the range give finite figures" {
   expect report.blend.all(share => share.factor > 0.0 and share.factor.is_finite())
   expect all_gaps(report).all(gap => gap.is_finite()) and effect.total_gap.is_finite()
   expect effect.placebos.all(it => it.gaps.all(gap => gap.is_finite()) and not it.score.is_nan())
-}
-
-test "a shifted placebo that fits perfectly ties with my perfect fit, at any level" {
-  // The treated unit is half of each of the first two donors, and the last is half of each of the
-  // two before it. Both then gain 5.
-  var study = study_of(5, [
-    [5.0, 5.0, 0.0, 0.0, 0.0, 7.0],
-    [10.0, 0.0, 0.0, 0.0, 0.0, 2.0],
-    [0.0, 10.0, 0.0, 0.0, 0.0, 2.0],
-    [0.0, 0.0, 10.0, 0.0, 0.0, 2.0],
-    [0.0, 0.0, 0.0, 10.0, 0.0, 2.0],
-    [0.0, 0.0, 5.0, 5.0, 0.0, 7.0],
-  ])
-
-  grow(edit study.donors[each(0..5)], :shifted, each(0.0, 1000.1, -1e6, 1e9))
-  expect "{effect_of(analyze(study, 1e-6, :shifted)).rank}" == "2/6"
 }
 
 test "a stand-in whose later total is only resizing's rounding gives no lift" {

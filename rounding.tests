@@ -2,65 +2,8 @@
 import math
 import random
 import ./readings { effect_of }
-import ./samples { Digits, any_fit, grow, random_study, study_of }
+import ./samples { Digits, any_fit, grow, multiply, perfect_fit_beside, random_study, study_of }
 import ./standin { Effect, History, Placebo, Sizing, Study, analyze }
-
-fn rank_of(study: Study, sizing: Sizing) -> Text { "{effect_of(analyze(study, 1.0, sizing)).rank}" }
-
-// Mine is half of each of the first two donors, and gains 5.
-fn perfect_fit_beside(others: [List<F64>]) -> Study {
-  small: List<List<F64>> = [
-    [15.0, 16.0, 17.0, 18.0, 24.0],
-    [10.0, 12.0, 12.0, 14.0, 14.0],
-    [20.0, 20.0, 22.0, 22.0, 24.0],
-  ]
-
-  study_of(4, small[..] + others)
-}
-
-test "a larger placebo that fits perfectly counts against me, if it then has any gap" {
-  (last, rank) = each((1024.0, "2/6"), (1069.0, "2/6"), (1020.0, "2/6"), (1019.0, "1/6"))
-  study = perfect_fit_beside([
-    [1010.0, 1014.0, 1010.0, 1014.0, 1014.0],
-    [1020.0, 1018.0, 1020.0, 1024.0, 1024.0],
-    [1015.0, 1016.0, 1015.0, 1019.0, last],
-  ])
-
-  expect rank_of(study, :as_they_are) == rank
-}
-
-test "so does one that's scaled" {
-  study = perfect_fit_beside([
-    [10.0, 50.0, 10.0, 14.0, 14.0],
-    [20.0, 70.0, 20.0, 24.0, 24.0],
-    [15.0, 60.0, 15.0, 19.0, 25.0],
-  ])
-
-  expect rank_of(study, :scaled) == "2/6"
-}
-
-fn mix(a: History, b: History, share: F64) -> List<F64> {
-  List.filled_by(a.outcomes.size, t => share * a.outcomes[t] + (1.0 - share) * b.outcomes[t])
-}
-
-fn multiply(edit outcomes: [F64], factor: F64) {
-  for edit outcome in outcomes { outcome *= factor }
-}
-
-test "a perfect placebo counts exactly when it has a gap, at any size" (seed: u64, digits: Digits) {
-  var study = random_study(seed, 5, 12, 3), rng = random.new(seed)
-  size = F64(10.0).powi(each(digits, -digits))
-  for edit donor in study.donors[2..] { multiply(edit donor.outcomes, size) }
-  study.treated.outcomes = mix(study.donors[0], study.donors[1], rng.float())
-  study.donors[4].outcomes = mix(study.donors[2], study.donors[3], rng.float())
-  study.donors[4].outcomes[0] *= each(1.0, 1.0 + 1e-12)  // A miss this small is still rounding.
-  multiply(edit study.treated.outcomes[12..], 2.0)
-
-  sizing = each(Sizing.all)
-  gain = each(0.0, 1e-9, -0.01, 5.0)
-  multiply(edit study.donors[4].outcomes[12..], 1.0 + gain)
-  expect effect_of(analyze(study, any_fit, sizing)).rank.position == if gain == 0.0 { 1 } else { 2 }
-}
 
 fn lift_of(study: Study, sizing: Sizing) -> F64? {
   effect_of(analyze(study, 5.0, sizing)).lift?.round_to(4)
@@ -267,36 +210,10 @@ test "beside donors that are nearly alike, a gap of one in a million still gets 
   expect (effect.score / gain).is_near(1.0 / 4.4e-6, 1000.0) and "{effect.rank}" == rank
 }
 
-test "a perfect placebo's gap counts, even if only rounding chose between its donors" {
-  // Once they're scaled, the last three are the same before the change, and then part.
-  size = F64(each(1..40)) / 10.0
-  study = perfect_fit_beside([
-    [0.7 * size, 0.1 * size, 0.3 * size, 0.9 * size, 0.2 * size],
-    [2.1, 0.3, 0.9, 2.7, 1.5],
-    [4.9, 0.7, 2.1, 6.3, 6.3],
-  ])
-
-  expect rank_of(study, :scaled) == "4/6"
-}
-
 test "a donor that has no weight takes nothing from my score, however far it goes" {
   study = perfect_fit_beside([[90.0, 10.0, 70.0, 30.0, 1e80]])
   effect = effect_of(analyze(study, 1.0))
   expect effect.score > 1e10 and effect.lift?.round_to(9) == F64(5.0 / 19.0).round_to(9)
-}
-
-test "rounding doesn't break a tie between imperfect fits, beside donors that are nearly alike" {
-  // The last three are the first three, with the first two dates swapped for the next two.
-  study = study_of(4, [
-    [900001.0, 899999.0, 2920000.0, 2880000.0, 1560000.0],
-    [900000.0, 900000.0, 2900000.0, 2900000.0, 1000000.0],
-    [900002.0, 899998.0, 2900000.0, 2900000.0, 2000000.0],
-    [2900000.0, 2900000.0, 900000.0, 900000.0, 1000000.0],
-    [2900000.0, 2900000.0, 900002.0, 899998.0, 2000000.0],
-    [2920000.0, 2880000.0, 900001.0, 899999.0, 1560000.0],
-  ])
-
-  expect "{effect_of(analyze(study, 20000.0, each(Sizing.all))).rank}" == "6/6"
 }
 
 test "the true score is between my lowest and a placebo's highest" (seed: u64, trouble: Trouble) {

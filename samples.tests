@@ -90,3 +90,23 @@ pub fn uneven(take study: Study, seed: u64, sizing: Sizing, size: F64) -> Study 
   for edit donor in study.donors { grow(edit donor, sizing, size.pow(rng.float())) }
   study
 }
+
+// Straight lines, one above another, whose values all have to be rounded.
+pub fn parallel_lines(levels: [F64]) -> Study {
+  study_of(5, levels.map(level => List.filled_by(9, t => level + 0.7 * F64(t))))
+}
+
+// Mine is half of each of the first two donors, and gains 5.
+pub fn perfect_fit_beside(others: [List<F64>]) -> Study {
+  small: List<List<F64>> = [
+    [15.0, 16.0, 17.0, 18.0, 24.0],
+    [10.0, 12.0, 12.0, 14.0, 14.0],
+    [20.0, 20.0, 22.0, 22.0, 24.0],
+  ]
+
+  study_of(4, small[..] + others)
+}
+
+pub fn multiply(edit outcomes: [F64], factor: F64) {
+  for edit outcome in outcomes { outcome *= factor }
+}

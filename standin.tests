@@ -1,6 +1,6 @@
 import random
 import ./readings { all_gaps, effect_of, gaps_of, rounded, weights_of }
-import ./samples { Digits, DonorCount, any_fit, day, random_study, study_of }
+import ./samples { Digits, DonorCount, any_fit, day, parallel_lines, random_study, study_of }
 
 test "a known blend and a known effect are found" {
   study = study_of(3, [
@@ -47,29 +47,6 @@ test "the largest outcomes don't overflow" {
   expect report.fit_error == 2e290 and effect_of(report).total_gap == 4e290
 }
 
-test "a large effect in either direction ranks first" {
-  var study = random_study(each(u64(1), 2, 3), 19, 30, 10)
-  shift = each(-100.0, 100.0)
-  for edit outcome in study.treated.outcomes[30..] { outcome += shift }
-  effect = effect_of(analyze(study, any_fit))
-  expect "{effect.rank}" == "1/20" and (effect.mean_gap - shift).abs() < 3.0
-}
-
-test "a change that did nothing seldom ranks first" {
-  var firsts = 0
-  for seed in 0..500 {
-    report = analyze(random_study(u64(seed), 9, 12, 4), any_fit)
-    if effect_of(report).rank.position == 1 { firsts += 1 }
-  }
-
-  expect 30 <= firsts <= 70  // One in ten would be 50, with a standard deviation of 7.
-}
-
-// Straight lines, one above another, whose values all have to be rounded.
-fn parallel_lines(levels: [F64]) -> Study {
-  study_of(5, levels.map(level => List.filled_by(9, t => level + 0.7 * F64(t))))
-}
-
 test "a gap that's only rounding ranks last, and a real one after a perfect fit ranks first" {
   var study = parallel_lines([each(0.2, 0.4, 0.6, 0.8), 0.1, 0.3, 0.7, 0.9])
   effect = effect_of(analyze(study, 1e-9))
@@ -77,24 +54,6 @@ test "a gap that's only rounding ranks last, and a real one after a perfect fit 
 
   study.treated.outcomes[8] += 0.001
   expect "{effect_of(analyze(study, 1e-9)).rank}" == "1/5"
-}
-
-test "rounding doesn't break a tie in the treated unit's favor" {
-  // The treated unit and the outer two donors each miss by as much after the change as before it.
-  study = parallel_lines([F64(each(10..30)) / 10.0, 0.1, 0.3, 0.7, 0.9])
-  expect "{effect_of(analyze(study, any_fit)).rank}" == "3/5"
-}
-
-test "nor does it when the gaps are cents and the outcomes are millions" {
-  // The treated unit and the outer two donors each miss by 20 or 40 cents on every date.
-  study = study_of(2, [
-    [2000000.9, 2000001.0, 2000001.1],
-    [2000000.1, 2000000.2, 2000000.3],
-    [2000000.3, 2000000.4, 2000000.5],
-    [2000000.7, 2000000.8, 2000000.9],
-  ])
-
-  expect "{effect_of(analyze(study, any_fit)).rank}" == "3/4"
 }
 
 test "a unit that's all zero, like its stand-in, ranks last" {
@@ -140,35 +99,6 @@ test "each figure follows from the blend" (seed: u64, n: DonorCount, earlier: Ea
   if report.fit_error > 1e-3 {  // A perfect fit's score has a test of its own.
     expect effect.score.is_near(plain_root_mean_square(gaps[earlier..]) / report.fit_error, 1e-9)
   }
-}
-
-// Outcomes in cents around 10^`digits`. After the change the units repeat their histories, `growth`
-// times as far apart, so that every gap grows by that factor, and every score is the same.
-fn tied_study(seed: u64, donor_count: Size, digits: Digits, growth: Int) -> Study {
-  var rng = random.new(seed)
-  earlier_count = donor_count + 10
-  levels = List.filled_by(2 * earlier_count, _ => Int(10).pow(digits + 2) + rng.below(1000))
-  study_of(earlier_count, List.filled_by(donor_count + 1, _ => {
-    earlier = List.filled_by(earlier_count, _ => rng.below(500))
-    cents = earlier + earlier.map(amount => amount * growth)
-    List.filled_by(cents.size, t => F64(levels[t] + cents[t]) / 100.0)
-  }))
-}
-
-type ManyDonors = Int where 3 <= it <= 36
-
-test "ties count at any level, and so does a small lead" (
-  seed: u64,
-  n: ManyDonors,
-  digits: Digits,
-) {
-  var study = tied_study(seed, n, digits, each(1, 3))
-  tied = effect_of(analyze(study, any_fit))
-  expect tied.rank.position == tied.rank.out_of
-
-  start = study.earlier_count()
-  for t, period in tied.later { study.treated.outcomes[start + t] += period.gap * 0.001 }
-  expect effect_of(analyze(study, any_fit)).rank.position == 1
 }
 
 test "an exact blend of units of very different sizes shows no effect" (seed: u64, n: DonorCount) {
