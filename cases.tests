@@ -105,18 +105,3 @@ test "shifted donors match a unit at another level" {
   expect rounded(c.gaps) == [18.0, -5.0, -5.0, -8.0, -2.0, 18.0]
     and c.lift?.is_near(4.0, 1e-12) == true
 }
-
-test "what shifting a huge donor loses to rounding isn't an effect" {
-  mine: List<F64> = [1.1, 1.3, 1.2, 1.6, 1.5, 1.4]
-  study = study_of(4, [
-    mine,
-    mine.map(outcome => outcome + 2e9),
-    [5.0, 9.0, 4.0, 7.0, 8.0, 3.0],
-    [7.0, 2.0, 6.0, 3.0, 9.0, 9.0],
-  ])
-
-  report = analyze(study, 0.001, :shifted)
-  expect report.blend[0].weight.is_near(1.0, 1e-6)
-  effect = effect_of(report)
-  expect effect.score == 0.0 and "{effect.rank}" == "4/4"
-}

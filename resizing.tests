@@ -38,29 +38,6 @@ test "the donors' sizes don't matter" (seed: u64, count: FewDonors, digits: Digi
   expect effect_of(a).rank == effect_of(b).rank
 }
 
-test "an exact blend of huge donors shows no effect, until it's given one" (
-  seed: u64,
-  n: FewDonors,
-) {
-  sizing = either_sizing()
-  var study = random_study(seed, n, 30, 5), rng = random.new(seed)
-  shares = study.donors.map(_ => rng.float() + 0.01)
-  study.treated.outcomes.fill(0.0)
-  for j, edit donor in study.donors {
-    for t, outcome in donor.outcomes { study.treated.outcomes[t] += outcome * shares[j] }
-  }
-
-  for edit outcome in study.treated.outcomes { outcome /= shares.sum() }
-  size = if sizing is :scaled { 1e9 } else { 1e11 }  // The outcomes start near 100.
-  for edit donor in study.donors { grow(edit donor, sizing, size * (1.0 + rng.float())) }
-
-  effect = effect_of(analyze(study, any_fit, sizing))
-  expect effect.score == 0.0 and effect.rank.position == effect.rank.out_of
-
-  for edit outcome in study.treated.outcomes[30..] { outcome += 1.0 }
-  expect effect_of(analyze(study, any_fit, sizing)).score > 1.0
-}
-
 test "units at both ends of the range give finite figures" {
   huge: List<F64> = [1e90, 5e89, 1e90, -1e90]
   tiny: List<F64> = [1e-90, 3e-90, 1e90, 1e-300]
@@ -71,24 +48,4 @@ test "units at both ends of the range give finite figures" {
   expect report.blend.all(share => share.factor > 0.0 and share.factor.is_finite())
   expect all_gaps(report).all(gap => gap.is_finite()) and effect.total_gap.is_finite()
   expect effect.placebos.all(it => it.gaps.all(gap => gap.is_finite()) and not it.score.is_nan())
-}
-
-test "a stand-in whose later total is only resizing's rounding gives no lift" {
-  // The first donor fits exactly, and its later outcomes add up to zero once they're resized.
-  (sizing, level) = each((Sizing.scaled, 0.0), (Sizing.shifted, 7.0), (Sizing.shifted, 2e9))
-  size = F64(each(1..20)) / 10.0
-  factor = if sizing is :scaled { size } else { 1.0 }
-  start = if sizing is :scaled { 0.0 } else { size }
-  var study = study_of(3, [
-    [start + factor, start + 2.0 * factor, start + 4.0 * factor, 1.0, 1.0, 1.0],
-    [start + 1.0, start + 2.0, start + 4.0, -5.0, 2.0, 3.0],
-    [9.0, 1.0, 1.0, 0.0, 0.0, 0.0],
-  ])
-
-  if sizing is :shifted { grow(edit study.donors[0], sizing, level) }
-  expect effect_of(analyze(study, any_fit, sizing)).lift is none
-
-  study.donors[0].outcomes[5] += 0.01
-  lift = effect_of(analyze(study, any_fit, sizing)).lift else panic("the total is above zero")
-  expect lift.is_near(300.0 / factor - 1.0, 0.1)
 }

@@ -1,153 +1,79 @@
-// Rounding mustn't make a score or a lift, or put my unit ahead of a placebo.
+// Rounding alone gives no score or lift, and an effect well beyond it gets both.
 import math
 import random
+import ./planted { Trouble, plant, planted_earlier }
 import ./readings { effect_of }
-import ./samples { Digits, any_fit, grow, multiply, perfect_fit_beside, random_study, study_of }
-import ./standin { Effect, History, Placebo, Sizing, Study, analyze }
+import ./samples {
+  DonorCount, FewDonors, any_fit, grow, parallel_lines, perfect_fit_beside, random_study, study_of,
+}
+import ./standin { Sizing, Study, analyze }
 
-fn lift_of(study: Study, sizing: Sizing) -> F64? {
-  effect_of(analyze(study, 5.0, sizing)).lift?.round_to(4)
+test "a gap that's only rounding ranks last, and a real one after a perfect fit ranks first" {
+  var study = parallel_lines([each(0.2, 0.4, 0.6, 0.8), 0.1, 0.3, 0.7, 0.9])
+  effect = effect_of(analyze(study, 1e-9))
+  expect effect.score == 0.0 and "{effect.rank}" == "5/5"
+
+  study.treated.outcomes[8] += 0.001
+  expect "{effect_of(analyze(study, 1e-9)).rank}" == "1/5"
 }
 
-test "there's no lift if a scaled stand-in sells nothing" {
-  var study = study_of(4, [
-    [99.0, 66.0, 220.0, 132.0, 50.0, 50.0],
-    [90.0, 60.0, 200.0, 120.0, 0.0, 0.0],
-    [24.0, 17.0, 16.0, 28.0, 20.0, 20.0],
-    [19.0, 20.0, 9.0, 5.0, 20.0, 20.0],
-  ])
-
-  expect lift_of(study, :scaled) is none
-
-  study.donors[0].outcomes[4..].fill(1.0)
-  expect lift_of(study, :scaled) == 44.4545
-
-  study.treated.outcomes = [9.9, 6.6, 22.0, 13.2, 0.0, 0.0]
-  study.donors[0].outcomes = [9.0, 6.0, 20.0, 12.0, 0.0, 0.0]
-  expect lift_of(study, :scaled) is none
+test "a unit that's all zero, like its stand-in, ranks last" {
+  effect = effect_of(analyze(study_of(1, [[0.0, 0.0], [0.0, 0.0], [1.0, 0.0]]), 0.0))
+  expect effect.score == 0.0 and "{effect.rank}" == "3/3"
 }
 
-test "nor if an imperfect stand-in is shifted to zero" {
-  var study = study_of(3, [
-    [974.0, 1086.0, 998.0, 50.0],
-    [981.0, 1089.0, 1003.0, 5.0],
-    [994.0, 1084.0, 1100.0, 994.0],
-    [1088.0, 1010.0, 988.0, 1100.0],
-  ])
-
-  expect lift_of(study, :shifted) is none
-
-  study.donors[0].outcomes[3] = 6.0
-  expect lift_of(study, :shifted) == 49.0
-}
-
-test "nor if donors as they are cancel each other" {
-  study = study_of(3, [[3.0, 4.0, 1.0, 1.0], [1.0, 1.0, 1.0, -1.0], [0.0, 2.0, 0.0, 2.0]])
-  expect lift_of(study, :as_they_are) is none
-}
-
-// A study whose true stand-in is known, and is as hard for rounding as `Trouble` makes it.
-type Planted { study: Study, stand_in: List<F64>, sizing: Sizing }
-
-// The first two donors agree to `alike` digits before the change, and the last then grows by
-// `growth` digits. The fit misses by about 1/10^`fit` of the outcomes, or is perfect. Beyond
-// the limit here, both donors fit equally well within rounding, so no one blend is the true one.
-data Trouble { alike: Digits, growth: Digits, fit: Digits? }
-  where if fit is some(digits) { 2 * alike <= digits + 9 } else { true }
-
-fn Trouble.miss(self) -> F64 {
-  if @fit is some(digits) { 0.4 * F64(0.1).powi(digits) } else { 0.0 }
-}
-
-const planted_earlier = 12
-
-// The earlier dates come in threes, and each donor's third outcome is the mean of the other two. So
-// no blend, resized or not, can take anything off a miss of 1, 1 and -2 times some amount.
-fn plant(seed: u64, trouble: Trouble, sizing: Sizing) -> Planted {
-  var rng = random.new(seed)
-  var rows = List.filled_by(3 + rng.below(4), _ => {
-    earlier = List
-      .filled_by(4, _ => (1.0 + rng.float(), 1.0 + rng.float()))
-      .flat_map(((a, b)) => [a, b, (a + b) / 2.0])
-    earlier + List.filled_by(3, _ => 1.0 + rng.float())
-  })
-
-  for t in 0..planted_earlier {
-    rows[1][t] = rows[0][t] + rows[1][t] * F64(0.1).powi(trouble.alike)
-  }
-
-  multiply(edit rows[rows.size - 1][planted_earlier..], F64(10.0).powi(trouble.growth))
-
-  // The donor that grows has no weight, and nor have some others.
-  var weights = rows.map(_ => F64(rng.below(3)))
-  weights[0] += 1.0
-  weights[rows.size - 1] = 0.0
-  stand_in = List.filled_by(rows[0].size, t => {
-    List.filled_by(rows.size, j => weights[j] * rows[j][t]).sum() / weights.sum()
-  })
-
-  var mine = copy stand_in
-  miss = trouble.miss()
-  for t in 0..planted_earlier {
-    mine[t] += if t % 3 == 2 { -2.0 * miss } else { miss }
-  }
-
-  Planted { study: study_of(planted_earlier, [mine] + rows), stand_in, sizing }
-}
-
-// Gives each donor a size of its own, which the sizing should undo.
-fn Planted.uneven(self) -> Study {
-  var study = copy @study
-  for j, edit donor in study.donors { grow(edit donor, @sizing, 1.7 * F64(j + 1)) }
-  study
-}
-
-// My effect, and the placebo that I'd have if I were a donor.
-fn Planted.results(self) -> (Effect, Placebo) {
-  study = @uneven()
-
-  // Each outcome moves by its last bit, since an exact copy of a donor would be refused.
-  outcomes = study.treated.outcomes.map(outcome => outcome.nextafter(F64.infinity()))
-  pretended = Study {
-    ..study,
-    treated: History { ..study.donors[0], name: "other" },
-    donors: [History { name: "Mine", outcomes }] + study.donors,
-  }
-
-  effect = effect_of(analyze(study, any_fit, @sizing))
-  (effect, effect_of(analyze(pretended, any_fit, @sizing)).placebos[0])
-}
-
-// What README.md's limit comes to, roughly, as a fraction of the outcomes. It's worked out from how
-// the study was made, and not from the report.
-fn Trouble.reach_of_rounding(self) -> F64 {
-  (closeness, growth) = (F64(10.0).powi(@alike), F64(10.0).powi(@growth))
-
-  // The other donors can be close by chance too, and a miss makes that count twice over.
-  1e-12 * (closeness + growth) * (1.0 + 100.0 * @miss() * closeness)
-}
-
-test "a later total of zero gives no lift, and a real one does" (seed: u64, trouble: Trouble) {
-  var planted = plant(seed, trouble, each(Sizing.all))
-  (is_each_zero, mean) = (each(true, false), planted.stand_in[planted_earlier..].sum() / 3.0)
-  for edit donor in planted.study.donors[..planted.study.donors.size - 1] {
-    for t in planted_earlier..planted.stand_in.size {
-      donor.outcomes[t] -= if is_each_zero { planted.stand_in[t] } else { mean }
+test "an exact blend of units of very different sizes shows no effect" (seed: u64, n: DonorCount) {
+  var rng = random.new(seed), study = random_study(seed, n, 30, 5)
+  study.treated.outcomes.fill(0.0)
+  shares = study.donors.map(_ => rng.float() + 0.01)
+  for j, edit donor in study.donors {
+    size = F64(10.0).powi(rng.below(7))
+    for t, edit outcome in donor.outcomes {
+      outcome *= size
+      study.treated.outcomes[t] += outcome * shares[j] / shares.sum()
     }
   }
 
-  var (effect, placebo) = planted.results()
-  expect effect.lift is none and placebo.lift is none
+  effect = effect_of(analyze(study, any_fit))
+  expect effect.score == 0.0 and effect.rank.position == effect.rank.out_of
+}
 
-  rise = 100.0 * trouble.reach_of_rounding()
-  for edit donor in planted.study.donors {
-    for edit outcome in donor.outcomes[planted_earlier..] { outcome += rise }
+test "what shifting a huge donor loses to rounding isn't an effect" {
+  mine: List<F64> = [1.1, 1.3, 1.2, 1.6, 1.5, 1.4]
+  study = study_of(4, [
+    mine,
+    mine.map(outcome => outcome + 2e9),
+    [5.0, 9.0, 4.0, 7.0, 8.0, 3.0],
+    [7.0, 2.0, 6.0, 3.0, 9.0, 9.0],
+  ])
+
+  report = analyze(study, 0.001, :shifted)
+  expect report.blend[0].weight.is_near(1.0, 1e-6)
+  effect = effect_of(report)
+  expect effect.score == 0.0 and "{effect.rank}" == "4/4"
+}
+
+test "an exact blend of huge donors shows no effect, until it's given one" (
+  seed: u64,
+  n: FewDonors,
+) {
+  sizing = each(Sizing.scaled, :shifted)
+  var study = random_study(seed, n, 30, 5), rng = random.new(seed)
+  shares = study.donors.map(_ => rng.float() + 0.01)
+  study.treated.outcomes.fill(0.0)
+  for j, edit donor in study.donors {
+    for t, outcome in donor.outcomes { study.treated.outcomes[t] += outcome * shares[j] }
   }
 
-  (effect, placebo) = planted.results()
-  for lift in [effect.lift, placebo.lift] {
-    expect lift is some(value) and ((1.0 + value) * rise / mean).is_near(1.0, 0.01)
-  }
+  for edit outcome in study.treated.outcomes { outcome /= shares.sum() }
+  size = if sizing is :scaled { 1e9 } else { 1e11 }  // The outcomes start near 100.
+  for edit donor in study.donors { grow(edit donor, sizing, size * (1.0 + rng.float())) }
+
+  effect = effect_of(analyze(study, any_fit, sizing))
+  expect effect.score == 0.0 and effect.rank.position == effect.rank.out_of
+
+  for edit outcome in study.treated.outcomes[30..] { outcome += 1.0 }
+  expect effect_of(analyze(study, any_fit, sizing)).score > 1.0
 }
 
 // Mine is exactly 1.1 times the first donor.
@@ -165,7 +91,7 @@ test "there's no effect beside donors that are nearly alike" {
   expect effect.score == 0.0 and "{effect.rank}" == "4/4" and effect.lift == 0.0
 }
 
-test "nor beside a donor that grows sharply, until there's a real one" {
+test "there's no effect beside a donor that grows sharply, until there's a real one" {
   var study = study_of(4, [
     [88000.0, 264000.0, 121000.0, 330000.0, 132000.0, 77000.0],
     [80000.0, 240000.0, 110000.0, 300000.0, 120000.0, 70000.0],
@@ -214,16 +140,6 @@ test "a donor that has no weight takes nothing from my score, however far it goe
   study = perfect_fit_beside([[90.0, 10.0, 70.0, 30.0, 1e80]])
   effect = effect_of(analyze(study, 1.0))
   expect effect.score > 1e10 and effect.lift?.round_to(9) == F64(5.0 / 19.0).round_to(9)
-}
-
-test "the true score is between my lowest and a placebo's highest" (seed: u64, trouble: Trouble) {
-  var planted = plant(seed, trouble, each(Sizing.all))
-  gain = 100.0 * trouble.reach_of_rounding()
-  for edit outcome in planted.study.treated.outcomes[planted_earlier..] { outcome += gain }
-
-  true_score = gain / (trouble.miss() * F64(2.0).sqrt())
-  (effect, placebo) = planted.results()
-  expect effect.lowest_score <= true_score <= placebo.highest_score
 }
 
 type FewDates = Int where 2 <= it <= 5

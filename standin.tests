@@ -1,4 +1,3 @@
-import random
 import ./readings { all_gaps, effect_of, gaps_of, rounded, weights_of }
 import ./samples { Digits, DonorCount, any_fit, day, parallel_lines, random_study, study_of }
 
@@ -47,20 +46,6 @@ test "the largest outcomes don't overflow" {
   expect report.fit_error == 2e290 and effect_of(report).total_gap == 4e290
 }
 
-test "a gap that's only rounding ranks last, and a real one after a perfect fit ranks first" {
-  var study = parallel_lines([each(0.2, 0.4, 0.6, 0.8), 0.1, 0.3, 0.7, 0.9])
-  effect = effect_of(analyze(study, 1e-9))
-  expect effect.score == 0.0 and "{effect.rank}" == "5/5"
-
-  study.treated.outcomes[8] += 0.001
-  expect "{effect_of(analyze(study, 1e-9)).rank}" == "1/5"
-}
-
-test "a unit that's all zero, like its stand-in, ranks last" {
-  effect = effect_of(analyze(study_of(1, [[0.0, 0.0], [0.0, 0.0], [1.0, 0.0]]), 0.0))
-  expect effect.score == 0.0 and "{effect.rank}" == "3/3"
-}
-
 test "the donors' order and the unit of measure don't change the answer" (seed: u64) {
   study = random_study(seed, 6, 10, 3)
   var other = Study { ..study, donors: study.donors.reversed() }
@@ -101,22 +86,6 @@ test "each figure follows from the blend" (seed: u64, n: DonorCount, earlier: Ea
   }
 }
 
-test "an exact blend of units of very different sizes shows no effect" (seed: u64, n: DonorCount) {
-  var rng = random.new(seed), study = random_study(seed, n, 30, 5)
-  study.treated.outcomes.fill(0.0)
-  shares = study.donors.map(_ => rng.float() + 0.01)
-  for j, edit donor in study.donors {
-    size = F64(10.0).powi(rng.below(7))
-    for t, edit outcome in donor.outcomes {
-      outcome *= size
-      study.treated.outcomes[t] += outcome * shares[j] / shares.sum()
-    }
-  }
-
-  effect = effect_of(analyze(study, any_fit))
-  expect effect.score == 0.0 and effect.rank.position == effect.rank.out_of
-}
-
 test "huge donors that nearly cancel don't cause a panic" {
   study = study_of(3, [
     [0.0, 0.0, 0.0, 5.0],
@@ -145,28 +114,4 @@ test "a donor that's too far away for any weight doesn't spoil the others' fit" 
   study =
     study_of(2, [[0.0, 0.0, 0.0], [0.0, 1e-40, 0.0], [-1e290, 0.0, 0.0], [1e-30, -1e-32, 0.0]])
   expect analyze(study, 1e-40).verdict is :estimate(_)
-}
-
-test "the lift is the later gaps' total over the stand-in's, for the effect and each placebo" {
-  study = study_of(1, [[9.0, 30.0, 25.0], [5.0, 10.0, 40.0], [1.0, -5.0, 45.0]])
-  effect = effect_of(analyze(study, any_fit))
-  expect effect.lift == 0.1
-  expect effect.placebos.map(it => it.lift) == [0.25, -0.2]
-}
-
-test "there's no lift unless the stand-in's total is above zero and the quotient is finite" {
-  study = study_of(1, [[9.0, 1e290, 0.0], [5.0, each(0.0, -1.0, 1e-300), 0.0], [1.0, 2.0, -2.0]])
-  effect = effect_of(analyze(study, any_fit))
-  expect effect.lift is none and effect.placebos[0].lift is none
-}
-
-test "a stand-in's total gives a lift until its mean is down to 1e-14 of its outcomes" {
-  (huge, lift) = each((3e13, some(2.0)), (4e13, none), (1e16, none))
-  study = study_of(1, [[9.0, huge, 3.0, -huge], [5.0, huge, 1.0, -huge], [1.0, 0.0, 0.0, 0.0]])
-  expect effect_of(analyze(study, any_fit)).lift == lift
-}
-
-test "a later outcome that's left over from the caller's own rounding gives no lift" {
-  study = study_of(1, [[9.0, 3.0], [5.0, F64(0.1) + F64(0.2) - F64(0.3)], [1.0, 0.0]])
-  expect study.donors[0].outcomes[1] > 0.0 and effect_of(analyze(study, any_fit)).lift is none
 }

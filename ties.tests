@@ -1,5 +1,6 @@
 // A placebo that ties with my unit counts against it, whatever rounding does to their scores.
 import random
+import ./planted { Trouble, plant, planted_earlier }
 import ./readings { effect_of }
 import ./samples { Digits, FewDonors, any_fit, grow, parallel_lines, study_of }
 import ./standin { Sizing, Study, analyze }
@@ -89,4 +90,15 @@ test "ties count at any size, and so does a small lead" (seed: u64, n: FewDonors
   }
 
   expect_tie_until_lead(study, sizing, 0.01)
+}
+
+// No tie can be lost if this holds.
+test "the true score is between my lowest and a placebo's highest" (seed: u64, trouble: Trouble) {
+  var planted = plant(seed, trouble, each(Sizing.all))
+  gain = 100.0 * trouble.reach_of_rounding()
+  for edit outcome in planted.study.treated.outcomes[planted_earlier..] { outcome += gain }
+
+  true_score = gain / (trouble.miss() * F64(2.0).sqrt())
+  (effect, placebo) = planted.results()
+  expect effect.lowest_score <= true_score <= placebo.highest_score
 }
