@@ -1,5 +1,6 @@
-import ./readings { all_gaps, effect_of, gaps_of, rounded, weights_of }
-import ./samples { Digits, DonorCount, any_fit, day, parallel_lines, random_study, study_of }
+// The report as a whole.
+import ./readings { effect_of }
+import ./samples { DonorCount, any_fit, day, random_study, study_of }
 
 test "a known blend and a known effect are found" {
   study = study_of(3, [
@@ -18,26 +19,6 @@ test "a known blend and a known effect are found" {
   expect effect.later.map(it => (it.date, it.actual, it.stand_in.round_to(9), it.gap.round_to(9)))
     == [(day(3), 43.0, 40.0, 3.0), (day(4), 57.0, 50.0, 7.0)]
   expect effect.total_gap.round_to(9) == 10.0 and effect.mean_gap.round_to(9) == 5.0
-}
-
-test "a fit that equals the tolerance passes, and one that's a hair over it doesn't" {
-  study = study_of(2, [[7.0, 8.0, 99.0], [5.0, 6.0, 7.0], [1.0, 1.0, 1.0]])
-  expect effect_of(analyze(study, 2.0)).mean_gap == 92.0
-
-  report = analyze(study, F64(2.0).nextafter(0.0))
-  expect report.verdict is :poor_fit and report.fit_error == 2.0
-  expect weights_of(report) == [1.0, 0.0]
-  expect gaps_of(report.earlier) == [2.0, 2.0]
-}
-
-test "misses in opposite directions don't cancel out" {
-  study = study_of(2, [[8.0, 2.0, 9.0], [5.0, 5.0, 5.0], [5.0, 5.0, 6.0]])
-  expect analyze(study, 2.9).verdict is :poor_fit
-}
-
-test "a bad tolerance or a bad study is refused" {
-  expect analyze(random_study(1, 2, 2, 2), each(-1.0, F64.nan())) fails :bad_tolerance
-  expect analyze(random_study(1, 1, 2, 2), 1.0) fails :too_few_donors
 }
 
 test "the largest outcomes don't overflow" {
@@ -84,34 +65,4 @@ test "each figure follows from the blend" (seed: u64, n: DonorCount, earlier: Ea
   if report.fit_error > 1e-3 {  // A perfect fit's score has a test of its own.
     expect effect.score.is_near(plain_root_mean_square(gaps[earlier..]) / report.fit_error, 1e-9)
   }
-}
-
-test "huge donors that nearly cancel don't cause a panic" {
-  study = study_of(3, [
-    [0.0, 0.0, 0.0, 5.0],
-    [-1.0, -1.0, -1.0, 0.0],
-    [0.0, -3e17, 0.0, 0.0],
-    [3e6, 3e17, 0.0, 0.0],
-    [-2999999000.0, 1000.0, 1000.0, 0.0],
-  ])
-
-  expect analyze(study, 1.0).verdict is :estimate(_)
-}
-
-test "huge donors that nearly cancel don't spoil a fit that one donor passes alone" {
-  study = study_of(3, [
-    [0.0, 0.0, 0.0, 5.0],
-    [0.0, 2.0, 0.0, 0.0],
-    [1e22, 0.0, 0.0, 0.0],
-    [-1e22, -1e16, -3e16, 0.0],
-    [0.0, 9.99999999998e17, 3e18, 0.0],
-  ])
-
-  expect analyze(study, 1.2).verdict is :estimate(_)
-}
-
-test "a donor that's too far away for any weight doesn't spoil the others' fit" {
-  study =
-    study_of(2, [[0.0, 0.0, 0.0], [0.0, 1e-40, 0.0], [-1e290, 0.0, 0.0], [1e-30, -1e-32, 0.0]])
-  expect analyze(study, 1e-40).verdict is :estimate(_)
 }

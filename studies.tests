@@ -1,5 +1,7 @@
+// Which studies are refused, and in what order. copies.tests and new_stores.tests have the rest.
 import ./readings { refusal }
-import ./samples { day, study_of }
+import ./samples { any_fit, day, random_study, smaller_stores, study_of }
+import ./standin { analyze }
 
 fn sample() -> Study {
   study_of(2, [[1.0, 2.0, 3.0], [0.0, 1.0, 2.0], [2.0, 3.0, 4.0]])
@@ -87,4 +89,41 @@ test "shifting refuses only a unit that's too large" {
   rows[row][each(0..3)] = each(1.1e90, -1.1e90)
   expect refusal(() => study_of(2, rows).validate_sizing(:shifted))
     == "the outcomes of {name} are too large or too small to resize"
+}
+
+test "scaling refuses a negative earlier outcome, whatever the tolerance" {
+  var study = smaller_stores()
+  study.donors[0].outcomes[1] = -1.0
+  expect analyze(study, each(0.0, any_fit), :scaled) fails :negative_outcome("A", day(1))
+  expect analyze(study, 3.0, :shifted) succeeds
+}
+
+test "scaling refuses a unit whose earlier outcomes are all zero" {
+  var study = smaller_stores()
+  study.donors[2].outcomes[..4].fill(0.0)
+  expect analyze(study, 3.0, :scaled) fails :all_zero("C")
+  expect analyze(study, 3.0, :shifted) fails :almost_no_history("C")
+
+  study = smaller_stores()
+  study.treated.outcomes[..4].fill(0.0)
+  expect analyze(study, 3.0, :scaled) fails :all_zero("Mine")
+  expect analyze(study, 3.0, :shifted) succeeds
+}
+
+test "one earlier date is enough only for donors as they are" {
+  study = Study { ..smaller_stores(), change: day(1) }
+  expect analyze(study, 3.0, each(:scaled, :shifted)) fails :too_few_dates_to_resize
+  expect analyze(study, 3.0, :as_they_are) succeeds
+}
+
+test "a bad tolerance or a bad study is refused before anything about resizing" {
+  var study = Study { ..smaller_stores(), change: day(1) }
+  expect analyze(study, -1.0, :scaled) fails :bad_tolerance
+  study.donors[2].outcomes[5] = 1e291
+  expect analyze(study, 3.0, :scaled) fails :bad_outcome("C", _)
+}
+
+test "a bad tolerance or a bad study is refused" {
+  expect analyze(random_study(1, 2, 2, 2), each(-1.0, F64.nan())) fails :bad_tolerance
+  expect analyze(random_study(1, 1, 2, 2), 1.0) fails :too_few_donors
 }
