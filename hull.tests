@@ -42,7 +42,7 @@ test "the member that's dropped is the first to reach zero" {
   expect first_to_reach_zero(members, [2.0, -1.0, 0.5, 0.0]) == (1, 0.75)
 }
 
-test "the unit of measure doesn't matter" {
+test "the unit of measure doesn't change the nearest mix" {
   unit = each(1e-300, 1e-20, 1e20, 1e280)
   weights =
     weights_for([2.0 * unit, 3.0 * unit], [[0.0, 0.0], [10.0 * unit, 0.0], [0.0, 10.0 * unit]])

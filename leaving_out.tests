@@ -1,7 +1,11 @@
 // Studies that are made from rows in which some donors lack dates.
+import random
 import ./readings { effect_of, refusal, rounded, weights_of }
-import ./samples { day, rows_of, smaller_stores }
-import ./standin { LeftOut, Observation, Report, analyze, study_from, study_leaving_out_donors }
+import ./samples { any_fit, day, random_study, rows_of, smaller_stores }
+import ./standin {
+  InputError, LeftOut, Observation, Report, Sizing, Study, analyze, study_from,
+  study_leaving_out_donors,
+}
 
 fn rows_from(first_day: Int, unit: Str, outcomes: [F64]) -> List<Observation> {
   List.filled_by(outcomes.size, t => {
@@ -14,10 +18,12 @@ fn with_late_store() -> List<Observation> {
   rows_of(smaller_stores()) + rows_from(2, "D", [51.0, 59.0, 40.0, 45.0])
 }
 
-fn with_holes(holes: [(Str, Int)]) -> List<Observation> {
-  with_late_store()
-    .filter(row => not holes.any(hole => row.unit == hole.0 and row.date == day(hole.1)))
+// Each hole is a unit and the number of a day.
+fn without(rows: [Observation], holes: [(Str, Int)]) -> List<Observation> {
+  rows.filter(row => not holes.any(hole => row.unit == hole.0 and row.date == day(hole.1)))
 }
+
+fn with_holes(holes: [(Str, Int)]) -> List<Observation> { without(with_late_store(), holes) }
 
 fn lacks(donor: Str, first_day: Int, missing_count: Size) -> LeftOut {
   LeftOut { donor, first_missing: day(first_day), missing_count }
@@ -121,4 +127,50 @@ test "donors that are copies are only refused if they aren't left out" {
   expect refusal(
     () => run(with_late_store() + rows_from(0, "A2", smaller_stores().donors[0].outcomes))
   ) == "A and A2 are copies, with equal outcomes on every date"
+}
+
+// Five donors on seven dates, of which the last three are from the change onward.
+type Donor = Int where 0 <= it < 5
+type Day = Int where 0 <= it < 7
+
+test "leaving donors out is the same as removing them by hand" (seed: u64, holes: [(Donor, Day)]) {
+  whole = random_study(seed, 5, 4, 3)
+  named_holes = holes.map(((j, t)) => (whole.donors[j].name[..], Int(t)))
+  var rows = without(rows_of(whole), named_holes), rng = random.new(seed)
+  rng.shuffle(edit rows)
+
+  var by_hand = Study { ..whole, donors: [] }, expected = List<LeftOut>()
+  for donor in whole.donors {
+    lacked =
+      whole.dates.filter(date => not rows.any(it => it.unit == donor.name and it.date == date))
+    first_missing = lacked.first() else {
+      by_hand.donors.push(donor)
+      continue
+    }
+
+    if first_missing >= whole.change {
+      expect refusal(() => study_leaving_out_donors(rows, "Mine", whole.change))
+        == "{InputError.missing_only_later(donor.name, first_missing)}"
+      rows.retain(row => row.unit != donor.name)
+    } else if rows.any(row => row.unit == donor.name) {
+      expected.push(LeftOut { donor: donor.name, first_missing, missing_count: lacked.size })
+    }
+  }
+
+  expect study_leaving_out_donors(rows, "Mine", whole.change) == (by_hand, expected)
+}
+
+test "a row that's lost after the change never moves the blend" (seed: u64) {
+  whole = random_study(seed, 5, 4, 3)
+  sizing = each(Sizing.all)
+  (usual, _) = study_leaving_out_donors(without(rows_of(whole), [("B", 2)]), "Mine", whole.change)
+
+  (donor, date) = (whole.donors[each(0..5)].name, each(4..7))
+  rows = without(rows_of(whole), [("B", 2), (donor, date)])
+  (study, _) = study_leaving_out_donors(rows, "Mine", whole.change) catch e {
+    expect donor != "B" and e == :missing_only_later(donor, day(date))
+    return
+  }
+
+  expect analyze(study, any_fit, sizing).blend == analyze(usual, any_fit, sizing).blend
 }

@@ -7,7 +7,7 @@ fn factors_of(height: Size, columns: [List<F64>]) -> Factors {
   factors
 }
 
-test "it finds the closest mix of the columns, and what's left over" {
+test "solving finds the closest mix of the columns, and what's left over" {
   solution = factors_of(3, [[1.0, 0.0, 0.0], [0.6, 0.8, 0.0]]).solve([4.0, 4.0, 7.0])
   expect are_near(solution.amounts, [1.0, 5.0], 1e-10)
   expect are_near(solution.residual, [0.0, 0.0, 7.0], 1e-10)

@@ -25,3 +25,8 @@ pub fn rounded(values: [F64]) -> List<F64> { values.map(value => value.round_to(
 pub fn are_near(a: [F64], b: [F64], tolerance: F64) -> Bool {
   a.size == b.size and every i in 0..a.size { a[i].is_near(b[i], tolerance) }
 }
+
+pub fn lift_and_rank(report: Report) -> (F64?, Text) {
+  effect = effect_of(report)
+  (effect.lift?.round_to(9), "{effect.rank}")
+}

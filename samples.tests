@@ -29,7 +29,7 @@ pub fn study_of(earlier_count: Size, units: [List<F64>]) -> Study {
 }
 
 // After Z come AA, BB and so on.
-pub fn donor_name(j: Size) -> Text { "{Char('A' + u8(j % 26))}".repeat(j / 26 + 1) }
+fn donor_name(j: Size) -> Text { "{Char('A' + u8(j % 26))}".repeat(j / 26 + 1) }
 
 pub fn with_donor(take study: Study, name: Str, outcomes: [F64]) -> Study {
   study.donors.push(History { name, outcomes: copy outcomes })

@@ -1,6 +1,6 @@
 // The report as a whole.
-import ./readings { effect_of }
-import ./samples { DonorCount, any_fit, day, random_study, study_of }
+import ./readings { effect_of, lift_and_rank, rounded, weights_of }
+import ./samples { DonorCount, any_fit, day, random_study, similar_stores, study_of }
 
 test "a known blend and a known effect are found" {
   study = study_of(3, [
@@ -65,4 +65,10 @@ test "each figure follows from the blend" (seed: u64, n: DonorCount, earlier: Ea
   if report.fit_error > 1e-3 {  // A perfect fit's score has a test of its own.
     expect effect.score.is_near(plain_root_mean_square(gaps[earlier..]) / report.fit_error, 1e-9)
   }
+}
+
+test "stores of about one size give the same small lift under every sizing" {
+  sizing = each(Sizing.all)
+  expect rounded(weights_of(analyze(similar_stores(), 2.0, sizing))) == [0.5, 0.5]
+  expect lift_and_rank(analyze(similar_stores(), 2.0, sizing)) == (0.01, "3/3")
 }

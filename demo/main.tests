@@ -18,7 +18,7 @@ test "the demo finds the 600 a week that was planted in its data" {
     == ["The gap is 600 a week, and 3598 in all.", "Its placebo rank is 1/12 (p = 0.083)."]
 }
 
-test "it finds the 8% that was planted for a store that's larger than all of its donors" {
+test "the demo finds the 8% that was planted for a store that's larger than all of its donors" {
   expect summaries()[1].lines().last_items(2)
     == ["Its placebo rank is 1/12 (p = 0.083).", "The lift is 8.1%."]
 }
