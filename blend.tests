@@ -1,6 +1,7 @@
 // Which blend is chosen. hull.tests has the tests that no other blend is better.
-import ./samples { study_of }
-import ./standin { analyze }
+import ./readings { effect_of, gaps_of, rounded, weights_of }
+import ./samples { rows_of, similar_stores, study_of, with_donor }
+import ./standin { Study, analyze, study_from }
 
 test "a blend that's fitted to some periods carries on through the rest" {
   weights = fit([3.0, 7.0], [[2.0, 4.0], [6.0, 16.0]])
@@ -62,4 +63,28 @@ test "a donor that's too far away for any weight doesn't spoil the others' fit" 
   study =
     study_of(2, [[0.0, 0.0, 0.0], [0.0, 1e-40, 0.0], [-1e290, 0.0, 0.0], [1e-30, -1e-32, 0.0]])
   expect analyze(study, 1e-40).verdict is :estimate(_)
+}
+
+// C has the same earlier history as A, and then sells 20 more.
+fn with_earlier_twin() -> Study {
+  with_donor(similar_stores(), "C", [102.0, 100.0, 98.0, 100.0, 124.0, 116.0])
+}
+
+test "of donors with the same earlier history, the first that's listed gets their weight" {
+  var study = with_earlier_twin()
+  (is_reversed, gap) = each((false, 1.0), (true, -9.0))
+  if is_reversed { study.donors.reverse() }
+
+  report = analyze(study, 2.0)
+  effect = effect_of(report)
+  expect rounded(weights_of(report)) == [0.5, 0.5, 0.0]
+  expect rounded(gaps_of(effect.later)) == [gap, gap] and "{effect.rank}" == "4/4"
+}
+
+test "of donors with the same earlier history, rows give their weight to the first by name" {
+  study = with_earlier_twin()
+  rows = rows_of(Study { ..study, donors: study.donors.reversed() })
+  report = analyze(study_from(rows, "Mine", study.change), 2.0)
+  expect report.blend.map(share => share.donor) == ["A", "B", "C"]
+  expect rounded(gaps_of(effect_of(report).later)) == [1.0, 1.0]
 }

@@ -1,7 +1,7 @@
 // Donors that are copies are refused, since each would be the other's perfect stand-in.
 import random
-import ./readings { lift_and_rank, refusal }
-import ./samples { any_fit, similar_stores, study_of, with_donor }
+import ./readings { effect_of, lift_and_rank, refusal }
+import ./samples { any_fit, grow, similar_stores, study_of, with_donor }
 import ./standin { Sizing, Study, analyze }
 
 fn with_copy(study: Study, donor: Size) -> Study {
@@ -30,6 +30,17 @@ test "a donor that differs on one date is accepted" {
   study.donors[2].outcomes[5] = 97.0
   expect refusal(() => analyze(study, 2.0, each(Sizing.all))) == "accepted"
   expect lift_and_rank(analyze(study, 2.0, :as_they_are)).1 == "4/4"
+}
+
+test "donors that only resizing makes equal are accepted" {
+  (sizing, size) = each((Sizing.scaled, 2.0), (Sizing.shifted, 50.0))
+  var study = with_copy(similar_stores(), 0)
+  grow(edit study.donors[2], sizing, size)
+
+  report = analyze(study, 2.0, sizing)
+  expect lift_and_rank(report) == (0.01, "2/4")
+  [a, b, c] = effect_of(report).placebos else panic("each donor has one")
+  expect a.score == 0.0 and b.score.round_to(2) == 2.12 and c.score == 0.0
 }
 
 test "dormant stores take one refusal, which comes before that for having no history" {

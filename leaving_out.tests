@@ -1,7 +1,7 @@
 // Studies that are made from rows in which some donors lack dates.
 import random
 import ./readings { effect_of, refusal, rounded, weights_of }
-import ./samples { any_fit, day, random_study, rows_of, smaller_stores }
+import ./samples { any_fit, day, random_study, rows_of, similar_stores, smaller_stores }
 import ./standin {
   InputError, LeftOut, Observation, Report, Sizing, Study, analyze, study_from,
   study_leaving_out_donors,
@@ -111,6 +111,23 @@ test "a donor that lacks an earlier date is left out, and its later ones are cou
 
   (report, left_out) = run(with_late_store() + rows_from(5, "E", [9.0]))
   expect left_out == [lacks("D", 0, 2), lacks("E", 0, 5)] and report == run(with_late_store()).0
+}
+
+test "rows are refused for a repeat, then a bad number, then my hole, then a donor's later one" {
+  whole = rows_of(similar_stores())
+  with_later_hole = without(whole, [("A", 5)])
+  with_my_hole = without(with_later_hole, [("Mine", 1)])
+  with_bad_number = without(with_my_hole, [("A", 2)]) + rows_from(2, "A", [F64.nan()])
+  with_repeat = with_bad_number + rows_from(0, "B", [98.0])
+
+  stages = [with_repeat, with_bad_number, with_my_hole, with_later_hole, whole]
+  expect stages.map(rows => refusal(() => study_leaving_out_donors(rows, "Mine", day(4)))) == [
+    "B has more than one outcome on 2026-03-01",
+    "the outcome of A on 2026-03-03 isn't a number within ±1e290",
+    "Mine has no outcome on 2026-03-02",
+    "A has no outcome on 2026-03-06, and can't be left out for a date on or after the change",
+    "accepted",
+  ]
 }
 
 test "a donor that has just opened is only refused if it isn't left out" {

@@ -1,8 +1,8 @@
 // What the lift is, and when there's none. That rounding alone gives neither a lift nor a score is
 // tested in rounding.tests.
 import ./planted { Trouble, plant, planted_earlier }
-import ./readings { effect_of }
-import ./samples { any_fit, grow, study_of }
+import ./readings { effect_of, gaps_of, rounded }
+import ./samples { any_fit, grow, similar_stores, study_of }
 import ./standin { Sizing, Study, analyze }
 
 test "the lift is the later gaps' total over the stand-in's, for the effect and each placebo" {
@@ -10,6 +10,14 @@ test "the lift is the later gaps' total over the stand-in's, for the effect and 
   effect = effect_of(analyze(study, any_fit))
   expect effect.lift == 0.1
   expect effect.placebos.map(it => it.lift) == [0.25, -0.2]
+}
+
+test "gaps that cancel give a lift of exactly 0, but keep their score" {
+  var study = similar_stores()
+  (study.treated.outcomes[4], study.treated.outcomes[5]) = (131.0, 69.0)
+  effect = effect_of(analyze(study, 2.0, each(Sizing.all)))
+  expect rounded(gaps_of(effect.later)) == [30.0, -30.0] and effect.lift == 0.0
+  expect effect.score.round_to(2) == 17.32 and "{effect.rank}" == "1/3"
 }
 
 test "there's no lift unless the stand-in's total is above zero and the quotient is finite" {

@@ -157,3 +157,38 @@ test "real gaps keep their score and lift when many blends fit" (seed: u64, earl
   expect effect.lift == effect.total_gap / math.exact_sum(effect.later.map(it => it.stand_in))
   expect effect.rank.position > effect.placebos.count(placebo => placebo.fit_error < 1e-11)
 }
+
+test "a gain gets a score and a lift beyond the drift, and a lowest score beyond twice that" {
+  // The drift is about 0.0028.
+  (gain, is_effect, is_sure) = each((0.002, false, false), (0.004, true, false), (0.01, true, true))
+  study = study_of(2, [
+    [1000000.0, 2000001.0, 1500000.0 + gain],
+    [1000000.0, 2000000.0, 1000000.0],
+    [1000000.0, 2000002.0, 2000000.0],
+  ])
+
+  effect = effect_of(analyze(study, 2.0))
+  lift = effect.lift else panic("the stand-in's total is above zero")
+  expect effect.mean_gap.is_near(gain, 1e-9)
+  expect if is_effect {
+    effect.score > 0.0 and lift > 0.0
+  } else {
+    effect.score == 0.0 and lift == 0.0
+  }
+
+  expect if is_sure { effect.lowest_score > 0.0 } else { effect.lowest_score == 0.0 }
+}
+
+test "a placebo's gap that might be drift counts against me if it's over a millionth of its size" {
+  (gain, highest_score, rank) = each((1e5, 0.0, "3/4"), (1e6, F64.infinity(), "4/4"))
+  study = study_of(2, [
+    [0.0, 0.0, 0.0],
+    [1e11, 2e11, 1e11],
+    [1e11, 2e11 + 2.0, 3e11],
+    [1e11, 2e11 + 1.0, 2e11 + gain],
+  ])
+
+  effect = effect_of(analyze(study, any_fit))
+  c = effect.placebos[2]
+  expect c.score == 0.0 and c.highest_score == highest_score and "{effect.rank}" == rank
+}

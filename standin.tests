@@ -1,5 +1,5 @@
 // The report as a whole.
-import ./readings { effect_of, lift_and_rank, rounded, weights_of }
+import ./readings { effect_of, gaps_of, lift_and_rank, rounded, weights_of }
 import ./samples { DonorCount, any_fit, day, random_study, similar_stores, study_of }
 
 test "a known blend and a known effect are found" {
@@ -71,4 +71,18 @@ test "stores of about one size give the same small lift under every sizing" {
   sizing = each(Sizing.all)
   expect rounded(weights_of(analyze(similar_stores(), 2.0, sizing))) == [0.5, 0.5]
   expect lift_and_rank(analyze(similar_stores(), 2.0, sizing)) == (0.01, "3/3")
+}
+
+test "a week that the change falls in counts as after it" {
+  weekly = Study { ..similar_stores(), dates: List.filled_by(6, week => day(7 * week)) }
+
+  // The fourth week ends on day 21, and the fifth on day 28.
+  var report = analyze(Study { ..weekly, change: day(each(22, 28)) }, 2.0)
+  expect rounded(gaps_of(effect_of(report).later)) == [1.0, 1.0]
+  expect lift_and_rank(report) == (0.01, "3/3")
+
+  report = analyze(Study { ..weekly, change: day(21) }, 2.0)
+  effect = effect_of(report)
+  expect report.fit_error.round_to(9) == 1.0 and rounded(gaps_of(effect.later)) == [3.0, 1.0, 1.0]
+  expect "{effect.rank}" == "1/3"
 }

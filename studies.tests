@@ -1,6 +1,6 @@
 // Which studies are refused, and in what order. copies.tests and new_stores.tests have the rest.
 import ./readings { refusal }
-import ./samples { any_fit, day, random_study, smaller_stores, study_of }
+import ./samples { any_fit, day, random_study, similar_stores, smaller_stores, study_of }
 import ./standin { analyze }
 
 fn sample() -> Study {
@@ -126,4 +126,25 @@ test "a bad tolerance or a bad study is refused before anything about resizing" 
 test "a bad tolerance or a bad study is refused" {
   expect analyze(random_study(1, 2, 2, 2), each(-1.0, F64.nan())) fails :bad_tolerance
   expect analyze(random_study(1, 1, 2, 2), 1.0) fails :too_few_donors
+}
+
+test "a refusal says in words what's wrong with the tolerance, the dates or a unit" {
+  expect refusal(() => analyze(similar_stores(), -1.0))
+    == "the tolerance has to be a number that's zero or more"
+  expect refusal(() => analyze(Study { ..similar_stores(), change: day(0) }, 2.0))
+    == "no date is before the change"
+  expect refusal(() => analyze(Study { ..similar_stores(), change: day(6) }, 2.0))
+    == "no date is on or after the change"
+
+  var study = similar_stores()
+  study.dates[2] = day(1)
+  expect refusal(() => analyze(study, 2.0)) == "2026-03-02 isn't later than the date before it"
+
+  study = similar_stores()
+  study.donors[1].name = "A"
+  expect refusal(() => analyze(study, 2.0)) == "more than one unit is named A"
+
+  study = similar_stores()
+  study.donors[1].outcomes.truncate(5)
+  expect refusal(() => analyze(study, 2.0)) == "B doesn't have exactly one outcome for each date"
 }
