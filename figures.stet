@@ -3,10 +3,13 @@
 // `drift.of_stand_in`, so they don't say that a blend is a good one, or that its drift is right.
 import ./blend
 import ./lengths
+import ./lifts
+import ./rounding { Rounding, rounding_of }
+import ./scores
 import ./sizes { Sizing }
 import ./standin { Effect, Period, Placebo, Report, Share }
 import ./studies { History, Study }
-import ./trials { Rounding, Trial }
+import ./trials { Trial }
 
 // Share `j` is that donor's, with the factor and offset that its earlier outcomes give it.
 pub spec fn share_is_right(study: Study, sizing: Sizing, j: Int, share: Share) -> Bool {
@@ -42,20 +45,20 @@ pub spec fn effect_is_right(study: Study, sizing: Sizing, report: Report, effect
 
   later_error = lengths.rms(gaps_of(effect.later))
   resizings = sizes.resizings_of(sizing, study.before_change(study.treated), donors)
-  rounding = trials.rounding_of(actual, donors, start, resizings, weights, report.fit_error)
+  rounding = rounding_of(actual, donors, start, resizings, weights, report.fit_error)
   (every t, period in effect.later { period_is_right(study, sizing, weights, start + t, period) })
     and effect.lowest_score <= effect.score
     and identical(effect.mean_gap, effect.total_gap / F64(effect.later.size))
-    and trials.is_lift_of(
+    and lifts.is_lift_of(
       effect.lift,
       gaps_of(effect.later),
       stand_ins_of(effect.later),
       rounding.doubt,
     )
-    and identical(effect.score, trials.score_of(report.fit_error, later_error, rounding))
+    and identical(effect.score, scores.score_of(report.fit_error, later_error, rounding))
     and identical(
       effect.lowest_score,
-      trials.lowest_score_of(report.fit_error, later_error, rounding),
+      scores.lowest_score_of(report.fit_error, later_error, rounding),
     )
 }
 
@@ -91,20 +94,20 @@ spec fn has_figures_of(
   resizings = sizes.resizings_of(sizing, study.before_change(unit), donors)
   resized = sizes.resized(sizing, study.before_change(unit), donors)
   stand_in = range_list(0, study.dates.size).map(t => blend.outcome_at(weights, resized, t))
-  rounding = trials.rounding_of(unit.outcomes, donors, start, resizings, weights, placebo.fit_error)
+  rounding = rounding_of(unit.outcomes, donors, start, resizings, weights, placebo.fit_error)
   placebo.unit == unit.name
     and (every t, gap in placebo.gaps { identical(gap, unit.outcomes[t] - stand_in[t]) })
-    and trials.is_lift_of(placebo.lift, placebo.gaps[start..], stand_in[start..], rounding.doubt)
+    and lifts.is_lift_of(placebo.lift, placebo.gaps[start..], stand_in[start..], rounding.doubt)
     and identical(placebo.fit_error, lengths.rms(placebo.gaps[..start]))
     and lengths.largest_size(unit.outcomes) <= rounding.size
     and has_scores_of(placebo, lengths.rms(placebo.gaps[start..]), rounding)
 }
 
 spec fn has_scores_of(placebo: Placebo, later_error: F64, rounding: Rounding) -> Bool {
-  identical(placebo.score, trials.score_of(placebo.fit_error, later_error, rounding))
+  identical(placebo.score, scores.score_of(placebo.fit_error, later_error, rounding))
     and identical(
       placebo.highest_score,
-      trials.highest_score_of(placebo.fit_error, later_error, rounding),
+      scores.highest_score_of(placebo.fit_error, later_error, rounding),
     )
     and placebo.score <= placebo.highest_score
 }
