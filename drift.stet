@@ -24,19 +24,19 @@ const min_separation = 1e-14
 // change, as a fraction of the outcomes' size. `later` is in the unit's own units.
 type Move { earlier: List<F64>, weights: List<F64>, later: List<F64> }
 
-// Returns the drift, as a root mean square over the periods from `start` onward. `size` is that of
-// the outcomes before then.
+// Returns the drift, as a root mean square over the later periods. `size` is that of the earlier
+// outcomes.
 // allow(slow-guard): checking the donors' sizes costs far less than fitting them
 pub fn of_stand_in(
   donors: [[F64]],
-  start: Size,
+  earlier_count: Size,
   resizings: [Resizing],
   weights: [F64],
   size: F64,
   fit_error: F64,
 ) -> F64 {
   require not donors.is_empty(), weights.size == donors.size, resizings.size == donors.size
-  require start < donors[0].size, every donor in donors { donor.size == donors[0].size }
+  require earlier_count < donors[0].size, every donor in donors { donor.size == donors[0].size }
 
   claim never panics
   claim terminates
@@ -48,22 +48,24 @@ pub fn of_stand_in(
 
   var moves = List<Move>(), drifts = List<F64>()
   for j, weight in weights {
-    invariant every i, move in moves { move.has_sizes(start, i + 1, base.size - start) }
+    invariant every i, move in moves {
+      move.has_sizes(earlier_count, i + 1, base.size - earlier_count)
+    }
 
     if weight == 0.0 or j == heaviest { continue }
 
     // A huge donor's rounding is as large as the donor, so it's measured by its own size.
     resizing = resizings[j]
-    reach = max(size, resizing.factor * lengths.peak(donors[j][..start]) + resizing.offset.abs())
+    reach = max(size, resizing.reach(donors[j][..earlier_count]))
     change = lengths.difference(resizing.apply(donors[j]), base)
     var move = Move {
-      earlier: change[..start].map(value => value / reach / F64(start).sqrt()),
+      earlier: change[..earlier_count].map(value => value / reach / F64(earlier_count).sqrt()),
       weights: List.filled_by(moves.size + 1, i => if i == moves.size { 1.0 } else { 0.0 }),
-      later: change[start..].map(value => value * (size / reach)),
+      later: change[earlier_count..].map(value => value * (size / reach)),
     }
 
     for other in moves {
-      invariant move.has_sizes(start, moves.size + 1, base.size - start)
+      invariant move.has_sizes(earlier_count, moves.size + 1, base.size - earlier_count)
 
       move.take_out(other)
     }

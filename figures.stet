@@ -35,25 +35,27 @@ pub spec fn earlier_is_right(study: Study, sizing: Sizing, report: Report) -> Bo
 // The later periods are the rest of the dates, and the effect sums up their gaps.
 pub spec fn effect_is_right(study: Study, sizing: Sizing, report: Report, effect: Effect) -> Bool {
   weights = weights_of(report)
-  start = report.earlier.size
+  earlier_count = report.earlier.size
   (actual, donors) = (study.treated.outcomes[..], outcomes_of(study.donors))
   is_complete = weights.size == study.donors.size
-    and start + effect.later.size == study.dates.size
+    and earlier_count + effect.later.size == study.dates.size
     and actual.size == study.dates.size
     and every donor in donors { donor.size == study.dates.size }
   if not is_complete { return false }
 
   later_error = lengths.rms(gaps_of(effect.later))
   resizings = sizes.resizings_of(sizing, study.before_change(study.treated), donors)
-  rounding = rounding_of(actual, donors, start, resizings, weights, report.fit_error)
-  (every t, period in effect.later { period_is_right(study, sizing, weights, start + t, period) })
+  rounding = rounding_of(actual, donors, earlier_count, resizings, weights, report.fit_error)
+  (every t, period in effect.later {
+    period_is_right(study, sizing, weights, earlier_count + t, period)
+  })
     and effect.lowest_score <= effect.score
     and identical(effect.mean_gap, effect.total_gap / F64(effect.later.size))
     and lifts.is_lift_of(
       effect.lift,
       gaps_of(effect.later),
       stand_ins_of(effect.later),
-      rounding.doubt,
+      rounding.lift_margin,
     )
     and identical(effect.score, scores.score_of(report.fit_error, later_error, rounding))
     and identical(
@@ -72,10 +74,10 @@ pub spec fn placebo_is_right(study: Study, sizing: Sizing, j: Int, placebo: Plac
   target = study.before_change(unit)
   histories = others.map(other => study.before_change(other))
   trials.best_weights(sizing, target, histories) is some(weights)
-    and has_figures_of(study, sizing, placebo, unit, others, weights)
+    and placebo_follows_from(study, sizing, placebo, unit, others, weights)
 }
 
-spec fn has_figures_of(
+spec fn placebo_follows_from(
   study: Study,
   sizing: Sizing,
   placebo: Placebo,
@@ -83,7 +85,7 @@ spec fn has_figures_of(
   others: [History],
   weights: [F64],
 ) -> Bool {
-  start = study.dates.count(date => date < study.change)
+  earlier_count = study.dates.count(date => date < study.change)
   is_complete = placebo.gaps.size == study.dates.size
     and unit.outcomes.size == study.dates.size
     and weights.size == others.size
@@ -94,13 +96,19 @@ spec fn has_figures_of(
   resizings = sizes.resizings_of(sizing, study.before_change(unit), donors)
   resized = sizes.resized(sizing, study.before_change(unit), donors)
   stand_in = range_list(0, study.dates.size).map(t => blend.outcome_at(weights, resized, t))
-  rounding = rounding_of(unit.outcomes, donors, start, resizings, weights, placebo.fit_error)
+  rounding =
+    rounding_of(unit.outcomes, donors, earlier_count, resizings, weights, placebo.fit_error)
   placebo.unit == unit.name
     and (every t, gap in placebo.gaps { identical(gap, unit.outcomes[t] - stand_in[t]) })
-    and lifts.is_lift_of(placebo.lift, placebo.gaps[start..], stand_in[start..], rounding.doubt)
-    and identical(placebo.fit_error, lengths.rms(placebo.gaps[..start]))
-    and lengths.largest_size(unit.outcomes) <= rounding.size
-    and has_scores_of(placebo, lengths.rms(placebo.gaps[start..]), rounding)
+    and lifts.is_lift_of(
+      placebo.lift,
+      placebo.gaps[earlier_count..],
+      stand_in[earlier_count..],
+      rounding.lift_margin,
+    )
+    and identical(placebo.fit_error, lengths.rms(placebo.gaps[..earlier_count]))
+    and lengths.largest_size(unit.outcomes) <= rounding.outcome_size
+    and has_scores_of(placebo, lengths.rms(placebo.gaps[earlier_count..]), rounding)
 }
 
 spec fn has_scores_of(placebo: Placebo, later_error: F64, rounding: Rounding) -> Bool {

@@ -352,7 +352,7 @@ pub proof fn no_rival_is_passed_over(study: Study, tolerance: F64, sizing: Sizin
   }
 
   if analyze(study, tolerance, sizing) returns report and report.verdict is :estimate(effect) {
-    doubt_only_adds_rivals(effect.placebos, effect.score, effect.lowest_score)
+    rounding_only_adds_rivals(effect.placebos, effect.score, effect.lowest_score)
   }
 }
 
@@ -395,14 +395,14 @@ proof fn one_perfect_placebo_counts(study: Study, sizing: Sizing, j: Int, placeb
 
 spec fn rivals(other: F64, score: F64) -> Bool { other >= score or score - other <= other * 1e-9 }
 
-proof fn doubt_only_adds_rivals(placebos: [Placebo], score: F64, lowest: F64) {
+proof fn rounding_only_adds_rivals(placebos: [Placebo], score: F64, lowest: F64) {
   require lowest <= score, every placebo in placebos { placebo.score <= placebo.highest_score }
 
   claim placebos.count(placebo => rivals(placebo.score, score))
     <= placebos.map(placebo => placebo.highest_score).count(highest => rivals(highest, lowest))
 
   if placebos.last() is some(last) {
-    doubt_only_adds_rivals(placebos[..placebos.size - 1], score, lowest)
+    rounding_only_adds_rivals(placebos[..placebos.size - 1], score, lowest)
     a_rival_stays_one(last.score, last.highest_score, score, lowest)
   }
 }

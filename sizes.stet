@@ -3,6 +3,7 @@ part proofs/sizes
 
 import math
 import ./blend
+import ./lengths
 
 pub type Sizing = as_they_are | scaled | shifted
 
@@ -43,6 +44,12 @@ pub fn Resizing.apply(self, outcomes: [F64]) -> List<F64> {
   claim identical(result[..], applied(self, outcomes))
 
   outcomes.map(outcome => @factor * outcome + @offset)
+}
+
+// Returns the size of the numbers that go into a resized donor. That isn't its peak once it's
+// resized, since shifting a donor down doesn't undo its rounding.
+pub fn Resizing.reach(self, outcomes: [F64]) -> F64 {
+  @factor * lengths.peak(outcomes) + @offset.abs()
 }
 
 // A running sum's rounding would grow with the history's length, and could pass for a gap.

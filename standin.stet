@@ -210,18 +210,18 @@ fn estimate_effect(study: Study, sizing: Sizing, trial: Trial) -> Effect {
   proved require study.is_valid() and study.allows(sizing)
   proved require figures.trial_is_right(study, sizing, trial)
 
-  spec start = study.dates.count(date => date < study.change)
-  claim result.later.size == study.dates.size - start
+  spec earlier_count = study.dates.count(date => date < study.change)
+  claim result.later.size == study.dates.size - earlier_count
   claim every t, period in result.later {
-    figures.period_is_right(study, sizing, trial.weights, start + t, period)
+    figures.period_is_right(study, sizing, trial.weights, earlier_count + t, period)
   }
 
-  claim identical(figures.gaps_of(result.later), trial.gaps[start..])
+  claim identical(figures.gaps_of(result.later), trial.gaps[earlier_count..])
   claim identical(result.total_gap, math.exact_sum(result.later.map(period => period.gap)))
   claim identical(result.mean_gap, result.total_gap / F64(result.later.size))
   claim identical(result.score, trial.score) and identical(result.lowest_score, trial.lowest_score)
   claim identical(result.lift, trial.lift)
-  claim identical(figures.stand_ins_of(result.later), trial.stand_in[start..])
+  claim identical(figures.stand_ins_of(result.later), trial.stand_in[earlier_count..])
   claim result.placebos.size == study.donors.size
   claim every j, placebo in result.placebos { figures.placebo_is_right(study, sizing, j, placebo) }
 

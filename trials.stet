@@ -81,7 +81,7 @@ pub fn run(actual: [F64], donors: [[F64]], earlier_count: Size, sizing: Sizing) 
   proof lengths.rms_is_bounded(gaps[earlier_count..])
   rounding = measure_rounding(actual, donors, earlier_count, resizings, weights, fit_error)
   proof scores.are_in_order(fit_error, later_error, rounding)
-  lift = lifts.lift(gaps[earlier_count..], stand_in[earlier_count..], rounding.doubt)
+  lift = lifts.lift(gaps[earlier_count..], stand_in[earlier_count..], rounding.lift_margin)
   Trial {
     resizings,
     weights,
@@ -174,20 +174,30 @@ pub spec fn Trial.follows_from(
         and identical(@gaps[t], actual[t] - @stand_in[t])
     })
     and lengths.are_finite(@gaps)
-    and @has_figures_of(
+    and @has_scores_and_lift_of(
       actual,
       earlier_count,
       rounding_of(actual, donors, earlier_count, @resizings, @weights, @fit_error),
     )
 }
 
-spec fn Trial.has_figures_of(self, actual: [F64], start: Int, rounding: Rounding) -> Bool {
-  require 0 <= start <= @gaps.size, @stand_in.size == @gaps.size
+spec fn Trial.has_scores_and_lift_of(
+  self,
+  actual: [F64],
+  earlier_count: Int,
+  rounding: Rounding,
+) -> Bool {
+  require 0 <= earlier_count <= @gaps.size, @stand_in.size == @gaps.size
 
-  later_error = lengths.rms(@gaps[start..])
-  lengths.largest_size(actual) <= rounding.size
+  later_error = lengths.rms(@gaps[earlier_count..])
+  lengths.largest_size(actual) <= rounding.outcome_size
     and identical(@score, scores.score_of(@fit_error, later_error, rounding))
     and identical(@lowest_score, scores.lowest_score_of(@fit_error, later_error, rounding))
     and identical(@highest_score, scores.highest_score_of(@fit_error, later_error, rounding))
-    and lifts.is_lift_of(@lift, @gaps[start..], @stand_in[start..], rounding.doubt)
+    and lifts.is_lift_of(
+      @lift,
+      @gaps[earlier_count..],
+      @stand_in[earlier_count..],
+      rounding.lift_margin,
+    )
 }

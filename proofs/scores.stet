@@ -3,15 +3,17 @@ part of scores
 
 pub proof fn are_in_order(fit_error: F64, later_error: F64, rounding: Rounding) {
   require fit_error >= 0.0, fit_error.is_finite(), later_error >= 0.0, later_error.is_finite()
-  require rounding.size >= 0.0, not identical(rounding.size, -0.0), rounding.drift >= 0.0
+  require rounding.outcome_size >= 0.0,
+    not identical(rounding.outcome_size, -0.0),
+    rounding.drift >= 0.0
 
   spec usual = score_of(fit_error, later_error, rounding)
   claim lowest_score_of(fit_error, later_error, rounding) <= usual
   claim usual <= highest_score_of(fit_error, later_error, rounding)
 
-  if rounding.size.is_finite() {
-    spec margin = rounding.size * 1e-14
-    spec threshold = rounding.size * 1e-12
+  if rounding.outcome_size.is_finite() {
+    spec margin = rounding.outcome_size * 1e-14
+    spec threshold = rounding.outcome_size * 1e-12
     prove 0.0 <= margin <= threshold and threshold.is_finite()
     spec least = later_error - margin - rounding.drift
     spec most = later_error + margin + rounding.drift
