@@ -8,8 +8,8 @@
 // Gram and Schmidt's method. It then sees how far rounding could have gone along each one.
 import math
 import ./lengths
-import ./qr
 import ./sizes { Resizing }
+import ./vectors
 
 // How far rounding may have moved the earlier outcomes, as a fraction of their size. That's about
 // ten times the most that generated studies have needed.
@@ -57,7 +57,7 @@ pub fn of_stand_in(
     // A huge donor's rounding is as large as the donor, so it's measured by its own size.
     resizing = resizings[j]
     reach = max(size, resizing.reach(donors[j][..earlier_count]))
-    change = lengths.difference(resizing.apply(donors[j]), base)
+    change = vectors.difference(resizing.apply(donors[j]), base)
     var move = Move {
       earlier: change[..earlier_count].map(value => value / reach / F64(earlier_count).sqrt()),
       weights: List.filled_by(moves.size + 1, i => if i == moves.size { 1.0 } else { 0.0 }),
@@ -94,9 +94,9 @@ fn Move.take_out(edit self, other: Move) {
   claim @has_sizes(old @earlier.size, old @weights.size, old @later.size)
 
   along = math.dot(@earlier, other.earlier)
-  qr.subtract_multiple(edit @earlier, along, other.earlier)
-  qr.subtract_multiple(edit @weights[..other.weights.size], along, other.weights)
-  qr.subtract_multiple(edit @later, along, other.later)
+  vectors.subtract_multiple(edit @earlier, along, other.earlier)
+  vectors.subtract_multiple(edit @weights[..other.weights.size], along, other.weights)
+  vectors.subtract_multiple(edit @later, along, other.later)
 }
 
 fn Move.scale(edit self, factor: F64) {

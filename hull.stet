@@ -7,6 +7,7 @@
 import math
 import ./lengths
 import ./qr
+import ./vectors
 
 // The columns and the goal have length 1, so a residual this short is only rounding error.
 const min_residual = 1e-16
@@ -27,7 +28,7 @@ pub fn nearest_mix(target: [F64], points: [[F64]]) -> List<F64> {
   claim result.size == points.size
   claim every amount in result { not (amount < 0.0) }
 
-  offsets = points.map(point => lengths.difference(point, target))
+  offsets = points.map(point => vectors.difference(point, target))
   distances = offsets.map(offset => lengths.length(offset))
   nearest = distances.find_min_by(distance => distance) else never
   var amounts = List.filled(points.size, 0.0)

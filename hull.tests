@@ -205,7 +205,7 @@ test "farther points never make the mix worse, whatever their sizes" (seed: u64,
   })
 
   target = rows[0]
-  points = rows[1..].sorted_by(point => lengths.length(lengths.difference(point, target)))
+  points = rows[1..].sorted_by(point => lengths.length(vectors.difference(point, target)))
   for at in 1..points.size { expect_more_is_no_worse(target, points[..at], points[at..]) }
 }
 

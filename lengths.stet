@@ -1,16 +1,7 @@
-// Distances between lists of numbers, for numbers of any size.
+// The lengths of lists of numbers, for numbers of any size.
 part proofs/lengths
 
 import math
-
-pub fn difference(a: [F64], b: [F64]) -> List<F64> {
-  require a.size == b.size
-
-  claim result.size == a.size
-  claim every i in 0..a.size { identical(result[i], a[i] - b[i]) }
-
-  List.filled_by(a.size, i => a[i] - b[i])
-}
 
 // Returns the largest absolute value, or 0 if there are no values.
 pub fn peak(values: [F64]) -> F64 {

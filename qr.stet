@@ -2,6 +2,7 @@
 // factorization up to date, which is far cheaper than factoring them again, and unlike the normal
 // equations doesn't lose half of the digits when columns are nearly parallel.
 import math
+import ./vectors
 
 // A column of length 1 that's nearer than this to the span of the others adds only rounding error.
 pub const min_independence = 1e-14
@@ -77,7 +78,7 @@ pub fn Factors.solve(self, target: [F64]) -> Solution {
   var (amounts, residual) = @project(target)
   for j, column in reverse @r {
     amounts[j] /= column[j]
-    subtract_multiple(edit amounts[..j], amounts[j], column[..j])
+    vectors.subtract_multiple(edit amounts[..j], amounts[j], column[..j])
   }
 
   Solution { amounts, residual }
@@ -96,17 +97,11 @@ fn Factors.project(self, vector: [F64]) -> (List<F64>, List<F64>) {
     for i, axis in @q {
       along = math.dot(axis, rest)
       coordinates[i] += along
-      subtract_multiple(edit rest, along, axis)
+      vectors.subtract_multiple(edit rest, along, axis)
     }
   }
 
   (coordinates, rest)
-}
-
-pub simd fn subtract_multiple(edit values: [F64], factor: F64, other: [F64]) {
-  require values.size == other.size
-
-  for i in 0..values.size { values[i] -= factor * other[i] }
 }
 
 type Rotation { cos: F64, sin: F64 }

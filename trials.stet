@@ -7,6 +7,7 @@ import ./lifts
 import ./rounding { Rounding, measure_rounding, rounding_of }
 import ./scores
 import ./sizes { Resizing, Sizing }
+import ./vectors
 
 // `stand_in` and `gaps` cover every period, and `fit_error` only those before the change. `score`
 // is how many times larger the error is after the change than before it. But for rounding, it
@@ -72,7 +73,7 @@ pub fn run(actual: [F64], donors: [[F64]], earlier_count: Size, sizing: Sizing) 
   }
 
   proof sizes.needs_no_later_outcome(sizing, target, donors)
-  gaps = lengths.difference(actual, stand_in)
+  gaps = vectors.difference(actual, stand_in)
   prove every t, gap in gaps { gap.is_finite() } by { gap_is_finite(actual[t], stand_in[t]) }
 
   fit_error = lengths.root_mean_square(gaps[..earlier_count])
