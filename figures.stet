@@ -25,7 +25,7 @@ pub spec fn share_is_right(study: Study, sizing: Sizing, j: Int, share: Share) -
 
 // The earlier periods are the dates before the change, and the fit error is that of their gaps.
 pub spec fn earlier_is_right(study: Study, sizing: Sizing, report: Report) -> Bool {
-  report.earlier.size == study.dates.count(date => date < study.change)
+  report.earlier.size == studies.earlier_count_of(study)
     and (every t, period in report.earlier {
       period_is_right(study, sizing, weights_of(report), t, period)
     })
@@ -85,7 +85,7 @@ spec fn placebo_follows_from(
   others: [History],
   weights: [F64],
 ) -> Bool {
-  earlier_count = study.dates.count(date => date < study.change)
+  earlier_count = studies.earlier_count_of(study)
   is_complete = placebo.gaps.size == study.dates.size
     and unit.outcomes.size == study.dates.size
     and weights.size == others.size
@@ -144,7 +144,7 @@ pub spec fn trial_is_right(study: Study, sizing: Sizing, trial: Trial) -> Bool {
     and trial.follows_from(
       study.treated.outcomes,
       outcomes_of(study.donors),
-      study.dates.count(date => date < study.change),
+      studies.earlier_count_of(study),
       sizing,
     )
 }

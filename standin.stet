@@ -126,11 +126,7 @@ pub fn study_leaving_out_donors(
 // is in the units of the unit that it's about.
 pub fn analyze(study: Study, tolerance: F64, sizing: Sizing = :as_they_are) -> Report
     fails InputError {
-  claim succeeds
-    == (study.is_valid()
-      and study.allows(sizing)
-      and study.has_fair_donors(sizing)
-      and tolerance >= 0.0)
+  claim succeeds == (study.is_valid_for(sizing) and tolerance >= 0.0)
   claim if succeeds {
     (result.verdict is :estimate(_)) == (result.fit_error <= tolerance)
   }
@@ -170,9 +166,7 @@ pub fn analyze(study: Study, tolerance: F64, sizing: Sizing = :as_they_are) -> R
   }
 
   if tolerance.is_nan() or tolerance < 0.0 { fail :bad_tolerance }
-  study.validate()
-  study.validate_sizing(sizing)
-  study.validate_donors(sizing)
+  study.validate_for(sizing)
 
   earlier_count = study.earlier_count()
   donors = study.donors.map(donor => donor.outcomes[..])
@@ -207,10 +201,10 @@ fn shares(donors: [History], weights: [F64], resizings: [Resizing]) -> List<Shar
 }
 
 fn estimate_effect(study: Study, sizing: Sizing, trial: Trial) -> Effect {
-  proved require study.is_valid() and study.allows(sizing)
+  proved require study.is_valid() and study.has_valid_sizing(sizing)
   proved require figures.trial_is_right(study, sizing, trial)
 
-  spec earlier_count = study.dates.count(date => date < study.change)
+  spec earlier_count = studies.earlier_count_of(study)
   claim result.later.size == study.dates.size - earlier_count
   claim every t, period in result.later {
     figures.period_is_right(study, sizing, trial.weights, earlier_count + t, period)
@@ -247,7 +241,7 @@ fn estimate_effect(study: Study, sizing: Sizing, trial: Trial) -> Effect {
 
 // The treated unit is in no placebo's blend, as it would carry the real effect into them.
 fn run_placebos(study: Study, sizing: Sizing) -> List<Placebo> {
-  proved require study.is_valid() and study.allows(sizing)
+  proved require study.is_valid() and study.has_valid_sizing(sizing)
 
   claim result.size == study.donors.size
   claim every j, placebo in result { figures.placebo_is_right(study, sizing, j, placebo) }
@@ -259,8 +253,8 @@ fn run_placebos(study: Study, sizing: Sizing) -> List<Placebo> {
 fn run_placebo(study: Study, sizing: Sizing, j: Size, earlier_count: Size) -> Placebo {
   require j < study.donors.size
   proved require study.is_valid()
-    and study.allows(sizing)
-    and earlier_count == study.earlier_count()
+    and study.has_valid_sizing(sizing)
+    and earlier_count == studies.earlier_count_of(study)
 
   claim figures.placebo_is_right(study, sizing, j, result)
 

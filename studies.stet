@@ -77,12 +77,49 @@ fn listed(names: [Text]) -> Text {
 }
 
 // Returns how many dates are before the change.
-pub fn Study.earlier_count(self) -> Size { @dates.count(date => date < @change) }
+pub fn Study.earlier_count(self) -> Size {
+  claim result == earlier_count_of(self)
 
+  @dates.count(date => date < @change)
+}
+
+pub spec fn earlier_count_of(study: Study) -> Int { study.dates.count(date => date < study.change) }
+
+pub spec fn Study.before_change(self, unit: History) -> [F64] {
+  unit.outcomes.first_items(earlier_count_of(self))
+}
+
+// Makes every check that `analyze` needs of a study, in the order that decides which refusal is
+// given.
+internal fn Study.validate_for(self, sizing: Sizing) fails InputError {
+  claim never panics
+  claim terminates
+  claim succeeds == @is_valid_for(sizing)
+
+  @validate()
+  @validate_sizing(sizing)
+  @validate_no_copies()
+  @validate_no_new_store(sizing)
+}
+
+pub spec fn Study.is_valid_for(self, sizing: Sizing) -> Bool {
+  @is_valid() and @has_valid_sizing(sizing) and @has_no_copies() and @has_no_new_store(sizing)
+}
+
+// Checks that the study is well formed, which the other checks rely on.
 pub fn Study.validate(self) fails InputError {
   claim never panics
   claim terminates
   claim succeeds == @is_valid()
+
+  @validate_dates()
+  @validate_units()
+}
+
+pub spec fn Study.is_valid(self) -> Bool { @has_valid_dates() and @has_valid_units() }
+
+fn Study.validate_dates(self) fails InputError {
+  claim succeeds == @has_valid_dates()
 
   for i in 1..@dates.size {
     if @dates[i] <= @dates[i - 1] { fail :date_out_of_order(@dates[i]) }
@@ -90,6 +127,17 @@ pub fn Study.validate(self) fails InputError {
 
   if @earlier_count() == 0 { fail :nothing_before_change }
   if @earlier_count() == @dates.size { fail :nothing_after_change }
+}
+
+spec fn Study.has_valid_dates(self) -> Bool {
+  (every i in 1..@dates.size { @dates[i - 1] < @dates[i] })
+    and @dates.any(date => date < @change)
+    and @dates.any(date => date >= @change)
+}
+
+fn Study.validate_units(self) fails InputError {
+  claim succeeds == @has_valid_units()
+
   if @donors.size < 2 { fail :too_few_donors }
 
   @treated.validate(@dates)
@@ -107,6 +155,15 @@ pub fn Study.validate(self) fails InputError {
   }
 }
 
+spec fn Study.has_valid_units(self) -> Bool {
+  @donors.size >= 2
+    and @treated.is_valid(@dates)
+    and (every donor in @donors { donor.is_valid(@dates) and donor.name != @treated.name })
+    and every i in 0..@donors.size {
+      every j in 0..i { @donors[i].name != @donors[j].name }
+    }
+}
+
 fn History.validate(self, dates: [Date]) fails InputError {
   claim succeeds == @is_valid(dates)
 
@@ -114,6 +171,10 @@ fn History.validate(self, dates: [Date]) fails InputError {
   for t, outcome in @outcomes {
     if is_bad_number(outcome) { fail :bad_outcome(@name, dates[t]) }
   }
+}
+
+pub spec fn History.is_valid(self, dates: [Date]) -> Bool {
+  @outcomes.size == dates.size and every outcome in @outcomes { -1e290 <= outcome <= 1e290 }
 }
 
 pub fn is_bad_number(outcome: F64) -> Bool { outcome.is_nan() or outcome.abs() > max_outcome }
@@ -124,7 +185,7 @@ pub fn Study.validate_sizing(self, sizing: Sizing) fails InputError {
 
   claim never panics
   claim terminates
-  claim succeeds == @allows(sizing)
+  claim succeeds == @has_valid_sizing(sizing)
 
   if sizing is :as_they_are { return }
   earlier_count = @earlier_count()
@@ -140,12 +201,25 @@ pub fn Study.validate_sizing(self, sizing: Sizing) fails InputError {
   for donor in @donors { donor.validate_range(sizing, earlier_count) }
 }
 
+pub spec fn Study.has_valid_sizing(self, sizing: Sizing) -> Bool {
+  sizing is :as_they_are
+    or (earlier_count_of(self) >= 2
+      and @can_resize(@treated, sizing)
+      and every donor in @donors { @can_resize(donor, sizing) })
+}
+
+spec fn Study.can_resize(self, unit: History, sizing: Sizing) -> Bool {
+  earlier = @before_change(unit)
+  sizes.is_in_range(sizing, unit.outcomes, earlier.size)
+    and (sizing is not :scaled or has_valid_signs(earlier))
+}
+
 fn History.validate_signs(self, earlier_dates: [Date]) fails InputError {
   require earlier_dates.size <= @outcomes.size
 
   proved require every outcome in @outcomes { -1e290 <= outcome <= 1e290 }
 
-  claim succeeds == can_be_scaled(@outcomes[..earlier_dates.size])
+  claim succeeds == has_valid_signs(@outcomes[..earlier_dates.size])
 
   earlier = @outcomes[..earlier_dates.size]
   if earlier.find_where(outcome => outcome < 0.0) is some(t) {
@@ -153,6 +227,10 @@ fn History.validate_signs(self, earlier_dates: [Date]) fails InputError {
   }
 
   if earlier.all(outcome => outcome == 0.0) { fail :all_zero(@name) }
+}
+
+spec fn has_valid_signs(earlier: [F64]) -> Bool {
+  (every outcome in earlier { outcome >= 0.0 }) and any outcome in earlier { outcome > 0.0 }
 }
 
 fn History.validate_range(self, sizing: Sizing, earlier_count: Size) fails InputError {
@@ -169,28 +247,23 @@ fn History.validate_range(self, sizing: Sizing, earlier_count: Size) fails Input
   if not is_in_range { fail :too_extreme_to_resize(@name) }
 }
 
-// Refuses donors that could be analyzed, but would make the report show an effect that isn't there.
-pub fn Study.validate_donors(self, sizing: Sizing) fails InputError {
+// Each copy is its twin's perfect stand-in, so both would score 0 and still count in the rank.
+fn Study.validate_no_copies(self) fails InputError {
   proved require @is_valid()
 
-  claim never panics
-  claim terminates
-  claim succeeds == @has_fair_donors(sizing)
+  claim succeeds == @has_no_copies()
 
-  // Each copy is its twin's perfect stand-in, so both would score 0 and still count in the rank.
   if first_with_copy(@donors) is some(first) {
     copies = @donors.filter(donor => donor.outcomes == @donors[first].outcomes)
     fail :copied_donors(copies.map(donor => donor.name))
   }
+}
 
-  earlier_count = @earlier_count()
-  if sizing is :as_they_are or earlier_count < min_dates_to_spot_opening { return }
+spec fn Study.has_no_copies(self) -> Bool { all_differ(@donors) }
 
-  // A store that has just opened would be resized by the zeros from while it was closed.
-  for donor in @donors {
-    if donor.outcomes[..earlier_count - 1].all(outcome => outcome == 0.0) {
-      fail :almost_no_history(donor.name)
-    }
+spec fn all_differ(donors: [History]) -> Bool {
+  every i in 0..donors.size {
+    every j in 0..i { donors[i].outcomes != donors[j].outcomes }
   }
 }
 
@@ -232,56 +305,43 @@ fn key_of(outcomes: [F64]) -> List<u64> {
   outcomes.map(outcome => if outcome == 0.0 { 0 } else { outcome.bits() })
 }
 
-pub spec fn Study.allows(self, sizing: Sizing) -> Bool {
-  sizing is :as_they_are
-    or (@dates.count(date => date < @change) >= 2
-      and @can_resize(@treated, sizing)
-      and every donor in @donors { @can_resize(donor, sizing) })
-}
+// A store that has just opened would be resized by the zeros from while it was closed.
+fn Study.validate_no_new_store(self, sizing: Sizing) fails InputError {
+  proved require @is_valid()
 
-spec fn Study.can_resize(self, unit: History, sizing: Sizing) -> Bool {
-  earlier = @before_change(unit)
-  sizes.is_in_range(sizing, unit.outcomes, earlier.size)
-    and (sizing is not :scaled or can_be_scaled(earlier))
-}
+  claim succeeds == @has_no_new_store(sizing)
 
-spec fn can_be_scaled(earlier: [F64]) -> Bool {
-  (every outcome in earlier { outcome >= 0.0 }) and any outcome in earlier { outcome > 0.0 }
-}
-
-// No two donors are equal on every date. With four or more earlier dates, a donor that's resized
-// has an outcome other than zero on one that isn't the last.
-pub spec fn Study.has_fair_donors(self, sizing: Sizing) -> Bool {
-  all_differ(@donors)
-    and (sizing is :as_they_are or every donor in @donors { has_history(@before_change(donor)) })
-}
-
-spec fn all_differ(donors: [History]) -> Bool {
-  every i in 0..donors.size {
-    every j in 0..i { donors[i].outcomes != donors[j].outcomes }
+  earlier_count = @earlier_count()
+  if sizing is :as_they_are or earlier_count < min_dates_to_spot_opening { return }
+  for donor in @donors {
+    if donor.outcomes[..earlier_count - 1].all(outcome => outcome == 0.0) {
+      fail :almost_no_history(donor.name)
+    }
   }
+}
+
+// With four or more earlier dates, a donor that's resized has an outcome other than zero on one
+// that isn't the last.
+spec fn Study.has_no_new_store(self, sizing: Sizing) -> Bool {
+  sizing is :as_they_are or every donor in @donors { has_history(@before_change(donor)) }
 }
 
 spec fn has_history(earlier: [F64]) -> Bool {
   earlier.size < 4 or any t in 0..earlier.size - 1 { earlier[t] != 0.0 }
 }
 
-pub spec fn Study.is_valid(self) -> Bool {
-  (every i in 1..@dates.size { @dates[i - 1] < @dates[i] })
-    and @dates.any(date => date < @change)
-    and @dates.any(date => date >= @change)
-    and @donors.size >= 2
-    and @treated.is_valid(@dates)
-    and (every donor in @donors { donor.is_valid(@dates) and donor.name != @treated.name })
-    and every i in 0..@donors.size {
-      every j in 0..i { @donors[i].name != @donors[j].name }
-    }
+// `analyze` doesn't use this. It's kept because an importer can call any `pub` method of Study.
+pub fn Study.validate_donors(self, sizing: Sizing) fails InputError {
+  proved require @is_valid()
+
+  claim never panics
+  claim terminates
+  claim succeeds == @has_valid_donors(sizing)
+
+  @validate_no_copies()
+  @validate_no_new_store(sizing)
 }
 
-pub spec fn History.is_valid(self, dates: [Date]) -> Bool {
-  @outcomes.size == dates.size and every outcome in @outcomes { -1e290 <= outcome <= 1e290 }
-}
-
-pub spec fn Study.before_change(self, unit: History) -> [F64] {
-  unit.outcomes.first_items(@dates.count(date => date < @change))
+pub spec fn Study.has_valid_donors(self, sizing: Sizing) -> Bool {
+  @has_no_copies() and @has_no_new_store(sizing)
 }

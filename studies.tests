@@ -1,6 +1,8 @@
 // Which studies are refused, and in what order. copies.tests and new_stores.tests have the rest.
 import ./readings { refusal }
-import ./samples { any_fit, day, random_study, similar_stores, smaller_stores, study_of }
+import ./samples {
+  any_fit, day, random_study, similar_stores, smaller_stores, study_of, with_donor,
+}
 import ./standin { analyze }
 
 fn sample() -> Study {
@@ -126,6 +128,16 @@ test "a bad tolerance or a bad study is refused before anything about resizing" 
 test "a bad tolerance or a bad study is refused" {
   expect analyze(random_study(1, 2, 2, 2), each(-1.0, F64.nan())) fails :bad_tolerance
   expect analyze(random_study(1, 1, 2, 2), 1.0) fails :too_few_donors
+}
+
+test "an importer can check for copies and new stores without analyzing the study" {
+  opened = with_donor(similar_stores(), "New", [0.0, 0.0, 0.0, 10.0, 100.0, 100.0])
+  expect opened.validate_donors(:as_they_are) succeeds
+  expect opened.validate_donors(:scaled) fails :almost_no_history("New")
+
+  copied = with_donor(opened, "A2", opened.donors[0].outcomes)
+  expect copied.validate() succeeds
+  expect copied.validate_donors(:scaled) fails :copied_donors(["A", "A2"])
 }
 
 test "a refusal says in words what's wrong with the tolerance, the dates or a unit" {

@@ -175,6 +175,7 @@ pub spec fn Trial.follows_from(
         and identical(@gaps[t], actual[t] - @stand_in[t])
     })
     and lengths.are_finite(@gaps)
+    and identical(@fit_error, lengths.rms(@gaps[..earlier_count]))
     and @has_scores_and_lift_of(
       actual,
       earlier_count,
