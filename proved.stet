@@ -1,4 +1,7 @@
-// Laws about the package as a whole. Its users can't import this file.
+// Laws about the package as a whole, by subject. Its users can't import this file. What a law
+// promises is in its `require` and `claim` lines, and any lines after those only guide the prover.
+part proofs/proved
+
 import time { Date }
 import ./blend
 import ./figures
@@ -6,8 +9,23 @@ import ./lengths
 import ./observations
 import ./sizes
 import ./standin {
-  History, Observation, Period, Placebo, Report, Share, Sizing, Study, analyze, study_from,
+  Effect, History, Observation, Period, Placebo, Report, Share, Sizing, Study, analyze, study_from,
   study_leaving_out_donors,
+}
+import ./studies
+
+// Later data
+// ----------
+
+// The outcomes that `before_change` keeps are exactly those whose dates are before the change.
+pub proof fn earlier_dates_come_first(study: Study) {
+  require study.is_valid()
+
+  claim every t, date in study.dates {
+    (t < study.before_change(study.treated).size) == (date < study.change)
+  }
+
+  sorted_dates_split(study.dates, study.change)
 }
 
 // Two studies that agree before the change get the same weights, factors and offsets, to the last
@@ -27,7 +45,7 @@ pub proof fn later_data_never_moves_the_blend(a: Study, b: Study, tolerance: F64
   }
 }
 
-// Nor can it move the earlier gaps or the fit error, or turn a poor fit into an estimate.
+// Later data can't move the earlier gaps or the fit error, or turn a poor fit into an estimate.
 pub proof fn later_data_never_moves_the_verdict(
   a: Study,
   b: Study,
@@ -50,35 +68,102 @@ pub proof fn later_data_never_moves_the_verdict(
   if analyze(a, tolerance, sizing) returns first and analyze(b, tolerance, sizing) returns second {
     gaps_use_only_earlier_data(a, sizing, first)
     gaps_use_only_earlier_data(b, sizing, second)
-    prove first.earlier.size == second.earlier.size
-    prove every t in 0..first.earlier.size {
-      identical(first.earlier[t].gap, second.earlier[t].gap)
+    same_gaps_make_the_same_list(first.earlier, second.earlier)
+  }
+}
+
+// Two sets of rows that agree before the change get the same blend, to the last bit, whichever
+// rows either has or lacks from then onward.
+pub proof fn later_rows_never_move_the_blend(
+  a: [Observation],
+  b: [Observation],
+  treated: Str,
+  change: Date,
+  tolerance: F64,
+  sizing: Sizing,
+) {
+  require observations.has_earlier_rows_of(a, b, change),
+    observations.has_earlier_rows_of(b, a, change)
+
+  claim if study_leaving_out_donors(a, treated, change) returns (one, _)
+      and study_leaving_out_donors(b, treated, change) returns (other, _)
+      and analyze(one, tolerance, sizing) returns first
+      and analyze(other, tolerance, sizing) returns second {
+    identical(first.blend, second.blend)
+  }
+
+  if study_leaving_out_donors(a, treated, change) returns (one, _)
+      and study_leaving_out_donors(b, treated, change) returns (other, _)
+      and analyze(one, tolerance, sizing) returns first
+      and analyze(other, tolerance, sizing) returns second {
+    the_studies_agree_before_the_change(a, b, treated, change)
+    later_data_never_moves_the_blend(one, other, tolerance, sizing)
+    same_fields_make_the_same_blend(first.blend, second.blend)
+  }
+}
+
+// Resizing
+// --------
+
+// Resizing never wipes a donor out, turns it upside down or overflows.
+pub proof fn factors_and_offsets_are_usable(study: Study, tolerance: F64, sizing: Sizing) {
+  claim if analyze(study, tolerance, sizing) returns report {
+    every share in report.blend {
+      share.factor > 0.0 and share.factor.is_finite() and share.offset.is_finite()
     }
+  }
 
-    prove identical(figures.gaps_of(first.earlier), figures.gaps_of(second.earlier))
+  if analyze(study, tolerance, sizing) returns report {
+    shares_stay_in_range(study, sizing, report.blend)
   }
 }
 
-proof fn gaps_use_only_earlier_data(study: Study, sizing: Sizing, report: Report) {
-  require study.is_valid(),
-    report.blend.size == study.donors.size,
-    figures.earlier_is_right(study, sizing, report)
+// The tolerance
+// -------------
 
-  spec actual = study.before_change(study.treated)
-  spec donors = sizes.resized(sizing, actual, study.donors.map(donor => study.before_change(donor)))
-  spec whole = sizes.resized(sizing, actual, figures.outcomes_of(study.donors))
-  spec weights = figures.weights_of(report)
-  claim report.earlier.size == actual.size
-  claim every t, period in report.earlier {
-    identical(period.gap, actual[t] - blend.outcome_at(weights, donors, t))
+// Whatever the fit error's formula, it can't hide a miss from the tolerance, or make one up. One
+// gap among n dates gives an error of its size over √n, so no gap behind an estimate may be larger.
+pub proof fn the_verdict_answers_to_the_gaps(study: Study, tolerance: F64, sizing: Sizing) {
+  claim if analyze(study, tolerance, sizing) returns report {
+    if report.verdict is :poor_fit {
+      any period in report.earlier { period.gap.abs() > tolerance }
+    } else {
+      every period in report.earlier {
+        period.gap.abs() * (1.0 / F64(report.earlier.size)).sqrt() <= tolerance
+      }
+    }
   }
 
-  prove every t in 0..actual.size {
-    identical(blend.outcome_at(weights, donors, t), blend.outcome_at(weights, whole, t))
-  } by {
-    blend.outcome_uses_one_period(weights, donors, whole, t)
+  claim if analyze(study, tolerance, sizing) returns report
+      and report.earlier.size <= 1_000_000
+      and 1e-20 <= lengths.largest_size(figures.gaps_of(report.earlier)) <= 1e20 {
+    lengths.is_near_mean_square(report.fit_error, figures.gaps_of(report.earlier))
+  }
+
+  if analyze(study, tolerance, sizing) returns report {
+    the_error_answers_to_the_gaps(report.earlier, report.fit_error, tolerance)
+    the_error_is_accurate(figures.gaps_of(report.earlier))
   }
 }
+
+// The lift
+// --------
+
+// A lift is a number, and never shows a loss as a gain or a gain as a loss.
+pub proof fn the_lift_agrees_with_the_gap(study: Study, tolerance: F64, sizing: Sizing) {
+  claim if analyze(study, tolerance, sizing) returns report
+      and report.verdict is :estimate(effect)
+      and effect.lift is some(lift) {
+    lift.is_finite() and if effect.total_gap > 0.0 { lift >= 0.0 } else { lift <= 0.0 }
+  }
+
+  if analyze(study, tolerance, sizing) returns report and report.verdict is :estimate(effect) {
+    the_lift_keeps_its_sign(study, sizing, report, effect)
+  }
+}
+
+// Placebos and the rank
+// ---------------------
 
 // The real effect can't leak into the placebos, and the tolerance can't be tuned to change them.
 pub proof fn placebos_ignore_the_treated_unit(
@@ -101,117 +186,53 @@ pub proof fn placebos_ignore_the_treated_unit(
       and analyze(b, b_tolerance, sizing) returns second
       and first.verdict is :estimate(one)
       and second.verdict is :estimate(other) {
-    prove every j in 0..a.donors.size { identical(one.placebos[j], other.placebos[j]) } by {
-      one_placebo_is_right(a, b, sizing, j, one.placebos[j], other.placebos[j])
-    }
+    the_same_placebos_are_right(a, b, sizing, one.placebos, other.placebos)
   }
 }
 
-proof fn one_placebo_is_right(
-  a: Study,
-  b: Study,
-  sizing: Sizing,
-  j: Int,
-  one: Placebo,
-  other: Placebo,
-) {
-  require identical(a.dates, b.dates),
-    a.change == b.change,
-    identical(a.donors, b.donors),
-    0 <= j < a.donors.size
-  require figures.placebo_is_right(a, sizing, j, one), figures.placebo_is_right(b, sizing, j, other)
+// Allowing for rounding can only cost the treated unit places. It's never put ahead of a placebo
+// whose reported score beats its own, or ties it to nine digits.
+pub proof fn no_rival_is_passed_over(study: Study, tolerance: F64, sizing: Sizing) {
+  claim if analyze(study, tolerance, sizing) returns report
+      and report.verdict is :estimate(effect) {
+    effect.rank.position > effect.placebos.count(placebo => rivals(placebo.score, effect.score))
+  }
 
-  claim identical(one, other)
+  if analyze(study, tolerance, sizing) returns report and report.verdict is :estimate(effect) {
+    rounding_only_adds_rivals(effect.placebos, effect.score, effect.lowest_score)
+  }
 }
 
-// Whatever the fit error's formula, it can't hide a miss from the tolerance, or make one up. One
-// gap among n dates gives an error of its size over √n, so no gap behind an estimate may be larger.
-pub proof fn the_verdict_answers_to_the_gaps(study: Study, tolerance: F64, sizing: Sizing) {
-  claim if analyze(study, tolerance, sizing) returns report {
-    if report.verdict is :poor_fit {
-      any period in report.earlier { period.gap.abs() > tolerance }
-    } else {
-      every period in report.earlier {
-        period.gap.abs() * (1.0 / F64(report.earlier.size)).sqrt() <= tolerance
-      }
-    }
+spec fn rivals(other: F64, score: F64) -> Bool { other >= score or score - other <= other * 1e-9 }
+
+// A placebo that fits to 1e-12 of its own outcomes, and then has gaps that earn it any score at
+// all, counts against the treated unit, whatever the sizing and whatever their sizes.
+pub proof fn a_perfect_placebo_with_a_gap_counts(study: Study, tolerance: F64, sizing: Sizing) {
+  claim if analyze(study, tolerance, sizing) returns report
+      and report.verdict is :estimate(effect) {
+    every j, placebo in effect.placebos { counts_if_perfect(study.donors[j], placebo) }
   }
 
   claim if analyze(study, tolerance, sizing) returns report
-      and report.earlier.size <= 1_000_000
-      and 1e-20 <= lengths.largest_size(figures.gaps_of(report.earlier)) <= 1e20 {
-    lengths.is_near_mean_square(report.fit_error, figures.gaps_of(report.earlier))
+      and report.verdict is :estimate(effect) {
+    effect.rank.position > effect.placebos.count(placebo => placebo.highest_score == F64.infinity())
   }
 
-  if analyze(study, tolerance, sizing) returns report {
-    spec gaps = figures.gaps_of(report.earlier)
-    the_error_answers_to_the_gaps(report.earlier, report.fit_error, tolerance)
-    if gaps.size <= 1_000_000 and 1e-20 <= lengths.largest_size(gaps) <= 1e20 {
-      lengths.rms_is_accurate(gaps)
+  if analyze(study, tolerance, sizing) returns report and report.verdict is :estimate(effect) {
+    prove every j, placebo in effect.placebos { counts_if_perfect(study.donors[j], placebo) } by {
+      one_perfect_placebo_counts(study, sizing, j, placebo)
     }
   }
 }
 
-proof fn the_error_answers_to_the_gaps(periods: [Period], error: F64, tolerance: F64) {
-  require 1 <= periods.size <= 1 << 48, every period in periods { period.gap.is_finite() }
-  require identical(error, lengths.rms(figures.gaps_of(periods))), tolerance >= 0.0
-
-  claim if error <= tolerance {
-    every period in periods {
-      period.gap.abs() * (1.0 / F64(periods.size)).sqrt() <= tolerance
-    }
-  } else {
-    any period in periods { period.gap.abs() > tolerance }
-  }
-
-  lengths.rms_is_bounded(figures.gaps_of(periods))
-}
-
-// Resizing never wipes a donor out, turns it upside down or overflows.
-pub proof fn factors_and_offsets_are_usable(study: Study, tolerance: F64, sizing: Sizing) {
-  claim if analyze(study, tolerance, sizing) returns report {
-    every share in report.blend {
-      share.factor > 0.0 and share.factor.is_finite() and share.offset.is_finite()
-    }
-  }
-
-  if analyze(study, tolerance, sizing) returns report {
-    prove every j, share in report.blend {
-      0.0 < share.factor <= 1e181 and -1e91 <= share.offset <= 1e91
-    } by {
-      sizes.stays_in_range(
-        sizing,
-        study.treated.outcomes,
-        study.donors[j].outcomes,
-        report.earlier.size,
-      )
-    }
+spec fn counts_if_perfect(donor: History, placebo: Placebo) -> Bool {
+  if placebo.fit_error <= lengths.largest_size(donor.outcomes) * 1e-12 and placebo.score > 0.0 {
+    placebo.highest_score == F64.infinity()
   }
 }
 
-// A lift is a number, and never shows a loss as a gain or a gain as a loss.
-pub proof fn the_lift_agrees_with_the_gap(study: Study, tolerance: F64, sizing: Sizing) {
-  claim if analyze(study, tolerance, sizing) returns report
-      and report.verdict is :estimate(effect)
-      and effect.lift is some(lift) {
-    lift.is_finite() and if effect.total_gap > 0.0 { lift >= 0.0 } else { lift <= 0.0 }
-  }
-
-  if analyze(study, tolerance, sizing) returns report
-      and report.verdict is :estimate(effect)
-      and effect.lift is some(lift) {
-    spec total = sizes.total_of(figures.stand_ins_of(effect.later))
-    prove identical(effect.total_gap, sizes.total_of(figures.gaps_of(effect.later)))
-    prove lift == 0.0 or identical(lift, effect.total_gap / total)
-    quotient_keeps_its_sign(effect.total_gap, total)
-  }
-}
-
-proof fn quotient_keeps_its_sign(gap: F64, total: F64) {
-  require total > 0.0, (gap / total).is_finite()
-
-  claim if gap > 0.0 { gap / total >= 0.0 } else { gap / total <= 0.0 }
-}
+// Rows
+// ----
 
 // `study_from` lets a bad number through, but never drops it or mends it, so `analyze` refuses it.
 pub proof fn no_bad_row_is_analyzed(
@@ -230,12 +251,6 @@ pub proof fn no_bad_row_is_analyzed(
   if study_from(rows, treated, change) returns study and study.is_valid() {
     prove every row in rows { -1e290 <= row.outcome <= 1e290 } by { kept_row_is_sound(study, row) }
   }
-}
-
-proof fn kept_row_is_sound(study: Study, row: Observation) {
-  require study.is_valid(), observations.has_outcome(study, row)
-
-  claim -1e290 <= row.outcome <= 1e290
 }
 
 // No outcome is made up, and none is dropped unless the caller is told of its donor.
@@ -276,144 +291,5 @@ pub proof fn a_left_out_donor_takes_no_part(
   if study_leaving_out_donors(rows, treated, change) returns (study, left_out)
       and study.is_valid() {
     observations.has_no_listed_unit(study, left_out, rows, treated, change)
-  }
-}
-
-// Two sets of rows that agree before the change get the same blend, to the last bit, whichever
-// rows either has or lacks from then onward.
-pub proof fn later_rows_never_move_the_blend(
-  a: [Observation],
-  b: [Observation],
-  treated: Str,
-  change: Date,
-  tolerance: F64,
-  sizing: Sizing,
-) {
-  require observations.has_earlier_rows_of(a, b, change),
-    observations.has_earlier_rows_of(b, a, change)
-
-  claim if study_leaving_out_donors(a, treated, change) returns (one, _)
-      and study_leaving_out_donors(b, treated, change) returns (other, _)
-      and analyze(one, tolerance, sizing) returns first
-      and analyze(other, tolerance, sizing) returns second {
-    identical(first.blend, second.blend)
-  }
-
-  if study_leaving_out_donors(a, treated, change) returns (one, one_left_out)
-      and study_leaving_out_donors(b, treated, change) returns (other, other_left_out)
-      and analyze(one, tolerance, sizing) returns first
-      and analyze(other, tolerance, sizing) returns second {
-    observations.keeps_its_whole_units(one, one_left_out, a, treated, change)
-    observations.keeps_its_whole_units(other, other_left_out, b, treated, change)
-    earlier_dates_come_first(one)
-    earlier_dates_come_first(other)
-    observations.earlier_rows_decide(one, other, a, b, treated, change)
-    later_data_never_moves_the_blend(one, other, tolerance, sizing)
-    prove identical(first.blend.map(share => share.donor), one.donors.map(donor => donor.name))
-    prove identical(second.blend.map(share => share.donor), other.donors.map(donor => donor.name))
-    same_fields_make_the_same_blend(first.blend, second.blend)
-  }
-}
-
-proof fn same_fields_make_the_same_blend(a: [Share], b: [Share]) {
-  require identical(a.map(share => share.donor), b.map(share => share.donor))
-  require identical(a.map(share => share.weight), b.map(share => share.weight))
-  require identical(a.map(share => share.factor), b.map(share => share.factor))
-  require identical(a.map(share => share.offset), b.map(share => share.offset))
-
-  claim identical(a, b)
-}
-
-// The outcomes that `before_change` keeps are exactly those whose dates are before the change.
-pub proof fn earlier_dates_come_first(study: Study) {
-  require study.is_valid()
-
-  claim every t, date in study.dates {
-    (t < study.before_change(study.treated).size) == (date < study.change)
-  }
-
-  sorted_dates_split(study.dates, study.change)
-}
-
-proof fn sorted_dates_split(dates: [Date], change: Date) {
-  require every i in 1..dates.size { dates[i - 1] < dates[i] }
-
-  claim every t, date in dates { (t < dates.count(each => each < change)) == (date < change) }
-
-  if dates.size > 0 { sorted_dates_split(dates[..dates.size - 1], change) }
-}
-
-// Allowing for rounding can only cost the treated unit places. It's never put ahead of a placebo
-// whose reported score beats its own, or ties it to nine digits.
-pub proof fn no_rival_is_passed_over(study: Study, tolerance: F64, sizing: Sizing) {
-  claim if analyze(study, tolerance, sizing) returns report
-      and report.verdict is :estimate(effect) {
-    effect.rank.position > effect.placebos.count(placebo => rivals(placebo.score, effect.score))
-  }
-
-  if analyze(study, tolerance, sizing) returns report and report.verdict is :estimate(effect) {
-    rounding_only_adds_rivals(effect.placebos, effect.score, effect.lowest_score)
-  }
-}
-
-// A placebo that fits to 1e-12 of its own outcomes, and then has gaps that earn it any score at
-// all, counts against the treated unit, whatever the sizing and whatever their sizes.
-pub proof fn a_perfect_placebo_with_a_gap_counts(study: Study, tolerance: F64, sizing: Sizing) {
-  claim if analyze(study, tolerance, sizing) returns report
-      and report.verdict is :estimate(effect) {
-    every j, placebo in effect.placebos { counts_if_perfect(study.donors[j], placebo) }
-  }
-
-  claim if analyze(study, tolerance, sizing) returns report
-      and report.verdict is :estimate(effect) {
-    effect.rank.position > effect.placebos.count(placebo => placebo.highest_score == F64.infinity())
-  }
-
-  if analyze(study, tolerance, sizing) returns report and report.verdict is :estimate(effect) {
-    prove every j, placebo in effect.placebos { counts_if_perfect(study.donors[j], placebo) } by {
-      one_perfect_placebo_counts(study, sizing, j, placebo)
-    }
-  }
-}
-
-spec fn counts_if_perfect(donor: History, placebo: Placebo) -> Bool {
-  if placebo.fit_error <= lengths.largest_size(donor.outcomes) * 1e-12 and placebo.score > 0.0 {
-    placebo.highest_score == F64.infinity()
-  }
-}
-
-proof fn one_perfect_placebo_counts(study: Study, sizing: Sizing, j: Int, placebo: Placebo) {
-  require 0 <= j < study.donors.size, figures.placebo_is_right(study, sizing, j, placebo)
-
-  claim counts_if_perfect(study.donors[j], placebo)
-
-  spec own = lengths.largest_size(study.donors[j].outcomes)
-  prove every size: F64 {
-    if own <= size { own * 1e-12 <= size * 1e-12 }
-  }
-}
-
-spec fn rivals(other: F64, score: F64) -> Bool { other >= score or score - other <= other * 1e-9 }
-
-proof fn rounding_only_adds_rivals(placebos: [Placebo], score: F64, lowest: F64) {
-  require lowest <= score, every placebo in placebos { placebo.score <= placebo.highest_score }
-
-  claim placebos.count(placebo => rivals(placebo.score, score))
-    <= placebos.map(placebo => placebo.highest_score).count(highest => rivals(highest, lowest))
-
-  if placebos.last() is some(last) {
-    rounding_only_adds_rivals(placebos[..placebos.size - 1], score, lowest)
-    a_rival_stays_one(last.score, last.highest_score, score, lowest)
-  }
-}
-
-proof fn a_rival_stays_one(other: F64, highest: F64, score: F64, lowest: F64) {
-  require other <= highest, lowest <= score
-
-  claim if rivals(other, score) { rivals(highest, lowest) }
-
-  if highest < lowest and rivals(other, score) {
-    prove lowest - highest <= score - highest
-    prove other * 1e-9 <= highest * 1e-9
   }
 }
