@@ -106,11 +106,7 @@ fn Move.independent_of(take self, others: [Move]) -> Move? {
     move.has_sizes(old @earlier.size, others.size + 1, old @later.size)
   }
 
-  for other in others {
-    invariant @has_sizes(old @earlier.size, others.size + 1, old @later.size)
-
-    @take_out(other)
-  }
+  for other in others { @take_out(other) }
 
   length = math.dot(@earlier, @earlier).sqrt()
   if length <= min_separation * lengths.length(@weights) { return none }

@@ -143,6 +143,7 @@ fn Study.validate_units(self) fails InputError {
   @treated.validate(@dates)
   var names = Set<Text>()
   for at, donor in @donors {
+    // `names` holds just those of the donors so far.
     invariant every j in 0..at { names.has(@donors[j].name) }
     invariant every name in names {
       any j in 0..at { @donors[j].name == name }

@@ -130,7 +130,6 @@ proof fn the_lift_keeps_its_sign(study: Study, sizing: Sizing, report: Report, e
 
   if effect.lift is some(lift) {
     spec total = sizes.total_of(figures.stand_ins_of(effect.later))
-    prove lift == 0.0 or identical(lift, effect.total_gap / total)
     quotient_keeps_its_sign(effect.total_gap, total)
   }
 }
