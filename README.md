@@ -1,8 +1,12 @@
 # standin
-One store changed its opening hours. What would its sales have been otherwise? This Stet package builds a *stand-in* for it (a synthetic control): the blend of untouched stores that best tracks its history before the change. It projects that blend forward and measures the gap. Then it pretends that each untouched store changed instead, to see how unusual the gap is.
+One store changed its opening hours. What would its sales have been otherwise? This Stet package estimates that, for a store or any other *unit* that you have a history of.
 
-## Using it
-Add the package with `stet add PATH/TO/THIS/FOLDER local/standin`.
+It builds a *stand-in* (a synthetic control), which is the blend of untouched units, or *donors*, that best tracks your unit before the change. The *gap* between your unit and its stand-in after the change is the estimated effect. The package then pretends that each donor changed instead, and ranks your gap among those *placebos* to show how unusual it is.
+
+It's proved that the weights are never negative, add up to one and never depend on later data, that the rank is an exact count, and that a poor fit gives no effect. It's only tested that the blend is the best one, and that rounding is told from a real effect. [The full lists](#whats-proved) are below.
+
+## Estimating an effect
+In your own project, run `stet add PATH/TO/THIS/FOLDER local/standin`. Save this as src/main.stet, and run `stet run src/main.stet`.
 
 ```stet
 import local/standin { History, Study }
@@ -32,121 +36,128 @@ fn main() {
 }
 ```
 
-If your data is rows of a unit, a date and an outcome, `standin.study_from(rows, "Market", change)` makes the `Study`. demo/main.stet does that with a CSV file, for a store of the usual size and for one that's larger than all of its donors. Run it with `stet run demo/main.stet`.
+It prints this:
 
-Both calls fail with an `InputError` that says what's wrong. A study needs rising dates on both sides of the change, at least two donors, a different name for each unit, and one number within ±1e290 for each unit on each date.
+```text
+Canal: 0.52
+Garden: 0.47
+Airport: 0.02
+Gap 7.8, rank 1/4
+```
 
-**No two donors may have equal outcomes on every date,** as a store that's listed under two names does, or dormant stores whose rows are all zero. Each would be the other's perfect stand-in, and flatter your rank. The refusal names the first donor that has a copy, and all of its copies, in the study's order. Only exact copies are refused. Donors that differ on any date are accepted, however slightly and even if resizing makes them equal, and can still flatter your rank. A donor that equals your unit is accepted too.
+So Market's stand-in is about half Canal and half Garden. Market sold 7.8 a day more than it after the change, and that's the most unusual gap of the four stores.
+
+The `tolerance` is how far the stand-in may miss before the change, in your outcome's own units. If it misses by more, you get no estimate. An infinite tolerance accepts any fit.
+
+If your data is rows of a unit, a date and an outcome, `standin.study_from(rows, "Market", change)` makes the `Study`, with the donors in order of name. To see that done with a CSV file, run `stet run demo/main.stet` in this folder.
+
+## Reading the report
+| Field | What it holds |
+|-|-|
+| `blend` | Each donor has a `weight`, a `factor` and an `offset`. The stand-in is the weighted sum of factor × outcome + offset. The last two are 1 and 0 unless you resize the donors. |
+| `earlier` | Each date before the change has your actual outcome, the stand-in's, and the gap between them. |
+| `fit_error` | This is the root mean square of the earlier gaps, which the tolerance limits. |
+| `verdict` | This is `:estimate(effect)` if the fit is within the tolerance. Otherwise it's `:poor_fit`, and you get only the fields above. |
+| `effect.later` | This is like `earlier`, from the date of the change onward. `mean_gap` and `total_gap` sum it up. |
+| `effect.lift` | This is `total_gap` over the stand-in's later total, so 0.1 means 10% more. It's none if that total isn't above zero, or the quotient isn't finite. |
+| `effect.score` | This is the root mean square of the later gaps, divided by `fit_error`. Gaps in either direction count. |
+| `effect.placebos` | Each donor has its gaps, fit error, lift and score, from a stand-in made of the other donors. |
+| `effect.rank` | Of `out_of` units, `position` scored at least as high as yours. Both count yours, and `p_value()` divides them. |
+
+## Before you trust an estimate
+- **Look at its rank.** With 11 donors the best rank is 1/12, which a change that did nothing gets about one time in twelve.
+- **A tight tolerance flatters the rank.** It doesn't filter the placebos, but only a unit that fits well gets a rank, and a good fit raises its score. With 11 donors as they are, 12 earlier dates and no effect, 10% of units ranked first, but 19% of those that passed a tolerance which refused three in five.
+- **Having few donors flatters it too,** since a placebo has one fewer and so fits worse. With two donors, a change that did nothing ranked first 53% of the time, where 1/3 is reported.
+- **When scaled, the rank flatters a large store among smaller, noisier ones.** With no effect, a p-value of 0.05 or less came up in 91 of 300 studies, against 2 of 300 for a middling store.
+- **With few earlier dates, even a large effect ranks poorly,** because many placebos fit perfectly and count against your unit. With 19 scaled donors, a gain of 30% reached a p-value of 0.1 in none of 300 studies with four earlier dates, and in 294 with eight.
+- **Among blends that fit equally well you get any one, so its gaps can earn a score** where another's wouldn't. That's likeliest with few dates and many donors. If donors have the same earlier history, the first that's listed gets their weight.
+- **Leave out donors that the change touched,** such as a neighbor that lost customers to it.
+- **Date each week or month by its last day,** so that one which includes the change counts as after it.
+
+## What a study needs
+A call that can't use your data fails with an `InputError` that says what's wrong. A study needs rising dates on both sides of the change, at least two donors, a different name for each unit, and one number within ±1e290 for each unit on each date. The tolerance has to be zero or more.
+
+No two donors may have equal outcomes on every date, as with dormant stores or a store that's listed under two names, since each would be the other's perfect stand-in and flatter your rank. The refusal names the first donor that has a copy, and all of its copies, in the study's order. Donors that differ on any date are accepted, however slightly and even if resizing makes them equal, and **they can still flatter your rank**. A donor that equals your unit is accepted too.
+
+Each donor takes one more fit. On four cores, with a year of daily history, 1,000 donors take about a second, and 3,000 about ten. Resizing adds about a third, or more if it puts more donors in each blend.
+
+## Units of different sizes
+A blend can't match a unit that's larger or smaller than all of its donors. So `analyze` can resize them first, as in `standin.analyze(study, tolerance: 1.0, sizing: :scaled)`. Choose the sizing before you see the answer.
+
+| `sizing` | When to use it | What happens to a donor's whole history |
+|-|-|-|
+| `:as_they_are`, the default | Your unit has donors of about its own size, both above and below it. | It isn't changed. |
+| `:scaled` | Units move by the same percentage, as sales do. | It's multiplied by your unit's earlier mean over its own. |
+| `:shifted` | Units move by the same amount, as temperatures may, or can be negative. | Your unit's earlier mean less its own is added to it. |
+
+Your unit is never resized, so its figures and the tolerance stay in its own units. The same goes for each placebo. Resizing needs more of a study, whatever the tolerance:
+- There have to be two dates before the change.
+- For scaling, each unit's earlier outcomes have to be zero or more, and not all zero. Later ones may be zero or negative.
+- Every unit's outcomes and earlier mean have to be within ±1e90, and for scaling that mean has to be at least 1e-90.
+- With four or more earlier dates, no donor's earlier outcomes may be all zero, or all zero but the last. That's how a store that has just opened looks, and resizing it would wreck the estimate. Remove its rows, or just those from before it opened, so that it can be left out. **A donor that opened a little sooner is accepted, and can still mislead.**
 
 ## Donors with missing rows
-`study_from` refuses rows in which any unit lacks a date. To go ahead without a store that opened late or was shut for a refit, call this in its place:
+`study_from` refuses rows in which any unit lacks a date that another has. To go ahead without a store that opened late, call this in its place:
 
 ```stet
 (study, left_out) = standin.study_leaving_out_donors(rows, "Market", change)
-for it in left_out {
-  Console.print("Left out {it.donor}: {it.missing_count} missing, first on {it.first_missing}")
-}
-
-report = standin.analyze(study, tolerance: 1.0)
 ```
 
-The study's dates are those that any row has. **A donor is left out exactly when it has no row for one of those dates that's before the change.** `left_out` lists those donors by name, each with the first date that it lacks, and how many it lacks on either side of the change. Nothing is filled in. The report is the one that you'd get by removing their rows yourself, so they have no weight and no placebo, and aren't counted in the rank.
+A donor is left out exactly when it lacks a date before the change, and nothing is filled in. `left_out` lists each such `donor` by name, with its `first_missing` date and its `missing_count` on both sides of the change. The report is the one that you'd get by removing their rows yourself.
 
 These are still refused:
-- **A donor that has every date before the change, but lacks a later one.** Leaving it out would let what happened after the change move the weights, and the change may be why it shut. Find its missing rows, or end the study before that date. If you're sure that the change had nothing to do with it, remove its rows yourself.
-- **Your unit, if it lacks any date,** even one that only a left-out donor has.
-- **A repeated row, or an outcome that isn't a number within ±1e290,** even in a donor that would be left out.
-- **A study that `analyze` can't use,** as when fewer than two donors remain. Only the units that remain are checked for copies, and for what resizing needs, below.
+- No donor may lack only later dates, since the change may be why it shut. Find its rows, or end the study sooner. If you're sure that the change had nothing to do with it, remove its rows yourself.
+- Your unit may not lack any date, even one that only a left-out donor has.
+- No row may be repeated or have a bad number, even in a donor that would be left out.
+- The units that remain have to make a study that `analyze` can use. Only they are checked for copies, and for what resizing needs.
 
-## Units of different sizes
-A blend can't match a unit that's larger or smaller than all of its donors. So `analyze` can resize them first, as in `standin.analyze(study, tolerance: 1.0, sizing: :scaled)`.
+## What's proved
+These hold of `analyze` under every sizing, for every call that passes the one check in the next section. No index or integer in it can go out of range, and its solver always ends.
+- **Refusals.** A study is refused exactly when it lacks something that it needs, above, or the tolerance is negative or NaN.
+- **Weights.** Each donor has one, under its own name. None is negative, and they add up to one, within 1e-15 for each donor.
+- **Resizing.** Each factor and offset comes from the earlier means as the table says. Both are finite, and the factor is above zero.
+- **Later data.** If two studies agree before the change, with the same sizing and order of donors, and neither is refused, they get the same weights, factors, offsets, earlier gaps and `fit_error`, to the last bit. At the same tolerance, both get an estimate or neither does. Later outcomes can still get a study refused, as they count in whether donors are copies.
+- **Figures.** Every figure follows from the blend as the report's table says, in floating point, apart from the allowances for rounding below. Each gap is finite, and no score is NaN. The effect's lift is finite, and never has the opposite sign to `total_gap`.
+- **Tolerance.** There's an estimate exactly when `fit_error` is within the tolerance. With n earlier dates, no gap behind an estimate is over √n times the tolerance, beyond rounding, and a poor fit always has a gap that's over the tolerance.
+- **Placebos.** Each donor has one, under its own name, which is resized and fitted in the same way from the other donors' earlier outcomes. Neither your unit's outcomes nor the tolerance can change it.
+- **Rank.** It's an exact count, out of your unit and every donor. It includes every placebo whose score beats or ties yours, and every one that has a score above 0 after fitting to within 1e-12 of its largest outcome.
 
-| `sizing` | Use it when | What happens to a donor's whole history |
-|-|-|-|
-| `:as_they_are`, the default | Your unit has donors of about its own size, both above and below it. | Nothing. |
-| `:scaled` | Units move by the same percentage, as sales in large and small stores do. | It's multiplied by a factor: your unit's earlier mean over its own. |
-| `:shifted` | Units move by the same amount, as temperatures or margins may. It also takes negative outcomes. | An offset is added: your unit's earlier mean less its own. |
+The two calls that take rows always end without a panic, and refuse exactly the rows that are described above, or rows with nothing for your unit. `study_from` refuses a repeat, but leaves a bad number for `analyze` to refuse.
+- Every outcome in the study came from a row for that unit and date, and every row is in the study unless its donor is listed as left out.
+- That list has exactly the donors that lack an earlier date, in order of name, with the right dates and counts. They have no weight and no placebo, and aren't counted in the rank.
+- The study then has just the dates that any row has, and is the same, to the last bit, as `study_from` makes without those donors.
+- When donors may be left out, two sets of rows that agree before the change and both get a report, at the same sizing and tolerance, have the same blend to the last bit, whichever later rows either has or lacks.
 
-An earlier mean is over the dates before the change, so no later data gets into the blend. Your unit is never resized, so its stand-in, gaps, fit error and tolerance stay in its own units. Each placebo has the other donors brought to its size in the same way, and its figures are in its own units. Choose the sizing before you see the answer.
+The proofs rely on Stet's own libraries, and don't cover running out of memory. The claims are in standin.stet and proved.stet, and figures.stet defines the figures.
 
-Resizing needs more of a study, whatever the tolerance:
-- Both ways need two dates before the change.
-- Scaling needs each unit's earlier outcomes to be zero or more, and not all zero. Later ones may be zero or negative.
-- **The limit is 1e90.** Every unit's outcomes and earlier mean have to be within ±1e90, and for scaling that mean has to be at least 1e-90.
-- With four or more earlier dates, both ways refuse a donor whose earlier outcomes are all zero, apart perhaps from the last. That's how a store that has just opened looks in a sales export, and resizing it would wreck the estimate. Remove its rows, or just those from before it opened, so that it can be left out. **A donor that opened a little sooner is accepted, and can still mislead.**
+## What's checked on every call
+Each fit checks that the solver's amounts of the donors add up to between 0.25 and 2 before it scales them into weights. If they don't, it panics, and never guesses a blend. That's the one `panic` that `stet add` mentions. No study is known to reach it, but that's only tested.
 
-## Reading the report
-| Field | What it is |
-|-|-|
-| `blend` | Each donor's `weight`, `factor` and `offset`. The last two are 1 and 0 where they aren't used. The stand-in is the weighted sum of factor × outcome + offset. |
-| `earlier` | The actual outcome, the stand-in's and the gap between them, for each date before the change. |
-| `fit_error` | The root mean square of those gaps. This is what `tolerance` limits, in the outcome's own units. |
-| `verdict` | `:poor_fit`, or `:estimate(effect)` if the fit is within the tolerance. |
-| `effect.later` | Like `earlier`, from the date of the change onward. `mean_gap` and `total_gap` sum it up. |
-| `effect.lift` | `total_gap` over the stand-in's later total, so 0.1 means 10% more. It lets you read large and small units side by side. It's none if that total isn't above zero, beyond rounding, or the quotient isn't finite. |
-| `effect.score` | The root mean square of the later gaps, divided by `fit_error`. Gaps in either direction count. |
-| `effect.placebos` | The gaps, fit error, lift and score of each donor, with a stand-in made of the other donors. |
-| `effect.rank` | `position` out of `out_of`: how many units, yours included, scored at least as high as yours. `p_value()` divides them. So that rounding can't break a tie, it compares `effect.lowest_score` with each placebo's `highest_score`. That's infinite if a placebo fits perfectly but for rounding, and then has gaps beyond rounding, so such a placebo always counts. |
+## What's only tested
+- **The blend is the best one.** The claims alone would allow any weights that come from the earlier history. Tests check the condition for an optimum, and match planted blends to 13 digits, among donors that tie, are nearly alike, are far away or cancel each other.
+- **Rounding alone gives no score or lift, and an effect well beyond it gets both.** The claims would allow any drift, below, that isn't negative. Tests plant blends among donors that agree to as many as nine digits, or grow up to a billionfold.
+- **Rounding never breaks a tie in your favor, and a small lead still counts.** Tests use outcomes of up to a billion times the gaps, with a lead of a thousandth, or a hundredth when donors are resized. Ties are also tested beside donors that are nearly alike or grow sharply.
+- **A resized donor's size doesn't matter,** for donors of up to a billion times your unit's size. The one limit is below.
+- **A change that did nothing ranks first about as often as chance would have it,** with nine donors as they are and any fit accepted.
+- Tests also check that a refusal names the right problem, unit and date, that a rank prints and gives its `p_value()` correctly, that `total_gap` doesn't overflow, and that data with little or no noise takes no longer.
 
-- **An estimate isn't yet a finding, so look at its rank.** With 11 donors the best that it can be is 1/12, which a change that did nothing gets about one time in twelve.
-- **`p_value()` can flatter your unit,** if there are few donors, or if a fit like yours would often have missed the tolerance. NOTES.md has the figures.
-- **Date each week or month by its last day,** so that one which includes the change counts as after it.
-- **Give it a long earlier history.** With few dates and many donors, several blends may fit perfectly by chance and disagree about the future. You get one of them.
-- **Leave out donors that the change touched,** such as a neighbor that lost customers to it.
-
-Each donor takes one more fit, and the fits run on all cores. On four cores, with a year of daily history, 1,000 donors take about a second, and 3,000 about ten. Resizing adds about a third, or more if it puts more donors in each blend.
-
-## What counts as rounding
-The limits go by two amounts, which each placebo has too:
+## The fine print on rounding
+This only matters if your gaps are tiny beside your outcomes, or your donors are extreme. The limits go by two amounts, which each placebo has too.
 - **The outcomes' size** is the unit's largest outcome, plus the weighted sum of the donors' largest. A donor's is multiplied by its factor, and the size of its offset is added, since shifting a donor down doesn't undo its rounding.
 - **The drift** is how far the stand-in's later outcomes could move, as a root mean square, if the weights were fitted to earlier outcomes that were out by 1e-15 of their size. It's usually about that small itself. But it's about a million times larger if two donors in the blend agree to six digits before the change and then part, or if one grows a millionfold after it. A miss in the fit makes the first case larger still. Donors with no weight add nothing to it.
 
-**A stand-in's later total counts as zero,** and gives no lift, unless its mean is over the drift plus 1e-14 of a size. That size is the earlier outcomes' plus the donors' later outcomes'. The lift is exactly 0 if `mean_gap` is within the same limit.
+**Later gaps count as rounding** if their root mean square is at most the drift, or 1e-12 of the outcomes' size. The score is then 0 and your unit ranks last, though the gaps are still reported. A real effect that small is lost too, and a placebo with such gaps doesn't count against a unit whose gaps are just above the limit. But a placebo's gaps above 1e-6 of its outcomes' size can count against you whatever its drift.
 
-**Later gaps count as rounding** if their root mean square is at most 1e-12 of the outcomes' size, or at most the drift. The score is then 0, and your unit ranks last, though the gaps are still reported. A real effect that small is lost too. A placebo gets the benefit of the doubt above 1e-6 of its outcomes' size, so gaps that large can count against you whatever its drift.
+**A shifted donor's level can matter** for that reason. A placebo at 1e9 whose later gaps are below 0.002 scores 0, and doesn't count against a small unit with the same gaps and a blend of small donors.
 
 **A fit is perfect** if `fit_error` is at most 1e-12 of the outcomes' size. The score then divides by that threshold instead.
 
-The drift doesn't cover a choice between blends that fit equally well within rounding, as when there are few dates and many donors, or two resized donors agree before the change to within 1e-14 of the outcomes' size. After an imperfect fit, agreeing to about seven digits can be enough. You get one of those blends, and its gaps can earn a score where another's wouldn't.
+**The rank gives any doubt to the placebos.** It's proved to count your unit, and exactly those placebos whose `highest_score` beats your `lowest_score` or ties it to nine digits. Those are the scores with both errors moved against you by 1e-14 of the outcomes' size, and the later one by the drift as well. So a unit whose later gaps are within twice the drift ranks last, even if it has a score. A placebo that fits perfectly and then has gaps beyond rounding has an infinite `highest_score`, and always counts.
 
-## What's proved
-`study_from` always ends, without a panic.
-- It refuses exactly those rows that have a repeat, a hole, or nothing for your unit.
-- Otherwise each row's outcome is in the study, under its own unit and date, and every outcome in the study came from such a row. A bad number gets as far as `analyze`, which refuses it.
+**There's no lift** unless the stand-in's later mean is over the drift plus 1e-14 of a size. That size is the earlier outcomes' plus the donors' later outcomes'. The lift is exactly 0 if `mean_gap` is within the same limit.
 
-`study_leaving_out_donors` always ends, without a panic, too.
-- It refuses exactly those rows that have a repeat, a bad number, nothing for your unit, a date that your unit lacks, or a donor that only lacks dates from the change onward.
-- Otherwise it lists exactly the donors that lack a date before the change, in order of name, each with the right first date and count.
-- The study has just the dates that any row has. It's the same, to the last bit, as what `study_from` makes of the rows without those donors, and so the report is too.
-- Every outcome in the study came from a row for that unit and date, and each row is either in the study or belongs to a listed donor. No listed donor has a weight or a placebo, or is counted in the rank.
-- If two sets of rows agree before the change and both get a report, at the same sizing and tolerance, their blends are the same to the last bit, whichever later rows either has or lacks.
+**The drift doesn't cover a choice between blends that fit equally well** within rounding, as when two resized donors agree before the change to within 1e-14 of the outcomes' size. After an imperfect fit, agreeing to about seven digits can be enough.
 
-`analyze` has no index, size or integer that can go out of range, and its solver always ends. These hold under each sizing, for every call that passes the one check in the next section. That the blend is the best one is only tested.
-- **Refusals.** A study is refused exactly when it lacks one of the things that it needs, above, or the tolerance is negative or NaN.
-- **Weights.** Each donor has one, under its own name. None is negative, and they add up to one, within 1e-15 for each donor.
-- **Resizing.** Each donor's factor and offset come from the earlier means as the table says, in floating point. Both are finite, and the factor is above zero.
-- **Later data.** Two studies with the same outcomes before the change, the same order of donors and the same sizing get the same weights, factors, offsets, earlier gaps and `fit_error`, to the last bit, whatever comes after. At the same tolerance, both get an estimate or neither does. That's if neither is refused, and later outcomes do count in whether two donors are copies.
-- **Figures.** Each stand-in is the weighted sum of the resized donors' outcomes on its date, and each gap is the actual outcome less that, and is finite. `fit_error`, `total_gap`, `mean_gap`, the lift and the scores are worked out from those gaps as the table says, in floating point, apart from the allowances for rounding above. The effect's lift is finite, and never has the opposite sign to `total_gap`.
-- **Tolerance.** There's an estimate exactly when `fit_error` is within the tolerance. With n earlier dates, no gap behind an estimate is more than √n times the tolerance, beyond rounding, and a poor fit always has a gap that's over it.
-- **The fit error's accuracy.** Its square is the mean squared gap, to within 1e-8 of the largest gap's square. That proof stops at a million earlier dates, and needs the largest gap to be between 1e-20 and 1e20.
-- **Placebos.** Each donor has one, under its own name. Its blend is resized and fitted in the same way, from the other donors' outcomes before the change, and its figures follow from that blend. Neither your unit's outcomes nor the tolerance can change a placebo.
-- **Rank.** It's out of all the donors and your unit. Its position counts your unit, and exactly those placebos whose `highest_score` beats your `lowest_score` or ties it to nine digits. That includes every placebo whose reported `score` beats or ties yours. No score is NaN.
-- **Perfect placebos.** A placebo counts against your unit if its `fit_error` is at most 1e-12 of its largest outcome and its `score` is above 0, whatever your own score is. That a real gap gets a `score` above 0 is only tested.
+**The tolerance is compared with `fit_error` as it's reported,** so rounding can refuse a fit that would exactly equal it. That error's square is proved to be the mean squared gap, within 1e-8 of the largest gap's square, for up to a million earlier dates and a largest gap between 1e-20 and 1e20. Beyond that its accuracy is only tested.
 
-**The lift, the scores and the rank are proved to follow their formulas. It isn't proved that they tell rounding from a real effect.** The formulas use the limits under "What counts as rounding", and the claims would allow any drift that isn't negative.
-
-The proofs rely on Stet's own libraries, such as `math.exact_sum` for totals and means, and don't cover running out of memory. The claims are on the three public functions in standin.stet and in proved.stet, and figures.stet defines the figures.
-
-## What's checked on every call
-The solver gives an amount of each donor, which is then scaled into a weight. A fit checks that the amounts add up to between 0.25 and 2, and panics if they don't, since it would otherwise have to guess a blend. That's the one call of `panic` that `stet add` mentions. No input is known to reach it.
-
-## What's only tested
-- That the blend is the best one. Tests check the condition for an optimum, and that a planted blend is matched to 13 digits. They include ties, donors that are nearly alike, far away or cancel each other, and a blend of a hundred. The claims alone would allow any weights that are worked out from the earlier history.
-- That the solver's amounts pass the check above.
-- The accuracy of `fit_error` beyond the limits of its proof, and that `total_gap` doesn't overflow.
-- That the allowance for rounding is wide enough to keep every tie, and narrow enough that a lead of a thousandth counts. Both are tested with outcomes of up to a billion times the gaps, and the first also beside donors that are nearly alike or grow sharply.
-- That a donor's size doesn't matter when it's resized, and that what resizing loses to rounding makes no effect or lift and breaks no tie. These are tested with donors of up to a billion times your unit's size. NOTES.md says where a shifted donor's level does matter.
-- That rounding alone gives no score or lift, to your unit or a placebo, and that an effect or a total well beyond it does. Tests plant a blend, with a perfect or an imperfect fit, among donors that agree to as many as nine digits or grow up to a billionfold. Others check that real gaps keep their score when many blends fit.
-- That a gap which is only rounding ranks last, and that a change which did nothing ranks first about as often as chance would have it, with nine donors as they are and any fit accepted.
-- That data with little or no noise takes no longer.
-- That a refusal names the right problem, unit and date, and how a rank prints and becomes a `p_value()`.
+**A donor gets no weight** if it's over 4e307 times as far from your unit as the nearest one, since a float couldn't hold so small a weight accurately. The blend is then the best of the other donors.
